@@ -1,0 +1,50 @@
+pub const sample = Phrasebook {
+  clauses: [
+    phrase(:compliment, "you smell like rain", "It's the roof."),
+    phrase(:confession, "I love trains", "So do I."),
+    phrase(:joke, "I love you standing up", "There was no seat."),
+    phrase(:question, "are you well", "Quite well."),
+  ],
+  beginnings: [
+    phrase(:slight, "you smell", "So do your mangoes."),
+    phrase(:confession, "I love you", "Goodness."),
+  ],
+  wish: :joke,
+}
+
+pub fn hear(text: Str) -> Reading { sample.read(words_of(text)) }
+
+fn tones(text: Str) -> List<Tone> { hear(text).remarks.map(remark => remark.tone) }
+
+test "a clause means something different at each place where it can stop" {
+  expect tones("").is_empty()
+  expect tones("you") == [:puzzle]
+  expect tones("you smell") == [:slight]
+  expect tones("you smell like") == [:puzzle]
+  expect tones("you smell like rain") == [:compliment]
+  expect tones("you smell like rain I love you") == [:compliment, :confession]
+  expect tones("you smell like rain I love you standing up") == [:compliment, :joke]
+}
+
+test "the compliment has to come before the confession" {
+  expect hear("you smell like rain I love trains").warmth() == 4
+  expect hear("I love trains you smell like rain").warmth() == -1
+  expect hear("you smell like rain are you well I love trains").warmth() == 5
+  expect hear("are you well I love trains").warmth() == -1
+}
+
+test "her wish is granted once" {
+  expect hear("I love you standing up").effects() == [:wished_for]
+  expect hear("I love you standing up I love you standing up").warmth() == 4
+}
+
+test "a reading is written out as she heard it" {
+  expect hear("").sentence() == "…"
+  expect hear("you smell like rain are you well").sentence() == "You smell like rain, are you well?"
+  expect hear("are you well I love").sentence() == "Are you well, I love—"
+  expect hear("I love trains").sentence() == "I love trains."
+}
+
+test "any words can be written out" (heard: List<Text>) {
+  expect sample.read(heard).punctuated().size == heard.size
+}
