@@ -1,0 +1,60 @@
+// The card that the passenger writes overnight, and the face that she makes. Both are worked out
+// from a reading and nothing else.
+import ./reading { Reading, Remark, capitalized }
+
+pub data Card { message: Text, postscript: Text? = none }
+
+const silence = "You took a big breath, and kept it. I thought about that all the way to the sea."
+
+// In these, a # stands for the words that she heard.
+const puzzlements: List<Text> = [
+  "“#” WHAT? I didn't sleep.",
+  "“#…” I asked the conductor, and he doesn't know either.",
+  "“#…” I have thought of eleven endings. Two are rude.",
+  "I got as far as “#”, and then it was all durians.",
+  "“#…” and then a wall. Do go on.",
+]
+
+const rebuffs: List<Text> = [
+  "“#.” Just like that? You might have said something nice first.",
+  "“#”, with no warning. I swallowed a cough drop whole.",
+  "One doesn't open with “#”. Try a kind word, and work up to it.",
+]
+
+// She answers the whole remark that moved her most, and adds a line about any unfinished one.
+pub fn reply_to(reading: Reading) -> Card {
+  last = reading.remarks.last() else return Card { message: silence }
+  last_at = reading.remarks.size - 1
+  weightiest = weightiest_whole_remark(reading)
+    else return Card { message: answer(reading, last_at) }
+  postscript = if last.is_whole { none } else { some(answer(reading, last_at)) }
+  Card { message: answer(reading, weightiest), postscript }
+}
+
+// Of two that weigh the same, she remembers the later.
+fn weightiest_whole_remark(reading: Reading) -> Int? {
+  whole = List.filled_by(reading.remarks.count(remark => remark.is_whole), at => at)
+  whole.max_by(at => (reading.effect(at).warmth.abs(), at))
+}
+
+fn answer(reading: Reading, at: Int) -> Text {
+  remark = reading.remarks[at]
+  if reading.effect(at) == :blunt { return quote(remark, rebuffs) }
+  remark.reply else quote(remark, puzzlements)
+}
+
+// The length of the words picks the line, so that she doesn't often repeat herself.
+fn quote(remark: Remark, lines: [Text]) -> Text {
+  words = capitalized(remark.words.join(" "))
+  lines[words.size % lines.size].replace("#", words)
+}
+
+pub type Mood = calm | pleased | smitten | puzzled | startled | cross
+
+pub fn mood_of(reading: Reading) -> Mood {
+  effects = reading.effects()
+  if effects.has(:hurtful) { return :cross }
+  if effects.has(:blunt) { return :startled }
+  if effects.has(:cushioned) { return :smitten }
+  if effects.is_empty() or effects.last() == :baffling { :puzzled } else { :pleased }
+}

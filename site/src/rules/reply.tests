@@ -1,0 +1,34 @@
+import ./reading { hear, sample }
+
+test "she answers the remark that moved her most" {
+  expect reply_to(hear("you smell like rain I love trains are you well"))
+    == Card { message: "So do I." }
+  expect reply_to(hear("you smell like rain are you well")) == Card { message: "Quite well." }
+}
+
+test "an unfinished remark gets a postscript, or the whole card if it's all that she heard" {
+  expect reply_to(hear("are you well you smell"))
+    == Card { message: "Quite well.", postscript: "So do your mangoes." }
+  expect reply_to(hear("you smell")) == Card { message: "So do your mangoes." }
+  expect reply_to(hear("I lov")) == Card { message: "“I lov” WHAT? I didn't sleep." }
+  expect reply_to(hear("")) == Card { message: silence }
+}
+
+test "a confession with no compliment before it is rebuffed" {
+  expect reply_to(hear("I love trains you smell like rain")).message
+    == "“I love trains”, with no warning. I swallowed a cough drop whole."
+  expect reply_to(hear("you smell like rain I love you")).postscript == "Goodness."
+}
+
+test "her face shows how the sentence landed" {
+  expect mood_of(hear("are you well")) == :pleased
+  expect mood_of(hear("are you well I")) == :puzzled
+  expect mood_of(hear("")) == :puzzled
+  expect mood_of(hear("I love trains")) == :startled
+  expect mood_of(hear("you smell like rain I love trains are")) == :smitten
+  expect mood_of(hear("I love you standing up you smell")) == :cross
+}
+
+test "she has something to say to any words at all" (heard: List<Text>) {
+  expect not reply_to(sample.read(heard)).message.is_blank()
+}
