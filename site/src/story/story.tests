@@ -1,0 +1,62 @@
+import ../rules/earshot { fastest_whim, slowest_whim }
+import ../rules/reading { Phrase }
+import ../rules/reply { reply_to }
+
+fn starts(whole: Phrase, part: Phrase) -> Bool {
+  part.words.size <= whole.words.size and whole.words[..part.words.size] == part.words
+}
+
+// Every order of every choice of the clauses.
+fn arrangements(clauses: [Phrase]) -> List<List<Phrase>> {
+  var found: List<List<Phrase>> = [[]]
+  for first in clauses {
+    for rest in arrangements(clauses.filter(other => other != first)) { found.push([first] + rest) }
+  }
+
+  found
+}
+
+test "each day has a compliment, a confession, and a way to grant her wish" {
+  for day in days {
+    tones = day.phrases.clauses.map(clause => clause.tone)
+    expect tones.size == 4 and Set.of(tones).size == 4
+    expect tones.has(:compliment) and tones.has(:confession) and tones.has(day.phrases.wish)
+  }
+}
+
+test "each beginning is the start of a clause, and no clause is the start of another" {
+  for day in days {
+    clauses = day.phrases.clauses
+    for beginning in day.phrases.beginnings {
+      expect clauses.any(clause => starts(clause, beginning) and clause.words != beginning.words)
+    }
+
+    for clause in clauses { expect clauses.count(other => starts(other, clause)) == 1 }
+  }
+}
+
+test "there is always time for her wish, and never for everything" {
+  for day in days {
+    wish = day.phrases.clauses.filter(clause => clause.tone == day.phrases.wish)
+    expect day.conditions.deliver(wish[0].words, fastest_whim, none).unheard == []
+    everything = day.phrases.clauses.flat_map(clause => clause.words)
+    expect day.conditions.deliver(everything, slowest_whim, none).unheard != []
+  }
+}
+
+test "every stopping point of every sentence is read as the clauses that were finished" {
+  phrases = days[each(0..days.size)].phrases
+  for sentence in arrangements(phrases.clauses) {
+    // The stops in earlier clauses are those of a shorter arrangement.
+    last = sentence.last() else continue
+    finished = sentence[..sentence.size - 1]
+    for count in 1..=last.words.size {
+      tail = last.words[..count]
+      reading = phrases.read(finished.flat_map(clause => clause.words) + tail)
+      meant = (phrases.clauses + phrases.beginnings).first_where(phrase => phrase.words == tail)
+      expect reading.remarks.map(remark => remark.tone)
+        == finished.map(clause => clause.tone) + [meant?.tone else :puzzle]
+      expect not reply_to(reading).message.is_blank()
+    }
+  }
+}
