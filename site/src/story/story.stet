@@ -1,5 +1,6 @@
 // The mornings, in order.
 import ./day { Day }
+import ./regulars
 import ./strangers
 
-pub const days: List<Day> = strangers.days
+pub const days: List<Day> = strangers.days + regulars.days
