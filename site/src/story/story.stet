@@ -1,6 +1,7 @@
 // The mornings, in order.
 import ./day { Day }
+import ./rains
 import ./regulars
 import ./strangers
 
-pub const days: List<Day> = strangers.days + regulars.days
+pub const days: List<Day> = strangers.days + regulars.days + rains.days
