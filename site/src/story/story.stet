@@ -1,7 +1,8 @@
 // The mornings, in order.
 import ./day { Day }
+import ./lanterns
 import ./rains
 import ./regulars
 import ./strangers
 
-pub const days: List<Day> = strangers.days + regulars.days + rains.days
+pub const days: List<Day> = strangers.days + regulars.days + rains.days + lanterns.days
