@@ -1,10 +1,13 @@
 // The mornings, in order.
 import ./day { Day }
-import ./season_ticket
 import ./lanterns
 import ./rains
 import ./regulars
+import ./season_ticket
 import ./strangers
 
 pub const days: List<Day> =
   strangers.days + regulars.days + rains.days + lanterns.days + season_ticket.days
+
+pub const day_count = 30
+expect days.size == day_count

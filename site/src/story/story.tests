@@ -7,7 +7,7 @@ fn starts(whole: Phrase, part: Phrase) -> Bool {
 }
 
 // Every order of every choice of the clauses.
-fn arrangements(clauses: [Phrase]) -> List<List<Phrase>> {
+pub fn arrangements(clauses: [Phrase]) -> List<List<Phrase>> {
   var found: List<List<Phrase>> = [[]]
   for first in clauses {
     for rest in arrangements(clauses.filter(other => other != first)) { found.push([first] + rest) }
