@@ -1,11 +1,12 @@
 import browser
 import ./art/stage { draw_stage }
-import ./story/story { days }
+import ./game
+import ./views/desk { Desk }
 
 fn animate(canvas: HTMLCanvasElement) {
   loop {
     now = await Window.next_frame()
-    draw_stage(canvas, days[0], now / 1000.0)
+    draw_stage(canvas, game.day, now / 1000.0)
   }
 }
 
@@ -19,5 +20,6 @@ view Page() {
         on.mount={await animate(element)}
       ></canvas>
     </div>
+    <Desk/>
   </main>
 }

@@ -9,7 +9,7 @@ import ./speech { Passing }
 pub type Diary { pub readonly passings: List<Passing> }
   claim @passings.size <= day_count
 
-Diary is Json
+pub Diary is Json
 
 pub fn Diary.new() -> Diary { Diary { passings: [] } }
 

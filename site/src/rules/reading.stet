@@ -17,6 +17,8 @@ pub type Words = List<Text> where it.size > 0
 // Some words that mean something to her, and what she'd write back.
 pub data Phrase { words: Words, tone: Tone, reply: Text }
 
+pub fn Phrase.text(self) -> Text { @words.join(" ") }
+
 // What can be understood on one day. A beginning is a clause cut short that means something else.
 pub data Phrasebook { clauses: List<Phrase>, beginnings: List<Phrase>, wish: Tone }
 

@@ -1,0 +1,21 @@
+// Steps that the page tests share.
+import json
+import test_tabs { BrowserTab, css, open_blank_tab }
+import ./rules/diary { Diary, diary_of, passing }
+
+pub fn open_with(diary: Diary) -> BrowserTab {
+  tab = open_blank_tab()
+  tab.set_frame_rate(10)
+  tab.store(:local, "diary", json.encode(diary))
+  tab.visit("/")
+  tab
+}
+
+// Opens the page on a day, counted from 1, after silence on all the days before.
+pub fn open_on_day(day: Int) -> BrowserTab {
+  open_with(diary_of(List.filled(day - 1, passing(""))))
+}
+
+pub fn choose(tab: BrowserTab, clauses: [Text]) {
+  for clause in clauses { tab.click(css(".choice", showing: clause)) }
+}

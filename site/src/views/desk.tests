@@ -1,0 +1,45 @@
+import test_tabs { BrowserTab, css }
+import ../helpers { choose, open_on_day }
+
+with test_tabs
+
+fn words(tab: BrowserTab, chance: Str = "") -> Text {
+  tab.texts(css(".word{chance} .spoken")).join(" ")
+}
+
+test "clauses join the sentence in the order they're chosen, and leave when chosen again" {
+  tab = open_on_day(1)
+  expect tab.count(css(".prompt")) == 1
+  choose(tab, ["take a mango", "are you lost", "your hat"])
+  choose(tab, ["are you lost"])
+  expect words(tab) == "take a mango for the road your hat is ridiculous in the best way"
+  expect tab.texts(css("[aria-pressed=true] .place")) == ["1", "2"]
+  choose(tab, ["your hat", "take a mango"])
+  expect tab.count(css(".prompt")) == 1
+}
+
+test "the desk gives the day's conditions, and marks each word's chance" {
+  tab = open_on_day(3)
+  expect tab.texts(css(".outlook dd")) == ["Ambling", "Chatty", "4.8 to 7.2 s"]
+  expect tab.texts(css(".wish")) == ["She's hoping for a joke"]
+
+  // The limits are 4821 and 7173 ms. After the cry, "nerve" ends at 4845 and "when" at 7145.
+  choose(tab, ["seven across", "you have some nerve", "I hate it"])
+  expect tab.texts(css(".cry, .cry + .word .spoken")) == ["MACKEREL!", "mango"]
+  expect words(tab, chance: ".sure") == "seven across is always mango you have some"
+  expect words(tab, chance: ".maybe") == "nerve using a pen I hate it when"
+  expect words(tab, chance: ".lost") == "the train leaves"
+}
+
+test "each word shows how she'd take it, and moving the compliment first softens the confession" {
+  tab = open_on_day(1)
+  choose(tab, ["I have been staring", "your hat"])
+  expect tab.texts(css(".mark")).join(" ") == "? ? ?! ? ? ? −2 ? ? ? −2 ? ? ? +3"
+  tab.drag(css(".sentence li", showing: "ridiculous"), css(".sentence li", showing: "staring"))
+  expect tab.texts(css(".mark")).join(" ") == "? ? ? −2 ? ? ? +3 ? ? ?! ? ? ? +3"
+
+  tab.hover(css(".word", showing: "signal"))
+  expect tab.texts(css(".consequence")) == [
+    "Cut off after “signal”, she's left with a confession, softened by a compliment. That's +6 for the day.",
+  ]
+}
