@@ -1,0 +1,60 @@
+// One passing of the train as it plays out. The window comes within earshot at time 0.
+import ./earshot { Conditions, Cry, Whim }
+import ./speech { Passing, Span, is_spoken }
+
+// How long the awnings and the train take to get going, and how long the train takes to leave.
+pub const lead_in = 2400
+pub const lead_out = 1800
+
+// Biting isn't possible at once, so that a double click on the button doesn't cost the whole day.
+const earliest_bite = -1000
+
+pub type Run {
+  pub readonly conditions: Conditions,
+  pub readonly words: List<Text>,
+  whim: Whim,
+  pub readonly now: Int,
+  pub readonly bitten_at: Int?,
+}
+
+pub fn Run.new(conditions: Conditions, words: [Text], whim: Whim) -> Run {
+  Run { conditions, words, whim, now: -lead_in, bitten_at: none }
+}
+
+pub fn Run.advance(edit self, milliseconds: u16) { @now += milliseconds }
+
+pub fn Run.earshot(self) -> Int { @conditions.earshot(@whim) }
+
+pub fn Run.has_passed(self) -> Bool { @now >= @earshot() }
+
+pub fn Run.is_over(self) -> Bool { @now >= @earshot() + lead_out }
+
+pub fn Run.can_bite(self) -> Bool { @bitten_at is none and earliest_bite <= @now < @earshot() }
+
+pub fn Run.bite(edit self) {
+  // Nothing that she has heard can be taken back.
+  claim @heard_so_far().size == old @heard_so_far().size
+
+  if @can_bite() { @bitten_at = @now }
+}
+
+pub fn Run.passing(self) -> Passing { @conditions.deliver(@words, @whim, @bitten_at) }
+
+pub fn Run.heard_so_far(self) -> List<Text> {
+  // What the page shows her hearing is what goes in the diary.
+  claim if @has_passed() { result == @passing().heard }
+
+  speech.deliver(@words, @conditions.cry?.span, min(@now, @earshot()), @bitten_at).heard
+}
+
+// The words that have been begun, whether or not anyone is there to hear them.
+pub fn Run.begun(self) -> List<Span> {
+  @conditions.schedule(@words).filter(span => span.from <= @now and is_spoken(span, @bitten_at))
+}
+
+pub fn Run.is_speaking(self) -> Bool { @begun().any(span => @now < span.to) }
+
+pub fn Run.cry(self) -> Cry? {
+  cry = try @conditions.cry
+  if cry.span.from <= @now < cry.span.to { cry } else { none }
+}
