@@ -11,6 +11,7 @@
   --faded: #6b5d66;
   --mango: #ffc247;
   --rust: #b5351f;
+  --pen: #23408e;
   --leaf: #22703b;
   --rule: 2.5px solid var(--ink);
   --font-heading: "Iowan Old Style", "Palatino Linotype", Georgia, "Liberation Serif", serif;
@@ -18,17 +19,25 @@
 
 html, body { background: var(--newsprint); color: var(--ink); }
 
-main { max-width: 1180px; margin: 0 auto; padding: 0 16px 48px; }
+/* The stage shrinks on a short screen, to leave room for the desk under it. */
+main { max-width: clamp(1000px, (100dvh - 320px) * 2.46, 1320px); margin: 0 auto; padding: 0 16px 48px; }
+
+h1, h2 { font-family: var(--font-heading); font-weight: 700; letter-spacing: 0; }
 
 .masthead { display: flex; flex-wrap: wrap; align-items: center; gap: 4px 20px; padding: 10px 0; }
 .masthead h1 { font-size: 1.75rem; font-style: italic; font-weight: 700; margin: 0 auto 0 0; }
 
-.stage { position: relative; margin-bottom: 14px; }
-
-.stage canvas {
-  display: block;
-  width: 100%;
-  aspect-ratio: 1280 / 520;
-  outline: var(--rule);
-  border-radius: 4px;
+.main-button {
+  flex: none;
+  min-width: 12.5rem;
+  height: 46px;
+  border: 2px solid var(--ink);
+  border-radius: 10px;
+  background: var(--rust);
+  box-shadow: 0 3px 0 var(--ink);
+  color: #fff;
+  font-size: 1.05rem;
+  font-weight: 700;
 }
+.main-button:active { box-shadow: none; translate: 0 3px; }
+.main-button[aria-disabled="true"] { background: #d9cfc4; color: var(--faded); box-shadow: none; opacity: 1; }

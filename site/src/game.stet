@@ -2,7 +2,11 @@
 import storage
 import extra/sortable
 import ./rules/diary { Diary }
+import ./rules/earshot { fastest_whim, slowest_whim }
 import ./rules/reading { Phrase }
+import ./rules/rehearsal { words_in }
+import ./rules/run { Run }
+import ./rules/speech { Passing }
 import ./story/story { day_count, days }
 
 live saved = storage.slot("diary", Diary(), on.outside_change: clear_desk())
@@ -11,10 +15,22 @@ pub live diary = @saved.value
 // The clauses that the player has chosen today, in order.
 pub var sentence: List<Phrase> = []
 
-pub live day_index = @diary.passings.size
+// Today's passing, from the folding of the awnings until the player goes on to the next morning.
+pub var run: Run? = none
+var run_day = 0
+
+pub live day_index = if @run is none { @diary.passings.size } else { @run_day }
 pub live day = days[min(@day_index, day_count - 1)]
 
+pub type Phase = arranging | passing | parted | ended
+
+pub live phase: Phase = match @run {
+  some(run) => if run.is_over() { :parted } else { :passing }
+  none => if @diary.is_full() { :ended } else { :arranging }
+}
+
 pub fn toggle(clause: Phrase) {
+  if @phase != :arranging { return }
   if @sentence.has(clause) {
     @sentence.retain(other => other != clause)
   } else {
@@ -22,6 +38,51 @@ pub fn toggle(clause: Phrase) {
   }
 }
 
-pub fn reorder(move: sortable.Move<Text>) { move.apply(edit @sentence, clause => clause.text()) }
+pub fn reorder(move: sortable.Move<Text>) {
+  if @phase == :arranging { move.apply(edit @sentence, clause => clause.text()) }
+}
 
-fn clear_desk() { @sentence = [] }
+pub fn fold_awnings() {
+  if @phase != :arranging or @sentence.is_empty() { return }
+  whim = slowest_whim + Random.below(fastest_whim - slowest_whim + 1)
+  @run_day = @day_index
+  @run = Run(@day.conditions, words_in(@sentence), whim)
+}
+
+pub fn bite_tongue() {
+  if edit @run is some(run) { run.bite() }
+}
+
+pub fn next_morning() {
+  if @phase == :parted { clear_desk() }
+}
+
+fn clear_desk() {
+  @sentence = []
+  @run = none
+}
+
+task drive_train {
+  run while @run is not none
+
+  var last_frame = await Window.next_frame()
+  loop {
+    now = await Window.next_frame()
+
+    // A hidden tab gets no frames, and the train waits for the player to come back.
+    advance(u16((now.round() - last_frame.round()).to_int_clamped(0, 250)))
+    last_frame = now
+  }
+}
+
+// The day is saved at the moment that she goes out of earshot, when nothing can change it any more.
+fn advance(milliseconds: u16) {
+  had_passed = @run?.has_passed() else return
+  if edit @run is some(run) { run.advance(milliseconds) }
+  if @run is some(run) and run.has_passed() and not had_passed { save(@run_day, run.passing()) }
+}
+
+// If another tab has played this day meanwhile, this one catches up with it.
+fn save(index: Int, passing: Passing) {
+  if not @saved.change(it => it.record(index, passing)) { clear_desk() }
+}

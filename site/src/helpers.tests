@@ -1,6 +1,6 @@
 // Steps that the page tests share.
 import json
-import test_tabs { BrowserTab, css, open_blank_tab }
+import test_tabs { BrowserTab, becomes_true, css, open_blank_tab }
 import ./rules/diary { Diary, diary_of, passing }
 
 pub fn open_with(diary: Diary) -> BrowserTab {
@@ -18,4 +18,14 @@ pub fn open_on_day(day: Int) -> BrowserTab {
 
 pub fn choose(tab: BrowserTab, clauses: [Text]) {
   for clause in clauses { tab.click(css(".choice", showing: clause)) }
+}
+
+pub fn wait_for_parting(tab: BrowserTab) {
+  expect becomes_true(16s, () => tab.is_visible("Next morning"))
+}
+
+pub fn say(tab: BrowserTab, clauses: [Text]) {
+  choose(tab, clauses)
+  tab.click("Fold the awnings")
+  wait_for_parting(tab)
 }

@@ -5,6 +5,9 @@ import math { tau }
 pub const ink = "#2b2130"
 pub const paper = "#fffaf0"
 
+pub const comic_font =
+  `"Chalkboard SE", "Comic Neue", "Trebuchet MS", "Liberation Sans", sans-serif`
+
 pub data Brush { pen: CanvasRenderingContext2D }
 
 pub fn Brush.flat(self, path: Str, color: Str) {
@@ -53,6 +56,22 @@ fn Brush.fill_and_outline(self, color: Str) {
   @pen.stroke_style = ink
   @pen.line_width = 2.5
   @pen.stroke()
+}
+
+pub fn Brush.write(
+  self,
+  text: Str,
+  x: F64,
+  y: F64,
+  font: Str,
+  color: Str = ink,
+  align: CanvasTextAlign = :center,
+) {
+  @pen.font = font
+  @pen.fill_style = color
+  @pen.text_align = align
+  @pen.text_baseline = :middle
+  @pen.fill_text(text, x, y)
 }
 
 // Draws with the origin moved to a point.

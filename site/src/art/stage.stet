@@ -1,26 +1,71 @@
-// Paints the market as it is at one instant.
+// Paints a scene.
 import browser
-import ../story/day { Day }
-import ./brush { prepare }
 import ../rules/earshot { Vendor }
-import ./layout { stage_height, waiting_x, window_y }
+import ./brush { Brush, comic_font, prepare }
+import ./layout { stage_height, stall_x, window_y }
 import ./people { Face }
-import ./stalls { draw_neighbor, draw_own_stall, draw_signal }
-import ./train { draw_train }
+import ./scene { Scene, reach_of }
 import ./sky { draw_rain, draw_sky }
+import ./stalls { draw_neighbor, draw_own_stall, draw_signal, pitch }
 import ./town { draw_town }
+import ./train { draw_train }
 
-pub fn draw_stage(canvas: HTMLCanvasElement, day: Day, time: F64) {
+pub fn draw_stage(canvas: HTMLCanvasElement, scene: Scene) {
   // Beyond two pixels to the point, the extra sharpness isn't worth the frames that it costs.
   density = min(window.device_pixel_ratio, 2.0)
   across = (F64(canvas.client_width) * density).to_int_clamped(1, 4096)
   down = (F64(canvas.client_height) * density).to_int_clamped(1, 4096)
   brush = prepare(canvas, across, down, stage_height) else return
-  draw_sky(brush, day.sky, time)
-  draw_town(brush, day.sky, 0.0, time)
-  draw_signal(brush, false)
-  brush.at(waiting_x, window_y, () => draw_train(brush, Face { gaze: 1.0 }, day.prop, 0.0))
-  for vendor in Vendor.all { draw_neighbor(brush, vendor, Face {}) }
-  draw_own_stall(brush, Face { gaze: -1.0 })
-  draw_rain(brush, day.sky, time)
+  view_width = stage_height * F64(across) / F64(down)
+  left = scene.left_edge(view_width)
+  brush.at(-left, 0, () => draw_scene(brush, scene))
+}
+
+fn draw_scene(brush: Brush, scene: Scene) {
+  draw_sky(brush, scene.day.sky, scene.time)
+  draw_town(brush, scene.day.sky, scene.folded, scene.time)
+  draw_signal(brush, scene.is_signal_green)
+  brush.at(scene.window_x, window_y + 0.8 * (scene.window_x / 9.0).sin(), () => {
+    draw_train(brush, scene.passenger, scene.day.prop, scene.window_x)
+  })
+
+  if scene.shows_earshot { draw_earshot(brush, reach_of(scene.day), scene.window_x) }
+  for vendor in Vendor.all { draw_neighbor(brush, vendor, neighbor_face(scene, vendor)) }
+  draw_own_stall(brush, scene.player)
+  draw_rain(brush, scene.day.sky, scene.time)
+}
+
+// The neighbors chatter as much as the day is loud, and otherwise watch the window like everyone
+// else.
+fn neighbor_face(scene: Scene, vendor: Vendor) -> Face {
+  if scene.cry?.vendor == vendor { return Face { mood: :smitten, mouth: 1.4 } }
+  (x, _) = pitch(vendor)
+  is_talking =
+    (scene.time * 0.3 + x / 700.0).floor_mod(1.0) < F64(Int(scene.day.conditions.din)) * 0.3
+  Face {
+    gaze: ((scene.window_x - x) / 200.0).clamp(-1.0, 1.0),
+    mouth: if is_talking { 0.35 + 0.3 * (scene.time * 14.0 + x).sin() } else { 0.0 },
+  }
+}
+
+const gauge_y = 170.0
+
+// A bar as long as the voice carries, with a pointer over the passenger's head.
+fn draw_earshot(brush: Brush, reach: F64, window_x: F64) {
+  (from, to) = (stall_x - reach, stall_x + reach)
+  brush.block(from, gauge_y, 2.0 * reach, 180, "#fff6c41c")
+  brush.pen.set_line_dash([2.0, 9.0])
+  brush.line("M{from} {gauge_y} v180 M{to} {gauge_y} v180", width: 4)
+  brush.pen.set_line_dash(List<F64>())
+  brush.box(from, gauge_y - 11.0, 2.0 * reach, 22, "#e6ded6", radius: 11)
+
+  remaining = to - max(window_x, from)
+  if remaining > 0.0 {
+    brush.box(to - remaining, gauge_y - 11.0, remaining, 22, "#ffc247", radius: 11)
+  }
+
+  brush.write("W I T H I N   E A R S H O T", stall_x, gauge_y + 1.0, "700 13px {comic_font}")
+  if window_x <= to {
+    brush.shape("M{window_x} {gauge_y + 26.0} l-11 -18 h22z", "#ffc247")
+  }
 }

@@ -13,7 +13,7 @@ pub data Stop {
   effect: Effect,
 }
 
-pub data Line { clause: Phrase, stops: List<Stop> }
+pub data Line { clause: Phrase, first_word: Int, stops: List<Stop> }
 
 pub fn words_in(sentence: [Phrase]) -> List<Text> { sentence.flat_map(clause => clause.words) }
 
@@ -21,7 +21,7 @@ pub fn rehearse(day: Day, sentence: [Phrase]) -> List<Line> {
   stops = stops_in(day, words_in(sentence))
   var lines = List<Line>(), at = 0
   for clause in sentence {
-    lines.push(Line { clause, stops: stops[at..at + clause.words.size] })
+    lines.push(Line { clause, first_word: at, stops: stops[at..at + clause.words.size] })
     at += clause.words.size
   }
 

@@ -1,18 +1,37 @@
 // Where the player arranges a sentence while the train waits at the signal.
 import icons { Icon }
-import extra/sortable { Sortable }
 import ../game
-import ../rules/earshot { Chance, Conditions, fastest_whim, slowest_whim }
+import ../rules/earshot { Conditions, fastest_whim, slowest_whim }
 import ../rules/reading { Phrase }
-import ../rules/rehearsal { Line, Stop, rehearse }
-import ./wording { a_tone, seconds, signed, verdict }
+import ../rules/rehearsal { Stop }
+import ./outcome { Remarks, WhatWasHeard }
+import ./sentence { Consequence, Legend, Prompter, Sentence }
+import ./wording { a_tone, seconds }
 
 pub view Desk() {
-  <div class="desk">
-    <Hand/>
+  var tried: Stop? = none
+
+  task forget_what_was_tried {
+    restart on game.sentence
+
+    @tried = none
+  }
+
+  <div class="desk {game.phase.name}">
+    if game.phase == :parted { <Remarks/> } else { <Hand/> }
     <section class="draft" aria-label="Your sentence">
       <Outlook conditions={game.day.conditions}/>
-      <Sentence/>
+      <div class="sentence">
+        match game.phase {
+          :arranging => <Sentence on.point={@tried = value}/>
+          :passing => <Prompter/>
+          :parted | :ended => <WhatWasHeard/>
+        }
+      </div>
+      <footer>
+        <Hint tried={@tried}/>
+        <MainButton/>
+      </footer>
     </section>
   </div>
 }
@@ -36,6 +55,7 @@ view Choice(clause: Phrase) {
     class="plain choice"
     aria-label="{clause.text()} ({clause.tone.label})"
     aria-pressed={@place is not none}
+    disabled={game.phase != :arranging}
     on.click={game.toggle(clause)}
   >
     <span class="place">
@@ -61,84 +81,40 @@ view Outlook(conditions: Conditions) {
   </dl>
 }
 
-view Sentence() {
-  var tried: Stop? = none
-  live lines = rehearse(game.day, game.sentence)
+view Hint(tried: Stop?) {
+  match game.phase {
+    :arranging => if tried is some(stop) { <Consequence stop={stop}/> } else { <Legend/> }
+    :passing => <p>
+      "Watch her window. If the next clause won't fit, you can stop after the word you're on."
+    </p>
+    :parted | :ended => <p>"She'll think it over, and answer tomorrow."</p>
+  }
+}
 
-  task forget_what_was_tried {
-    restart on game.sentence
-
-    @tried = none
+// One button serves all day, so that it keeps the focus and the space bar can play the game.
+view MainButton() {
+  live is_ready = match game.phase {
+    :arranging => not game.sentence.is_empty()
+    :passing => game.run?.can_bite() else false
+    :parted | :ended => true
   }
 
-  <div class="sentence">
-    if @lines.is_empty() {
-      <p class="prompt">
-        "Choose what to say, and in what order. She'll hear only as far as you get. "
-        <strong>"A confession needs a compliment before it."</strong>
-      </p>
-    } else {
-      <Sortable
-        items={@lines}
-        id={line => line.clause.text()}
-        name={line => line.clause.text()}
-        label="Clauses, in the order you'll say them"
-        flow={:across}
-        on.move={game.reorder(value)}
-      >
-        view row(line) { <Words line={line} on.point={@tried = value}/> }
-      </Sortable>
-    }
-  </div>
-  <footer>
-    if @tried is some(stop) { <Consequence stop={stop}/> } else { <Legend/> }
-  </footer>
-}
-
-table chance_label(chance: Chance) -> Str {
-  :sure  => "sure to be heard"
-  :maybe => "up to the driver"
-  :lost  => "too late"
-}
-
-view Words(line: Line, on.point: Stop?) {
-  <span class="words" on.pointerleave={if not event.touch { on.point(none) }}>
-    for at, stop in line.stops key at {
-      if stop.waits_for_cry and game.day.conditions.cry is some(cry) {
-        <span class="cry">{cry.words}</span>
+  fn press() {
+    match game.phase {
+      :arranging => {
+        game.fold_awnings()
+        if game.phase == :passing { Window.scroll_into_view("stage") }
       }
-      <span
-        class="word {stop.chance.name}"
-        role="img"
-        aria-label="{stop.word}: {chance_label(stop.chance)}, {verdict(stop.tone, stop.effect)}"
-        on.pointerenter={on.point(stop)}
-      >
-        <span class="spoken">{stop.word}</span>
-        <span class="mark {stop.effect.name}">
-          match stop.tone {
-            :puzzle => "?"
-            :mix_up => "?!"
-            else => "{signed(stop.effect.warmth)}"
-          }
-        </span>
-      </span>
+      :passing => game.bite_tongue()
+      :parted | :ended => game.next_morning()
     }
-  </span>
-}
+  }
 
-view Consequence(stop: Stop) {
-  <p class="consequence">
-    "Cut off after “{stop.word}”, she's left with "
-    <strong>{verdict(stop.tone, stop.effect)}</strong>
-    ". That's {signed(stop.reading.warmth())} for the day."
-  </p>
-}
-
-view Legend() {
-  <p class="legend">
-    for chance in Chance.all {
-      <span class="key {chance.name}">{chance_label(chance)}</span>
+  <button class="main-button" aria-disabled={not @is_ready} on.click={press()}>
+    match game.phase {
+      :arranging => "Fold the awnings"
+      :passing => if game.run?.bitten_at is none { "Bite your tongue" } else { "Tongue bitten" }
+      :parted | :ended => "Next morning"
     }
-    <span>"Under each word is how she'd take it if you got no further."</span>
-  </p>
+  </button>
 }

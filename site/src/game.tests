@@ -1,0 +1,126 @@
+import test_tabs { css, open_tab, wait }
+import ./helpers { choose, open_on_day, say, wait_for_parting }
+
+with test_tabs
+
+test "a compliment and then a confession are heard, scored, and answered the next morning" {
+  tab = open_on_day(1)
+  expect tab.count(css(".reply")) == 0
+  say(tab, ["your hat", "I have been staring"])
+  expect tab.texts(css(".heard"))
+    == ["“Your hat is ridiculous in the best way, I have been staring since the signal.”"]
+  expect tab.texts(css(".remarks strong, .total")) == ["+6", "+3", "+3"]
+  expect tab.count(css(".unheard")) == 0
+
+  tab.click("Next morning")
+  wait(2s)
+  expect tab.texts(css(".caption h2")) == ["Day 2: The Book"]
+  expect tab.texts(css(".reply p")) == ["I know. You gave a man his change twice."]
+  expect tab.count(css(".prompt")) == 1
+}
+
+test "a bitten tongue leaves her with the beginning, and she answers that" {
+  tab = open_on_day(1)
+  choose(tab, ["your hat"])
+  tab.click("Fold the awnings")
+
+  // "ridiculous" is said from 1005 to 1655 ms after the 2400 ms that the train takes to come.
+  wait(3800ms)
+  expect tab.texts(css(".said .spoken")) == ["your", "hat", "is", "ridiculous"]
+  tab.press("space")
+  expect tab.is_visible("Tongue bitten")
+  wait_for_parting(tab)
+  expect tab.texts(css(".heard, .unheard"))
+    == ["“Your hat is ridiculous—”", "She'll never know about “in the best way”."]
+  expect tab.texts(css(".remarks small, .total")) == ["−2", "a slight"]
+  tab.click("Next morning")
+  wait(2s)
+  expect tab.texts(css(".reply p"))
+    == ["It was my mother's hat. She also had views on fruit sellers."]
+}
+
+test "a long sentence is cut off where the time that's shown ran out" {
+  tab = open_on_day(17)
+  say(tab, ["I will be here", "tough as durian", "I am scared", "nice weather"])
+  shown =
+    tab.texts(css(".outcome p"))[0].words().list()[1].to_float() else panic("no time is shown")
+  expect 3.4 <= shown <= 5.0
+
+  // The words end at these times, and the time shown is rounded to a tenth of a second.
+  ends = [
+    0.245, 0.625, 0.915, 1.295, 1.63, 1.965, 2.39, 2.68, 3.15, 3.395, 3.685, 4.155, 4.49, 4.87,
+    5.385,
+  ]
+  heard = tab.texts(css(".heard"))[0].words().list().size
+  expect ends.count(end => end <= shown - 0.05) <= heard <= ends.count(end => end <= shown + 0.05)
+  expect heard + tab.texts(css(".unheard"))[0].words().list().size - 4 == 17
+}
+
+test "the train waits for a sentence, and a double click doesn't bite" {
+  tab = open_on_day(1)
+  expect tab.is_disabled("Fold the awnings")
+  tab.press_in("Fold the awnings", "enter")
+  choose(tab, ["take a mango"])
+  tab.double_click("Fold the awnings")
+  expect tab.is_disabled(css(".choice", showing: "your hat"))
+  wait_for_parting(tab)
+  expect tab.texts(css(".heard")) == ["“Take a mango for the road.”"]
+}
+
+test "the train waits while the tab is hidden" {
+  tab = open_on_day(1)
+  choose(tab, ["your hat"])
+  tab.click("Fold the awnings")
+  tab.hide()
+  wait(1m)
+  tab.show()
+  wait(500ms)
+  expect tab.is_visible("Bite your tongue") and tab.count(css(".said")) == 0
+}
+
+test "a reload starts the day again while she's in earshot, and keeps it once she has gone" {
+  tab = open_on_day(12)
+  choose(tab, ["come back"])
+  tab.click("Fold the awnings")
+  wait(4s)
+  tab.reload()
+  expect tab.texts(css(".caption h2")) == ["Day 12: Running Late"]
+  say(tab, ["come back"])
+  tab.reload()
+  wait(2s)
+  expect tab.texts(css(".caption h2, .reply p"))
+    == ["I have a season ticket. But it's nice to be asked.", "Day 13: First Rain"]
+}
+
+test "when two tabs play the same day, the first to finish counts and the other follows it" {
+  first = open_on_day(12)
+  second = open_tab("/")
+  second.set_frame_rate(10)
+  choose(first, ["come back"])
+  choose(second, ["worth the wait"])
+  first.click("Fold the awnings")
+  wait(2s)
+  second.click("Fold the awnings")
+  wait(9s)
+  expect first.texts(css(".heard")) == ["“Come back tomorrow.”"]
+  expect second.texts(css(".caption h2, .reply p"))
+    == ["I have a season ticket. But it's nice to be asked.", "Day 13: First Rain"]
+}
+
+test "the game goes on when nothing can be saved" {
+  tab = open_on_day(12)
+  tab.set_storage_full(true)
+  for clause in ["come back", "the fish think"] {
+    say(tab, [clause])
+    tab.click("Next morning")
+  }
+
+  expect tab.texts(css(".caption h2")) == ["Day 14: A Cold"]
+}
+
+test "a saved diary that can't be read gives a fresh start" {
+  tab = open_on_day(12)
+  tab.store(:local, "diary", `{"passings": 7}`)
+  tab.reload()
+  expect tab.texts(css(".caption h2")) == ["Day 1: A Yellow Hat"]
+}

@@ -1,0 +1,27 @@
+.stage { position: relative; margin-bottom: 14px; container-type: inline-size; scroll-margin: 8px; }
+
+canvas { display: block; width: 100%; aspect-ratio: 1280 / 520; outline: var(--rule); border-radius: 4px; }
+
+.notes { position: absolute; inset: 10px 12px auto; display: flex; align-items: start; gap: 16px; }
+
+.caption { width: 42%; margin-inline-start: auto; padding: 7px 12px 9px; border: 2px solid var(--ink); background: #ffe9a8; box-shadow: 3px 3px 0 #2b213055; }
+.caption h2 { margin: 0; font-size: 1.1rem; font-weight: 700; }
+.caption p { margin: 0; font-size: 0.92rem; line-height: 1.3; }
+
+.reply { position: relative; max-width: 52%; margin: 2px 0 0; padding: 7px 16px 10px; border: 2px solid var(--ink); border-radius: 3px; background: #fff; box-shadow: 3px 3px 0 #2b213055; rotate: -1deg; animation: hold-up 0.5s 0.7s backwards; }
+.reply small { font-size: 0.7rem; font-weight: 700; letter-spacing: 0.08em; text-transform: uppercase; color: var(--faded); }
+.reply p { margin: 0; font: italic 600 1.25rem/1.2 var(--font-heading); color: var(--pen); }
+.reply p + p { margin-top: 3px; font-size: 1.05rem; }
+
+@keyframes hold-up { from { opacity: 0; translate: 0 40px; rotate: 4deg; } }
+
+@media (prefers-reduced-motion: reduce) {
+  .reply { animation: none; }
+}
+
+@media (max-width: 860px) {
+  canvas { aspect-ratio: 760 / 520; }
+  .notes { position: static; flex-direction: column; align-items: stretch; gap: 10px; margin-top: 12px; }
+  .caption, .reply { width: auto; max-width: none; margin: 0; }
+  .reply p { font-size: 1.1rem; }
+}

@@ -1,0 +1,60 @@
+// The stage, with the day's caption and the passenger's card laid over it.
+import browser
+import ../art/scene { Scene, passing_scene, waiting_scene }
+import ../art/stage { draw_stage }
+import ../game
+import ../rules/reply { Card, Mood }
+
+live mood: Mood = if game.day_index == 0 { :calm } else { game.diary.mood(game.day_index - 1) }
+
+pub view Market() {
+  <div id="stage" class="stage">
+    <canvas role="img" aria-label={description()} on.mount={await animate(element)}></canvas>
+    if game.phase == :arranging {
+      <div class="notes" key={game.day_index}>
+        if game.diary.card(game.day_index) is some(card) { <Reply card={card}/> }
+        <section class="caption" aria-label="Today">
+          <h2>"Day {game.day_index + 1}: {game.day.title}"</h2>
+          <p>{game.day.caption}</p>
+        </section>
+      </div>
+    }
+  </div>
+}
+
+view Reply(card: Card) {
+  <blockquote class="reply">
+    <small>"The card at her window"</small>
+    <p>{card.message}</p>
+    if card.postscript is some(postscript) { <p>"P.S. {postscript}"</p> }
+  </blockquote>
+}
+
+fn description() -> Text {
+  match game.phase {
+    :arranging => "The train waits at the edge of the market. The passenger looks {@mood.name}."
+    :passing => "The awnings are folded back, and her window is going by your stall."
+    :parted | :ended => "The train has gone."
+  }
+}
+
+// Each morning the train takes this many milliseconds to draw up to the signal.
+const drawing_up = 1200.0
+
+fn animate(canvas: HTMLCanvasElement) {
+  var shown_day = game.day_index, morning = -drawing_up
+  loop {
+    now = await Window.next_frame()
+    if shown_day != game.day_index { (shown_day, morning) = (game.day_index, now) }
+    var scene = scene_at(
+      if Window.matches_media("(prefers-reduced-motion: reduce)") { 0.0 } else { now / 1000.0 }
+    )
+    scene.window_x -= 430.0 * max(1.0 - (now - morning) / drawing_up, 0.0).powi(2)
+    draw_stage(canvas, scene)
+  }
+}
+
+fn scene_at(time: F64) -> Scene {
+  run = game.run else return waiting_scene(game.day, @mood, time)
+  passing_scene(game.day, run, time)
+}

@@ -1,0 +1,26 @@
+.lines { gap: 6px; }
+.lines :global(li) { max-width: 100%; padding: 2px 6px 0 0; gap: 0; border-radius: 10px; }
+.prompt { max-width: 32rem; margin: auto; text-align: center; color: var(--faded); font-size: 1rem; }
+.prompt strong { display: block; color: var(--ink); }
+
+.words { display: flex; flex-wrap: wrap; align-items: start; }
+.word { display: grid; text-align: center; }
+.spoken { padding: 2px 3px; font-size: 1rem; font-weight: 600; line-height: 1.3; }
+.word:hover .mark { outline: 2px solid var(--ink); border-radius: 4px; }
+
+.sure .spoken, .key.sure::before { background: #cdeccb; border-bottom: 3px solid #2f7d46; }
+.maybe .spoken, .key.maybe::before { background: #ffe9b0; border-bottom: 3px dotted #a86a00; }
+.lost .spoken, .key.lost::before { background: #f0edee; border-bottom: 3px solid transparent; color: var(--faded); font-weight: 400; }
+
+.mark { font-size: 0.82rem; font-weight: 800; line-height: 1.5; color: var(--leaf); }
+.mark.baffling { color: var(--faded); font-weight: 400; }
+.mark.blunt, .mark.hurtful { color: var(--rust); }
+
+.cry { margin: 3px 5px; padding: 1px 5px; rotate: -5deg; background: var(--ink); color: var(--mango); font-size: 0.75rem; font-weight: 800; }
+
+.prompter { display: flex; flex-wrap: wrap; gap: 12px 22px; padding-inline: 12px; }
+.prompter .spoken { font-size: 1.1rem; }
+.word.said .spoken { background: var(--ink); color: var(--paper); }
+
+.legend { display: flex; flex-wrap: wrap; gap: 0 14px; color: var(--faded); }
+.key::before { content: ""; display: inline-block; width: 18px; height: 12px; margin-inline-end: 5px; vertical-align: -1px; }

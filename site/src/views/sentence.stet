@@ -1,0 +1,88 @@
+// The sentence word by word, with each word's chance of being heard and what it would leave her
+// with.
+import extra/sortable { Sortable }
+import ../game
+import ../rules/earshot { Chance }
+import ../rules/rehearsal { Line, Stop, rehearse }
+import ./wording { signed, verdict }
+
+live lines = rehearse(game.day, game.sentence)
+
+pub view Sentence(on.point: Stop?) {
+  if @lines.is_empty() {
+    <p class="prompt">
+      "Choose what to say, and in what order. She'll hear only as far as you get. "
+      <strong>"A confession needs a compliment before it."</strong>
+    </p>
+  } else {
+    <Sortable
+      class="lines"
+      items={@lines}
+      id={line => line.clause.text()}
+      name={line => line.clause.text()}
+      label="Clauses, in the order you'll say them"
+      flow={:across}
+      on.move={game.reorder(value)}
+    >
+      view row(line) { <Words line={line} on.point={on.point(value)}/> }
+    </Sortable>
+  }
+}
+
+// The same words while they're being said.
+pub view Prompter() {
+  live begun = game.run?.begun().size else 0
+
+  <div class="prompter">
+    for line in @lines key line.clause.text() { <Words line={line} begun={@begun}/> }
+  </div>
+}
+
+table chance_label(chance: Chance) -> Str {
+  :sure  => "sure to be heard"
+  :maybe => "up to the driver"
+  :lost  => "too late"
+}
+
+view Words(line: Line, begun: Int = 0, on.point: Stop?) {
+  <span class="words" on.pointerleave={if not event.touch { on.point(none) }}>
+    for at, stop in line.stops key at {
+      if stop.waits_for_cry and game.day.conditions.cry is some(cry) {
+        <span class="cry">{cry.words}</span>
+      }
+      <span
+        class="word {stop.chance.name}"
+        class.said={line.first_word + at < begun}
+        role="img"
+        aria-label="{stop.word}: {chance_label(stop.chance)}, {verdict(stop.tone, stop.effect)}"
+        on.pointerenter={on.point(stop)}
+      >
+        <span class="spoken">{stop.word}</span>
+        <span class="mark {stop.effect.name}">
+          match stop.tone {
+            :puzzle => "?"
+            :mix_up => "?!"
+            else => "{signed(stop.effect.warmth)}"
+          }
+        </span>
+      </span>
+    }
+  </span>
+}
+
+pub view Consequence(stop: Stop) {
+  <p class="consequence">
+    "Cut off after “{stop.word}”, she's left with "
+    <strong>{verdict(stop.tone, stop.effect)}</strong>
+    ". That's {signed(stop.reading.warmth())} for the day."
+  </p>
+}
+
+pub view Legend() {
+  <p class="legend">
+    for chance in Chance.all {
+      <span class="key {chance.name}">{chance_label(chance)}</span>
+    }
+    <span>"Under each word is how she'd take it if you got no further."</span>
+  </p>
+}
