@@ -3,6 +3,7 @@ import browser
 import math { tau }
 
 pub const ink = "#2b2130"
+pub const faint = "#a89ea6"
 pub const paper = "#fffaf0"
 
 pub const comic_font =

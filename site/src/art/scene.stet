@@ -4,7 +4,9 @@ import ../rules/reading { Reading }
 import ../rules/reply { Mood, mood_of }
 import ../rules/run { Run, lead_in }
 import ../story/day { Day }
+import ./brush { faint, ink }
 import ./layout { stage_width, stall_x, units_per_centimetre, waiting_x }
+import ./lettering { Word }
 import ./people { Face }
 
 pub data Scene {
@@ -18,6 +20,7 @@ pub data Scene {
   passenger: Face,
   player: Face,
   cry: Cry? = none,
+  speech: List<Word> = [],
 }
 
 pub fn reach_of(day: Day) -> F64 { F64(day.conditions.din.reach) * units_per_centimetre }
@@ -52,7 +55,18 @@ pub fn passing_scene(day: Day, run: Run, time: F64) -> Scene {
       mouth: if run.is_speaking() { chatter(run.now) } else { 0.0 },
     },
     cry: run.cry(),
+    speech: speech_of(day, run),
   }
+}
+
+// A word is faint until she has heard the whole of it, and stays so if she never does.
+fn speech_of(day: Day, run: Run) -> List<Word> {
+  words = day.phrases.read(run.words[..run.begun().size]).punctuated()
+  heard = run.heard_so_far().size
+  List.filled_by(words.size, at => Word {
+    text: words[at],
+    color: if at < heard { ink } else { faint },
+  })
 }
 
 // While she can still hear, an unfinished clause isn't yet a puzzle.

@@ -26,3 +26,14 @@ test "her face follows the sentence as it comes" {
 
   expect moods == [:calm, :cross, :calm, :pleased]
 }
+
+test "the balloon has the words begun so far, and inks only those that she has heard" {
+  // The window leaves at 3709 ms, in the middle of "scared", and "nice" begins at 4490.
+  words = words_of("I will be here you are tough as durian I am scared too nice weather")
+  var run = Run(days[16].conditions, words, 111)
+  run.advance(u16(lead_in + 4400))
+  speech = passing_scene(days[16], run, 0.0).speech
+  expect speech.filter(word => word.color == ink).map(word => word.text).join(" ")
+    == "I will be here, you are tough as durian, I am"
+  expect speech.filter(word => word.color == faint).map(word => word.text) == ["scared", "too"]
+}

@@ -2,7 +2,8 @@
 import browser
 import ../rules/earshot { Vendor }
 import ./brush { Brush, comic_font, prepare }
-import ./layout { stage_height, stall_x, window_y }
+import ./layout { stage_height, stall_x, waiting_x, window_y }
+import ./lettering { Hand, draw_balloon, draw_shout, fit }
 import ./people { Face }
 import ./scene { Scene, reach_of }
 import ./sky { draw_rain, draw_sky }
@@ -18,7 +19,10 @@ pub fn draw_stage(canvas: HTMLCanvasElement, scene: Scene) {
   brush = prepare(canvas, across, down, stage_height) else return
   view_width = stage_height * F64(across) / F64(down)
   left = scene.left_edge(view_width)
-  brush.at(-left, 0, () => draw_scene(brush, scene))
+  brush.at(-left, 0, () => {
+    draw_scene(brush, scene)
+    draw_voices(brush, scene, left, left + view_width)
+  })
 }
 
 fn draw_scene(brush: Brush, scene: Scene) {
@@ -33,6 +37,28 @@ fn draw_scene(brush: Brush, scene: Scene) {
   for vendor in Vendor.all { draw_neighbor(brush, vendor, neighbor_face(scene, vendor)) }
   draw_own_stall(brush, scene.player)
   draw_rain(brush, scene.day.sky, scene.time)
+}
+
+// Balloons are kept between the edges of the part of the stage that's in view.
+fn draw_voices(brush: Brush, scene: Scene, left: F64, right: F64) {
+  if not scene.speech.is_empty() {
+    block = fit(brush, scene.speech, Hand { style: "700", family: comic_font, size: 30 }, 660, 110)
+    margin = block.width() / 2.0 + 28.0
+    x = min(max(stall_x, left + margin), right - margin)
+    tail = "M{stall_x - 13.0} 76 Q{stall_x - 2.0} 230 {stall_x + 30.0} 366 Q{stall_x + 4.0} 230 {stall_x + 13.0} 76z"
+    draw_balloon(brush, block, x, 76, tail)
+  }
+
+  if scene.cry is some(cry) {
+    x = min(max(pitch(cry.vendor).0, left + 160.0), right - 160.0)
+    brush.at(
+      x,
+      372,
+      scale: 1.0 + 0.03 * (scene.time * 30.0).sin(),
+      angle: -0.08,
+      () => draw_shout(brush, cry.words),
+    )
+  }
 }
 
 // The neighbors chatter as much as the day is loud, and otherwise watch the window like everyone
@@ -64,7 +90,10 @@ fn draw_earshot(brush: Brush, reach: F64, window_x: F64) {
     brush.box(to - remaining, gauge_y - 11.0, remaining, 22, "#ffc247", radius: 11)
   }
 
-  brush.write("W I T H I N   E A R S H O T", stall_x, gauge_y + 1.0, "700 13px {comic_font}")
+  if window_x <= waiting_x {
+    brush.write("W I T H I N   E A R S H O T", stall_x, gauge_y + 1.0, "700 13px {comic_font}")
+  }
+
   if window_x <= to {
     brush.shape("M{window_x} {gauge_y + 26.0} l-11 -18 h22z", "#ffc247")
   }
