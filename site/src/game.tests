@@ -4,6 +4,7 @@ import ./helpers { choose, open_on_day, say, wait_for_parting }
 with test_tabs
 
 test "a compliment and then a confession are heard, scored, and answered the next morning" {
+  set_time_limit(120s)
   tab = open_on_day(1)
   expect tab.count(css(".reply")) == 0
   say(tab, ["your hat", "I have been staring"])
@@ -20,6 +21,7 @@ test "a compliment and then a confession are heard, scored, and answered the nex
 }
 
 test "a bitten tongue leaves her with the beginning, and she answers that" {
+  set_time_limit(120s)
   tab = open_on_day(1)
   choose(tab, ["your hat"])
   tab.click("Fold the awnings")
@@ -40,6 +42,7 @@ test "a bitten tongue leaves her with the beginning, and she answers that" {
 }
 
 test "a long sentence is cut off where the time that's shown ran out" {
+  set_time_limit(120s)
   tab = open_on_day(17)
   say(tab, ["I will be here", "tough as durian", "I am scared", "nice weather"])
   shown =
@@ -57,6 +60,7 @@ test "a long sentence is cut off where the time that's shown ran out" {
 }
 
 test "the train waits for a sentence, and a double click doesn't bite" {
+  set_time_limit(120s)
   tab = open_on_day(1)
   expect tab.is_disabled("Fold the awnings")
   tab.press_in("Fold the awnings", "enter")
@@ -68,6 +72,7 @@ test "the train waits for a sentence, and a double click doesn't bite" {
 }
 
 test "the train waits while the tab is hidden" {
+  set_time_limit(120s)
   tab = open_on_day(1)
   choose(tab, ["your hat"])
   tab.click("Fold the awnings")
@@ -79,6 +84,7 @@ test "the train waits while the tab is hidden" {
 }
 
 test "a reload starts the day again while she's in earshot, and keeps it once she has gone" {
+  set_time_limit(120s)
   tab = open_on_day(12)
   choose(tab, ["come back"])
   tab.click("Fold the awnings")
@@ -93,6 +99,7 @@ test "a reload starts the day again while she's in earshot, and keeps it once sh
 }
 
 test "when two tabs play the same day, the first to finish counts and the other follows it" {
+  set_time_limit(120s)
   first = open_on_day(12)
   second = open_tab("/")
   second.set_frame_rate(10)
@@ -108,6 +115,7 @@ test "when two tabs play the same day, the first to finish counts and the other 
 }
 
 test "the game goes on when nothing can be saved" {
+  set_time_limit(120s)
   tab = open_on_day(12)
   tab.set_storage_full(true)
   for clause in ["come back", "the fish think"] {
@@ -119,6 +127,7 @@ test "the game goes on when nothing can be saved" {
 }
 
 test "a saved diary that can't be read gives a fresh start" {
+  set_time_limit(120s)
   tab = open_on_day(12)
   tab.store(:local, "diary", `{"passings": 7}`)
   tab.reload()

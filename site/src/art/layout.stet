@@ -3,6 +3,7 @@ pub const stage_width = 1280.0
 pub const stage_height = 520.0
 
 pub const stall_x = 700.0
+pub const player_y = 408.0
 pub const rail_y = 430.0
 
 // The middle of the passenger's window, while the train waits at the signal.

@@ -2,32 +2,41 @@
 import browser
 import ../rules/earshot { Vendor }
 import ./brush { Brush, comic_font, prepare }
-import ./layout { stage_height, stall_x, waiting_x, window_y }
+import ./layer { Layer }
+import ./layout { player_y, stage_height, stall_x, waiting_x, window_y }
 import ./lettering { Hand, draw_balloon, draw_shout, fit }
-import ./people { Face }
+import ./people { Face, draw_player }
 import ./scene { Scene, reach_of }
 import ./sky { draw_rain, draw_sky }
-import ./stalls { draw_neighbor, draw_own_stall, draw_signal, pitch }
-import ./town { draw_town }
+import ./stalls { draw_baskets, draw_neighbor, draw_signal, pitch }
+import ./town { draw_awnings, draw_garlands, draw_town }
 import ./train { draw_train }
 
-pub fn draw_stage(canvas: HTMLCanvasElement, scene: Scene) {
+pub type Stage { canvas: HTMLCanvasElement, town: Layer, baskets: Layer }
+
+pub fn Stage.new(canvas: HTMLCanvasElement) -> Stage {
+  Stage { canvas, town: Layer(), baskets: Layer() }
+}
+
+pub fn Stage.draw(self, scene: Scene) {
   // Beyond two pixels to the point, the extra sharpness isn't worth the frames that it costs.
   density = min(window.device_pixel_ratio, 2.0)
-  across = (F64(canvas.client_width) * density).to_int_clamped(1, 4096)
-  down = (F64(canvas.client_height) * density).to_int_clamped(1, 4096)
-  brush = prepare(canvas, across, down, stage_height) else return
+  across = (F64(@canvas.client_width) * density).to_int_clamped(1, 4096)
+  down = (F64(@canvas.client_height) * density).to_int_clamped(1, 4096)
+  brush = prepare(@canvas, across, down, stage_height) else return
   view_width = stage_height * F64(across) / F64(down)
   left = scene.left_edge(view_width)
   brush.at(-left, 0, () => {
-    draw_scene(brush, scene)
+    @draw_scene(brush, scene)
     draw_voices(brush, scene, left, left + view_width)
   })
 }
 
-fn draw_scene(brush: Brush, scene: Scene) {
+fn Stage.draw_scene(self, brush: Brush, scene: Scene) {
   draw_sky(brush, scene.day.sky, scene.time)
-  draw_town(brush, scene.day.sky, scene.folded, scene.time)
+  @town.draw(brush, draw_town)
+  draw_awnings(brush, scene.folded, scene.time)
+  draw_garlands(brush, scene.day.sky, scene.time)
   draw_signal(brush, scene.is_signal_green)
   brush.at(scene.window_x, window_y + 0.8 * (scene.window_x / 9.0).sin(), () => {
     draw_train(brush, scene.passenger, scene.day.prop, scene.window_x)
@@ -35,7 +44,8 @@ fn draw_scene(brush: Brush, scene: Scene) {
 
   if scene.shows_earshot { draw_earshot(brush, reach_of(scene.day), scene.window_x) }
   for vendor in Vendor.all { draw_neighbor(brush, vendor, neighbor_face(scene, vendor)) }
-  draw_own_stall(brush, scene.player)
+  brush.at(stall_x, player_y, () => draw_player(brush, scene.player))
+  @baskets.draw(brush, draw_baskets)
   draw_rain(brush, scene.day.sky, scene.time)
 }
 

@@ -2,10 +2,8 @@
 import ../rules/earshot { Vendor }
 import ./brush { Brush }
 import ./layout { stall_x }
-import ./people { Face, draw_player, draw_vendor }
+import ./people { Face, draw_vendor }
 import ./produce { Produce, draw_basket }
-
-pub const player_y = 408.0
 
 pub table pitch(vendor: Vendor) -> (F64, Produce) {
   :fishmonger    => (470.0, :mackerel)
@@ -14,13 +12,19 @@ pub table pitch(vendor: Vendor) -> (F64, Produce) {
 }
 
 pub fn draw_neighbor(brush: Brush, vendor: Vendor, face: Face) {
-  (x, produce) = pitch(vendor)
-  brush.at(x, 436.0 - 6.0 * face.mouth, scale: 0.85, () => draw_vendor(brush, vendor, face))
-  brush.at(x + 42.0, 502, () => draw_basket(brush, produce))
+  brush.at(
+    pitch(vendor).0,
+    436.0 - 6.0 * face.mouth,
+    scale: 0.85,
+    () => draw_vendor(brush, vendor, face),
+  )
 }
 
-pub fn draw_own_stall(brush: Brush, face: Face) {
-  brush.at(stall_x, player_y, () => draw_player(brush, face))
+pub fn draw_baskets(brush: Brush) {
+  for (x, produce) in Vendor.all.map(pitch) {
+    brush.at(x + 42.0, 502, () => draw_basket(brush, produce))
+  }
+
   for x in [-68.0, 68.0] {
     brush.at(stall_x + x, 498, () => draw_basket(brush, :mangoes))
   }

@@ -22,8 +22,7 @@ const bays: List<Bay> = [
 // The train waits beside this many bays, which have folded already.
 const bays_before_signal = 3
 
-// `folded` goes from 0, when the awnings hang over the track, to 1.
-pub fn draw_town(brush: Brush, sky: Sky, folded: F64, time: F64) {
+pub fn draw_town(brush: Brush) {
   draw_skyline(brush)
   for i, bay in bays {
     brush.at(F64(i) * bay_width, 0, () => draw_house(brush, bay, i))
@@ -31,19 +30,22 @@ pub fn draw_town(brush: Brush, sky: Sky, folded: F64, time: F64) {
 
   draw_track(brush)
   for i, bay in bays {
-    // The folding runs down the market like a wave.
-    own_fold = if i < bays_before_signal {
-      1.0
-    } else {
-      (folded * 2.0 - F64(i - bays_before_signal) * 0.25).clamp(0.0, 1.0)
-    }
-
-    brush.at(F64(i) * bay_width, 0, () => {
-      draw_stall(brush, bay)
-      draw_awning(brush, bay.awning, own_fold, (time * 1.3 + F64(i)).sin())
-    })
+    brush.at(F64(i) * bay_width, 0, () => draw_stall(brush, bay))
   }
+}
 
+// `folded` goes from 0, when the awnings hang over the track, to 1. It runs down the market like a
+// wave.
+pub fn draw_awnings(brush: Brush, folded: F64, time: F64) {
+  for i, bay in bays {
+    turn = i - bays_before_signal
+    own_fold = if turn < 0 { 1.0 } else { (folded * 2.0 - F64(turn) * 0.25).clamp(0.0, 1.0) }
+    breeze = (time * 1.3 + F64(i)).sin()
+    brush.at(F64(i) * bay_width, 0, () => draw_awning(brush, bay.awning, own_fold, breeze))
+  }
+}
+
+pub fn draw_garlands(brush: Brush, sky: Sky, time: F64) {
   for left in [0.0, 427.0, 854.0] { draw_garland(brush, left, sky == :lanterns, time) }
 }
 

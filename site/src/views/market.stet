@@ -1,7 +1,7 @@
 // The stage, with the day's caption and the passenger's card laid over it.
 import browser
 import ../art/scene { Scene, passing_scene, waiting_scene }
-import ../art/stage { draw_stage }
+import ../art/stage { Stage }
 import ../game
 import ../rules/reply { Card, Mood }
 
@@ -42,6 +42,7 @@ fn description() -> Text {
 const drawing_up = 1200.0
 
 fn animate(canvas: HTMLCanvasElement) {
+  stage = Stage(canvas)
   var shown_day = game.day_index, morning = -drawing_up
   loop {
     now = await Window.next_frame()
@@ -50,7 +51,7 @@ fn animate(canvas: HTMLCanvasElement) {
       if Window.matches_media("(prefers-reduced-motion: reduce)") { 0.0 } else { now / 1000.0 }
     )
     scene.window_x -= 430.0 * max(1.0 - (now - morning) / drawing_up, 0.0).powi(2)
-    draw_stage(canvas, scene)
+    stage.draw(scene)
   }
 }
 
