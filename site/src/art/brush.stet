@@ -9,6 +9,8 @@ pub const paper = "#fffaf0"
 pub const comic_font =
   `"Chalkboard SE", "Comic Neue", "Trebuchet MS", "Liberation Sans", sans-serif`
 
+pub const book_font = `"Iowan Old Style", "Palatino Linotype", Georgia, "Liberation Serif", serif`
+
 pub data Brush { pen: CanvasRenderingContext2D }
 
 pub fn Brush.flat(self, path: Str, color: Str) {

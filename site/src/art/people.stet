@@ -58,6 +58,11 @@ fn draw_feeling(brush: Brush, mood: Mood) {
   })
 }
 
+// The player feels whatever she does, except that her anger comes as a shock.
+pub fn echo_of(hers: Mood) -> Mood {
+  if hers == :cross { :startled } else { hers }
+}
+
 pub fn draw_player(brush: Brush, face: Face) {
   draw_body(brush, "#f08a3c", "#d9a06f")
   brush.shape("M-22 48 h44 l5 62 h-54z", paper)

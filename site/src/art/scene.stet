@@ -7,7 +7,7 @@ import ../story/day { Day }
 import ./brush { faint, ink }
 import ./layout { stage_width, stall_x, units_per_centimetre, waiting_x }
 import ./lettering { Word }
-import ./people { Face }
+import ./people { Face, echo_of }
 
 pub data Scene {
   day: Day,
@@ -50,7 +50,7 @@ pub fn passing_scene(day: Day, run: Run, time: F64) -> Scene {
     shows_earshot: not run.is_over(),
     passenger: Face { mood, gaze: -gaze },
     player: Face {
-      mood: player_mood(run, mood),
+      mood: if run.has_passed() { echo_of(mood) } else { :calm },
       gaze,
       mouth: if run.is_speaking() { chatter(run.now) } else { 0.0 },
     },
@@ -74,11 +74,6 @@ fn listening_mood(take reading: Reading, has_passed: Bool) -> Mood {
   if has_passed { return mood_of(reading) }
   reading.remarks.retain(remark => remark.tone != :puzzle)
   if reading.remarks.is_empty() { :calm } else { mood_of(reading) }
-}
-
-fn player_mood(run: Run, hers: Mood) -> Mood {
-  if not run.has_passed() { return :calm }
-  if hers == :cross { :startled } else { hers }
 }
 
 fn chatter(now: Int) -> F64 { 0.55 + 0.45 * (F64(now) / 35.0).sin() }

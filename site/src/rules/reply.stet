@@ -4,6 +4,10 @@ import ./reading { Reading, Remark, capitalized }
 
 pub data Card { message: Text, postscript: Text? = none }
 
+pub fn Card.text(self) -> Text {
+  if @postscript is some(postscript) { "{@message} P.S. {postscript}" } else { @message }
+}
+
 const silence = "You took a big breath, and kept it. I thought about that all the way to the sea."
 
 // In these, a # stands for the words that she heard.

@@ -1,5 +1,6 @@
 // What came of today, once the train has gone.
 import ../game
+import ../rules/comic { remainder }
 import ../rules/reading { Reading }
 import ./wording { seconds, signed, verdict }
 
@@ -13,7 +14,7 @@ pub view WhatWasHeard() {
       if @reading.remarks.is_empty() { "nothing at all." } else { "“{@reading.sentence()}”" }
     </p>
     if @passing is some(passing) and not passing.unheard.is_empty() {
-      <p class="unheard">"She'll never know about “{passing.unheard.join(" ")}”."</p>
+      <p class="unheard">"She'll never know about “{remainder(game.day, passing)}”."</p>
     }
   </div>
 }

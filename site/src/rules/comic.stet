@@ -1,0 +1,43 @@
+// What goes in each panel of the strip.
+import ../story/day { Day }
+import ../story/story { days }
+import ./diary { Diary }
+import ./reply { Card, Mood }
+import ./speech { Passing }
+
+pub data Panel {
+  key number: Int,
+  day: Day,
+  // Her answer to the panel before.
+  card: Card?,
+  balloon: Text,
+  mood: Mood,
+  // What she never heard, which is printed outside the frame.
+  gutter: Text,
+}
+
+pub fn panels(diary: Diary) -> List<Panel> {
+  List.filled_by(diary.passings.size, at => Panel {
+    number: at + 1,
+    day: days[at],
+    card: diary.card(at),
+    balloon: diary.reading(at).sentence(),
+    mood: diary.mood(at),
+    gutter: remainder(days[at], diary.passings[at]),
+  })
+}
+
+// The unheard words, with the commas that they had in the whole sentence.
+pub fn remainder(day: Day, passing: Passing) -> Text {
+  day.phrases.read(passing.heard + passing.unheard).punctuated()[passing.heard.size..].join(" ")
+}
+
+// The panel in words, for someone who can't see it.
+pub fn Panel.description(self) -> Text {
+  var parts: List<Text> = ["Day {@number}: {@day.title}."]
+  if @card is some(card) { parts.push("Her card: {card.text()}") }
+  parts.push("You: {@balloon}")
+  parts.push("She looks {@mood.name}.")
+  if not @gutter.is_empty() { parts.push("Unheard: {@gutter}") }
+  parts.join(" ")
+}

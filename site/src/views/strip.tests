@@ -1,0 +1,39 @@
+import test_tabs { BrowserTab, TestColor, css }
+import ../helpers { open_on_day, open_with, say }
+import ../rules/diary { diary_of, passing }
+
+with test_tabs
+
+fn panel(number: Int) -> Text { css(".panels canvas:nth-of-type({number})") }
+
+// The color at a point of a panel, in the panel's own units.
+fn panel_color(tab: BrowserTab, number: Int, x: F64, y: F64) -> TestColor {
+  scale = tab.bounding_box(panel(number)).width / 400.0
+  tab.color_at(panel(number), x * scale, y * scale)
+}
+
+test "each panel has her answer to the one before, the words she heard, and the rest in the gutter" {
+  tab = open_with(diary_of([
+    passing("your hat is ridiculous", unheard: "in the best way take a mango for the road"),
+    passing("is that book any good"),
+  ]))
+  expect tab.name_of(panel(1))
+    == "Day 1: A Yellow Hat. You: Your hat is ridiculous— She looks cross. Unheard: in the best way, take a mango for the road"
+  expect tab.name_of(panel(2))
+    == "Day 2: The Book. Her card: It was my mother's hat. She also had views on fruit sellers. You: Is that book any good? She looks pleased."
+  expect tab.texts(css(".blank")) == ["Day 3 will be drawn here."]
+
+  // Her cheek is flushed in the first, where her window has also moved on.
+  expect panel_color(tab, 1, 245.0, 211.0) == TestColor { r: 238, g: 149, b: 119, a: 255 }
+  expect panel_color(tab, 2, 106.0, 208.0) == TestColor { r: 238, g: 189, b: 147, a: 255 }
+}
+
+test "a passing adds its panel" {
+  set_time_limit(120s)
+  tab = open_on_day(1)
+  expect tab.count(css(".panels canvas")) == 0
+  say(tab, ["take a mango"])
+  expect tab.name_of(panel(1))
+    == "Day 1: A Yellow Hat. You: Take a mango for the road. She looks pleased."
+  expect tab.has_text(css(".strip header"), "1 of 30 passings")
+}
