@@ -24,9 +24,6 @@ main { max-width: clamp(1000px, (100dvh - 320px) * 2.46, 1320px); margin: 0 auto
 
 h1, h2 { font-family: var(--font-heading); font-weight: 700; letter-spacing: 0; }
 
-.masthead { display: flex; flex-wrap: wrap; align-items: center; gap: 4px 20px; padding: 10px 0; }
-.masthead h1 { font-size: 1.75rem; font-style: italic; font-weight: 700; margin: 0 auto 0 0; }
-
 .main-button {
   flex: none;
   min-width: 12.5rem;

@@ -1,12 +1,16 @@
+// A friendship carried on through a train's window, a few seconds a day.
+import ./game
 import ./views/desk { Desk }
+import ./views/epilogue { Epilogue }
 import ./views/market { Market }
+import ./views/masthead { Masthead }
 import ./views/strip { Strip }
 
 view Page() {
   <main>
-    <header class="masthead"><h1>"As the Train Goes By"</h1></header>
+    <Masthead/>
     <Market/>
-    <Desk/>
+    if game.phase == :ended { <Epilogue/> } else { <Desk/> }
     <Strip/>
   </main>
 }

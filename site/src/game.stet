@@ -57,6 +57,11 @@ pub fn next_morning() {
   if @phase == :parted { clear_desk() }
 }
 
+pub fn start_over() {
+  clear_desk()
+  @saved.set(Diary())
+}
+
 fn clear_desk() {
   @sentence = []
   @run = none

@@ -1,8 +1,11 @@
 // One panel of the comic strip.
 import browser
 import ../rules/comic { Panel }
+import ../rules/diary { Bond }
 import ../rules/reply { Card, Mood }
+import ../story/endings { ending_for }
 import ./brush { Brush, book_font, comic_font, paper }
+import ./finale { draw_finale }
 import ./lettering { Hand, draw_balloon, fit, lettered }
 import ./people { Face, draw_passenger, draw_player, echo_of }
 import ./produce { draw_basket }
@@ -40,6 +43,25 @@ pub fn draw_panel(brush: Brush, panel: Panel) {
     fit(brush, words, Hand { style: "italic", family: book_font, size: 18 }, 390, 44)
       .draw(brush, 200, frame_height + 24.0)
   }
+}
+
+// The thirty-first morning has her answer to the thirtieth.
+pub fn draw_last_panel(brush: Brush, bond: Bond, card: Card?) {
+  draw_frame(brush, "31. {ending_for(bond).title}", () => {
+    brush.block(0, 0, panel_width, frame_height, sky_colors(:golden).1)
+    brush.dot(200, 330, 170, "#ffd27a")
+    brush.at(
+      if bond == :dear { 250.0 } else { 200.0 },
+      272,
+      scale: 1.3,
+      () => draw_finale(brush, bond),
+    )
+    for x in [60.0, 200.0, 340.0] {
+      brush.at(x, 408, scale: 1.2, () => draw_basket(brush, :mangoes))
+    }
+
+    if card is some(last) { draw_card(brush, last) }
+  })
 }
 
 pub fn draw_frame(brush: Brush, title: Str, draw_picture: fn()) {

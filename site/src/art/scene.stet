@@ -1,4 +1,5 @@
 // Works out where everything on the stage is at one instant, without drawing any of it.
+import ../rules/diary { Bond }
 import ../rules/earshot { Cry }
 import ../rules/reading { Reading }
 import ../rules/reply { Mood, mood_of }
@@ -17,10 +18,11 @@ pub data Scene {
   folded: F64 = 0.0,
   is_signal_green: Bool = false,
   shows_earshot: Bool = true,
-  passenger: Face,
+  passenger: Face?,
   player: Face,
   cry: Cry? = none,
   speech: List<Word> = [],
+  ending: Bond? = none,
 }
 
 pub fn reach_of(day: Day) -> F64 { F64(day.conditions.din.reach) * units_per_centimetre }
@@ -33,6 +35,10 @@ pub fn waiting_scene(day: Day, mood: Mood, time: F64) -> Scene {
     passenger: Face { mood, gaze: 1.0, is_blinking: time.floor_mod(4.3) > 4.15 },
     player: Face { gaze: -1.0, is_blinking: time.floor_mod(3.7) > 3.55 },
   }
+}
+
+pub fn final_scene(day: Day, bond: Bond, time: F64) -> Scene {
+  Scene { day, time, shows_earshot: false, passenger: none, player: Face {}, ending: bond }
 }
 
 pub fn passing_scene(day: Day, run: Run, time: F64) -> Scene {
@@ -100,6 +106,7 @@ pub fn window_position(run: Run, reach: F64) -> F64 {
 // A narrow screen shows only part of the stage, which keeps the stall in view and follows the
 // window.
 pub fn Scene.left_edge(self, view_width: F64) -> F64 {
-  centered = (max(@window_x, waiting_x) + stall_x - view_width) / 2.0 - 10.0
+  focus = if @ending is none { max(@window_x, waiting_x) } else { stall_x - 150.0 }
+  centered = (focus + stall_x - view_width) / 2.0 - 10.0
   min(centered, stall_x - 120.0).clamp(0.0, max(stage_width - view_width, 0.0))
 }

@@ -21,7 +21,7 @@ test "her face follows the sentence as it comes" {
   moods = [1000, 1700, 2000, 3100].map(now => {
     var run = Run(days[0].conditions, words, 100)
     run.advance(u16(lead_in + now))
-    passing_scene(days[0], run, 0.0).passenger.mood
+    passing_scene(days[0], run, 0.0).passenger?.mood else :calm
   })
 
   expect moods == [:calm, :cross, :calm, :pleased]

@@ -2,6 +2,7 @@
 import browser
 import ../rules/earshot { Vendor }
 import ./brush { Brush, comic_font, prepare }
+import ./finale { draw_finale }
 import ./layer { Layer }
 import ./layout { player_y, stage_height, stall_x, waiting_x, window_y }
 import ./lettering { Hand, draw_balloon, draw_shout, fit }
@@ -44,7 +45,14 @@ fn Stage.draw_scene(self, brush: Brush, scene: Scene) {
 
   if scene.shows_earshot { draw_earshot(brush, reach_of(scene.day), scene.window_x) }
   for vendor in Vendor.all { draw_neighbor(brush, vendor, neighbor_face(scene, vendor)) }
-  brush.at(stall_x, player_y, () => draw_player(brush, scene.player))
+  brush.at(stall_x, player_y, () => {
+    if scene.ending is some(bond) {
+      draw_finale(brush, bond)
+    } else {
+      draw_player(brush, scene.player)
+    }
+  })
+
   @baskets.draw(brush, draw_baskets)
   draw_rain(brush, scene.day.sky, scene.time)
 }

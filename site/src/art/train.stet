@@ -13,7 +13,7 @@ const tail_x = -990.0
 const floor_y = rail_y - window_y - 22.0
 
 // `travelled` turns the wheels.
-pub fn draw_train(brush: Brush, face: Face, prop: Prop, travelled: F64) {
+pub fn draw_train(brush: Brush, passenger: Face?, prop: Prop, travelled: F64) {
   for x in [-900.0, -830.0, -420.0, -350.0, 70.0, 140.0] { draw_wheel(brush, x, travelled) }
   draw_carriage(brush)
   draw_cab(brush)
@@ -23,7 +23,9 @@ pub fn draw_train(brush: Brush, face: Face, prop: Prop, travelled: F64) {
     })
   }
 
-  draw_window(brush, "#fff3cf", () => draw_passenger(brush, face, prop))
+  draw_window(brush, "#fff3cf", () => {
+    if passenger is some(face) { draw_passenger(brush, face, prop) }
+  })
 }
 
 pub fn draw_window(brush: Brush, light: Str, draw_occupant: fn()) {

@@ -1,21 +1,28 @@
 // The stage, with the day's caption and the passenger's card laid over it.
 import browser
-import ../art/scene { Scene, passing_scene, waiting_scene }
+import ../art/scene { Scene, final_scene, passing_scene, waiting_scene }
 import ../art/stage { Stage }
 import ../game
 import ../rules/reply { Card, Mood }
+import ../story/endings { ending_for }
 
 live mood: Mood = if game.day_index == 0 { :calm } else { game.diary.mood(game.day_index - 1) }
 
 pub view Market() {
   <div id="stage" class="stage">
     <canvas role="img" aria-label={description()} on.mount={await animate(element)}></canvas>
-    if game.phase == :arranging {
+    if game.phase is :arranging | :ended {
       <div class="notes" key={game.day_index}>
         if game.diary.card(game.day_index) is some(card) { <Reply card={card}/> }
         <section class="caption" aria-label="Today">
-          <h2>"Day {game.day_index + 1}: {game.day.title}"</h2>
-          <p>{game.day.caption}</p>
+          if game.phase == :ended {
+            ending = ending_for(game.diary.bond())
+            <h2>"Day {game.day_index + 1}: {ending.title}"</h2>
+            <p>{ending.story}</p>
+          } else {
+            <h2>"Day {game.day_index + 1}: {game.day.title}"</h2>
+            <p>{game.day.caption}</p>
+          }
         </section>
       </div>
     }
@@ -24,7 +31,9 @@ pub view Market() {
 
 view Reply(card: Card) {
   <blockquote class="reply">
-    <small>"The card at her window"</small>
+    <small>
+      if game.phase == :ended { "Her last card" } else { "The card at her window" }
+    </small>
     <p>{card.message}</p>
     if card.postscript is some(postscript) { <p>"P.S. {postscript}"</p> }
   </blockquote>
@@ -34,7 +43,8 @@ fn description() -> Text {
   match game.phase {
     :arranging => "The train waits at the edge of the market. The passenger looks {@mood.name}."
     :passing => "The awnings are folded back, and her window is going by your stall."
-    :parted | :ended => "The train has gone."
+    :parted => "The train has gone."
+    :ended => "The train is back, with nobody at the first window."
   }
 }
 
@@ -56,6 +66,7 @@ fn animate(canvas: HTMLCanvasElement) {
 }
 
 fn scene_at(time: F64) -> Scene {
+  if game.phase == :ended { return final_scene(game.day, game.diary.bond(), time) }
   run = game.run else return waiting_scene(game.day, @mood, time)
   passing_scene(game.day, run, time)
 }

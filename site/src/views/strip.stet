@@ -1,9 +1,10 @@
 // The comic strip, which gains a panel with each passing.
 import browser
-import ../art/brush { prepare }
-import ../art/panel { draw_panel, panel_height }
+import ../art/brush { Brush, prepare }
+import ../art/panel { draw_last_panel, draw_panel, panel_height }
 import ../game
 import ../rules/comic { Panel, panels }
+import ../story/endings { ending_for }
 import ../story/story { day_count }
 
 pub view Strip() {
@@ -11,22 +12,42 @@ pub view Strip() {
 
   <section id="strip" class="strip" aria-labelledby="strip-title">
     <header>
-      <h2 id="strip-title">"The strip so far"</h2>
+      <h2 id="strip-title">
+        if game.phase == :ended { "Your strip" } else { "The strip so far" }
+      </h2>
       <p>"{@drawn.size} of {day_count} passings. What she never heard is left in the gutter."</p>
     </header>
     <div class="panels">
       for panel in @drawn { <Picture key={panel.description()} panel={panel}/> }
-      if not game.diary.is_full() {
+      if game.phase == :ended {
+        <LastPicture/>
+      } else {
         <p class="blank">"Day {@drawn.size + 1} will be drawn here."</p>
       }
     </div>
   </section>
 }
 
-view Picture(panel: Panel) {
-  fn paint(canvas: HTMLCanvasElement) {
-    if prepare(canvas, 600, 705, panel_height) is some(brush) { draw_panel(brush, panel) }
-  }
+// A panel is painted once, with enough pixels to be sharp at any size that it's shown.
+fn brush_for(canvas: HTMLCanvasElement) -> Brush? { prepare(canvas, 720, 846, panel_height) }
 
-  <canvas role="img" aria-label={panel.description()} on.mount={paint(element)}></canvas>
+view Picture(panel: Panel) {
+  <canvas
+    role="img"
+    aria-label={panel.description()}
+    on.mount={if brush_for(element) is some(brush) { draw_panel(brush, panel) }}
+  ></canvas>
+}
+
+view LastPicture() {
+  live bond = game.diary.bond()
+  live card = game.diary.card(day_count)
+  live description = "Day 31: {ending_for(@bond).title}. Her card: {@card?.text() else ""}"
+
+  <canvas
+    key={@description}
+    role="img"
+    aria-label={@description}
+    on.mount={if brush_for(element) is some(brush) { draw_last_panel(brush, @bond, @card) }}
+  ></canvas>
 }

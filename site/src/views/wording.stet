@@ -1,8 +1,12 @@
 // How the page puts the rules' answers into words.
 import ../rules/reading { Effect, Tone }
 
+pub fn plain(number: Int) -> Text {
+  if number < 0 { "−{-number}" } else { "{number}" }
+}
+
 pub fn signed(warmth: Int) -> Text {
-  if warmth > 0 { "+{warmth}" } else if warmth < 0 { "−{-warmth}" } else { "0" }
+  if warmth > 0 { "+{warmth}" } else { plain(warmth) }
 }
 
 pub fn seconds(milliseconds: Int) -> Text { (F64(milliseconds) / 1000.0).to_fixed(1) }

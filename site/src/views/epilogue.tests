@@ -1,0 +1,56 @@
+import test_tabs { css, wait }
+import ../helpers { open_on_day, open_with, say }
+import ../rules/diary { best_play, diary_of, passing }
+import ../rules/earshot { fastest_whim }
+
+with test_tabs
+
+test "the thirtieth passing leads to her last card, the ending and the totals" {
+  set_time_limit(120s)
+  tab = open_with(
+    diary_of(
+      [passing("your hat is ridiculous", unheard: "in the best way")]
+        + List.filled(28, passing("well", unheard: "I"))
+    )
+  )
+  say(tab, ["goodbye is too long"])
+  tab.click("Next morning")
+  wait(2s)
+  expect tab.texts(css(".reply p, .caption h2"))
+    == ["Then we had better not say it.", "Day 31: A Face on a Train"]
+  expect tab.texts(css(".epilogue dd")) == ["39", "32", "1"]
+  expect tab.texts(css(".bond, .score")) == ["Strangers", "Closeness −1"]
+  expect tab.count(css(".panels canvas")) == 31 and tab.count(css(".choice")) == 0
+  expect tab.name_of(css(".panels canvas:last-of-type"))
+    == "Day 31: A Face on a Train. Her card: Then we had better not say it."
+}
+
+test "each bond has its own ending" {
+  set_time_limit(120s)
+  (good_days, bond, title) = each(
+    (0, "Strangers", "A Face on a Train"),
+    (10, "On nodding terms", "Gerald Stays"),
+    (20, "Window friends", "To Be Continued"),
+    (30, "Worth missing a stop for", "The Rest of the Sentence"),
+  )
+  tab = open_with(
+    diary_of(
+      best_play(fastest_whim).passings[..good_days] + List.filled(30 - good_days, passing(""))
+    )
+  )
+  expect tab.texts(css(".bond, .caption h2")) == [bond, "Day 31: {title}"]
+}
+
+test "starting over asks first, and then forgets everything" {
+  set_time_limit(120s)
+  tab = open_on_day(12)
+  say(tab, ["come back"])
+  tab.click("Start over")
+  tab.click("Keep it")
+  expect tab.texts(css(".score, .heard")) == ["Closeness 3", "“Come back tomorrow.”"]
+  tab.click("Start over")
+  tab.click("Forget it all")
+  expect tab.texts(css(".score, .caption h2")) == ["Closeness 0", "Day 1: A Yellow Hat"]
+  tab.reload()
+  expect tab.count(css(".panels canvas")) == 0 and tab.is_disabled("Start over")
+}
