@@ -19,5 +19,5 @@ pub fn draw_finale(brush: Brush, bond: Bond) {
 
   draw_player(brush, Face { mood: final_mood(bond), gaze: -1.0 })
   if bond is :friends | :dear { draw_scarf(brush) }
-  if bond != :strangers { brush.at(128, 34, () => draw_prop(brush, :fern)) }
+  if bond != :strangers { brush.at(120, 48, () => draw_prop(brush, :fern)) }
 }

@@ -3,10 +3,10 @@ import browser
 import math { tau }
 import ./brush { Brush, comic_font, ink }
 
-pub data Word { text: Text, color: Text = ink }
+pub data Word { text: Text, color: Text = ink, starts_row: Bool = false }
 
 pub fn lettered(text: Str, color: Str = ink) -> List<Word> {
-  text.words().list().map(word => Word { text: word, color })
+  text.words().list().map(word => Word { text: word, color, starts_row: word == "P.S." })
 }
 
 pub data Row { words: List<Word>, width: F64 }
@@ -40,7 +40,7 @@ fn wrap(brush: Brush, words: [Word], width: F64) -> List<Row> {
   var rows = List<Row>()
   for word in words {
     length = brush.pen.measure_text(word.text).width
-    if edit rows.last() is some(row) and row.width + space + length <= width {
+    if edit rows.last() is some(row) and not word.starts_row and row.width + space + length <= width {
       row.words.push(word)
       row.width += space + length
     } else {

@@ -4,12 +4,12 @@ import ../rules/comic { Panel }
 import ../rules/diary { Bond }
 import ../rules/reply { Card, Mood }
 import ../story/endings { ending_for }
-import ./brush { Brush, book_font, comic_font, paper }
+import ./brush { Brush, book_font, comic_font, paper, scatter }
 import ./finale { draw_finale }
 import ./lettering { Hand, draw_balloon, fit, lettered }
 import ./people { Face, draw_passenger, draw_player, echo_of }
 import ./produce { draw_basket }
-import ./sky { draw_rain, sky_colors }
+import ./sky { draw_rain, draw_sky, sky_colors }
 import ./train { cream, draw_window, livery }
 
 pub const panel_width = 400.0
@@ -22,7 +22,7 @@ pub const pen_blue = "#23408e"
 
 pub fn draw_panel(brush: Brush, panel: Panel) {
   draw_frame(brush, "{panel.number}. {panel.day.title}", () => {
-    brush.block(0, 0, panel_width, frame_height, sky_colors(panel.day.sky).0)
+    brush.at(-scatter(panel.number) * 800.0, 0, () => draw_sky(brush, panel.day.sky, 0.0))
     draw_carriage(brush, panel)
     draw_seller(brush, panel.mood)
     draw_rain(brush, panel.day.sky, F64(panel.number))
@@ -51,7 +51,7 @@ pub fn draw_last_panel(brush: Brush, bond: Bond, card: Card?) {
     brush.block(0, 0, panel_width, frame_height, sky_colors(:golden).1)
     brush.dot(200, 330, 170, "#ffd27a")
     brush.at(
-      if bond == :dear { 250.0 } else { 200.0 },
+      if bond == :dear { 238.0 } else { 200.0 },
       272,
       scale: 1.3,
       () => draw_finale(brush, bond),
@@ -86,11 +86,20 @@ fn draw_carriage(brush: Brush, panel: Panel) {
   }
 
   face = Face { mood: panel.mood, gaze: if is_leaving { 0.2 } else { 1.0 } }
-  brush.at(
-    x,
-    216,
-    () => draw_window(brush, "#fff3cf", () => draw_passenger(brush, face, panel.day.prop)),
-  )
+
+  // Strong feelings get a close-up.
+  (y, scale) = if panel.mood is :smitten | :cross { (228.0, 1.25) } else { (216.0, 1.0) }
+  brush.at(x, y, scale: scale, () => {
+    draw_window(brush, window_light(panel.mood), () => draw_passenger(brush, face, panel.day.prop))
+  })
+}
+
+table window_light(mood: Mood) -> Str {
+  :smitten => "#ffd3dc"
+  :cross => "#cdbfd6"
+  :startled => "#ffffff"
+  :puzzled => "#dcebf2"
+  :calm or :pleased => "#fff3cf"
 }
 
 fn draw_seller(brush: Brush, hers: Mood) {

@@ -24,7 +24,7 @@ test "each panel has her answer to the one before, the words she heard, and the 
   expect tab.texts(css(".blank")) == ["Day 3 will be drawn here."]
 
   // Her cheek is flushed in the first, where her window has also moved on.
-  expect panel_color(tab, 1, 245.0, 211.0) == TestColor { r: 238, g: 149, b: 119, a: 255 }
+  expect panel_color(tab, 1, 251.0, 219.0) == TestColor { r: 238, g: 149, b: 119, a: 255 }
   expect panel_color(tab, 2, 106.0, 208.0) == TestColor { r: 238, g: 189, b: 147, a: 255 }
 }
 
