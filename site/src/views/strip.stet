@@ -1,13 +1,16 @@
 // The comic strip, which gains a panel with each passing.
 import browser
+import icons { Icon }
 import ../art/brush { Brush, prepare }
 import ../art/panel { draw_last_panel, draw_panel, panel_height }
+import ../art/poster { draw_poster }
 import ../game
 import ../rules/comic { Panel, panels }
 import ../story/endings { ending_for }
 import ../story/story { day_count }
 
 pub view Strip() {
+  var has_failed = false
   live drawn = panels(game.diary)
 
   <section id="strip" class="strip" aria-labelledby="strip-title">
@@ -16,7 +19,13 @@ pub view Strip() {
         if game.phase == :ended { "Your strip" } else { "The strip so far" }
       </h2>
       <p>"{@drawn.size} of {day_count} passings. What she never heard is left in the gutter."</p>
+      <button disabled={@drawn.is_empty()} on.click={@has_failed = not await download()}>
+        <Icon name={icons.download}/>"Save as a picture"
+      </button>
     </header>
+    if @has_failed {
+      <p role="alert" class="alert danger">"This browser couldn't make the picture."</p>
+    }
     <div class="panels">
       for panel in @drawn { <Picture key={panel.description()} panel={panel}/> }
       if game.phase == :ended {
@@ -26,6 +35,14 @@ pub view Strip() {
       }
     </div>
   </section>
+}
+
+// Returns whether there was a picture to give.
+fn download() -> Bool {
+  canvas = draw_poster(game.diary, game.phase == :ended) else return false
+  picture = await canvas.blob("image/png") else return false
+  Files.download(File([picture], "as-the-train-goes-by.png", type: "image/png"))
+  true
 }
 
 // A panel is painted once, with enough pixels to be sharp at any size that it's shown.

@@ -1,4 +1,4 @@
-import test_tabs { BrowserTab, TestColor, css }
+import test_tabs { BrowserTab, TestColor, becomes_true, css }
 import ../helpers { open_on_day, open_with, say }
 import ../rules/diary { diary_of, passing }
 
@@ -31,9 +31,22 @@ test "each panel has her answer to the one before, the words she heard, and the 
 test "a passing adds its panel" {
   set_time_limit(120s)
   tab = open_on_day(1)
-  expect tab.count(css(".panels canvas")) == 0
+  expect tab.count(css(".panels canvas")) == 0 and tab.is_disabled("Save as a picture")
   say(tab, ["take a mango"])
   expect tab.name_of(panel(1))
     == "Day 1: A Yellow Hat. You: Take a mango for the road. She looks pleased."
   expect tab.has_text(css(".strip header"), "1 of 30 passings")
+}
+
+test "the strip is saved as one picture, with a cell for the title and each panel" {
+  set_time_limit(120s)
+
+  // There are two cells in one row, and then 32 in eight rows of four.
+  (day, width, height) = each((2, 1314, 795), (31, 2562, 5730))
+  tab = open_on_day(day)
+  tab.click("Save as a picture")
+  expect becomes_true(10s, () => tab.downloads().size == 1)
+  file = tab.downloads()[0]
+  expect file.name == "as-the-train-goes-by.png"
+  expect file.body.be32(16) == u32(width) and file.body.be32(20) == u32(height)
 }
