@@ -40,7 +40,9 @@ fn wrap(brush: Brush, words: [Word], width: F64) -> List<Row> {
   var rows = List<Row>()
   for word in words {
     length = brush.pen.measure_text(word.text).width
-    if edit rows.last() is some(row) and not word.starts_row and row.width + space + length <= width {
+    if edit rows.last() is some(row)
+        and not word.starts_row
+        and row.width + space + length <= width {
       row.words.push(word)
       row.width += space + length
     } else {

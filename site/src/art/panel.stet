@@ -95,10 +95,10 @@ fn draw_carriage(brush: Brush, panel: Panel) {
 }
 
 table window_light(mood: Mood) -> Str {
-  :smitten => "#ffd3dc"
-  :cross => "#cdbfd6"
-  :startled => "#ffffff"
-  :puzzled => "#dcebf2"
+  :smitten          => "#ffd3dc"
+  :cross            => "#cdbfd6"
+  :startled         => "#ffffff"
+  :puzzled          => "#dcebf2"
   :calm or :pleased => "#fff3cf"
 }
 

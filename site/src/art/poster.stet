@@ -26,7 +26,10 @@ pub fn draw_poster(diary: Diary, is_ended: Bool) -> HTMLCanvasElement? {
 
   in_cell(brush, 0, () => draw_title(brush))
   for panel in panels(diary) { in_cell(brush, panel.number, () => draw_panel(brush, panel)) }
-  if is_ended { in_cell(brush, count - 1, () => draw_last_panel(brush, diary.bond(), diary.card(day_count))) }
+  if is_ended {
+    in_cell(brush, count - 1, () => draw_last_panel(brush, diary.bond(), diary.card(day_count)))
+  }
+
   canvas
 }
 

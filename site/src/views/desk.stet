@@ -4,6 +4,7 @@ import ../game
 import ../rules/earshot { Conditions, fastest_whim, slowest_whim }
 import ../rules/reading { Phrase }
 import ../rules/rehearsal { Stop }
+import ../sound
 import ./outcome { Remarks, WhatWasHeard }
 import ./sentence { Consequence, Legend, Prompter, Sentence }
 import ./wording { a_tone, seconds }
@@ -102,6 +103,7 @@ view MainButton() {
   fn press() {
     match game.phase {
       :arranging => {
+        sound.wake()
         game.fold_awnings()
         if game.phase == :passing { Window.scroll_into_view("stage") }
       }

@@ -3,6 +3,7 @@ import icons { Icon }
 import widgets/dialog
 import ../game
 import ../rules/diary { Bond }
+import ../sound
 import ./wording { plain }
 
 pub view Masthead() {
@@ -10,6 +11,15 @@ pub view Masthead() {
     <h1>"As the Train Goes By"</h1>
     <Closeness/>
     <div class="tools">
+      <button
+        class="ghost icon"
+        aria-label="Sound"
+        title="Sound"
+        aria-pressed={not sound.is_muted}
+        on.click={sound.toggle()}
+      >
+        <Icon name={if sound.is_muted { icons.volume_x } else { icons.volume_2 }}/>
+      </button>
       <button
         class="ghost icon"
         aria-label="Start over"
