@@ -38,3 +38,5 @@ h1, h2 { font-family: var(--font-heading); font-weight: 700; letter-spacing: 0; 
 }
 .main-button:active { box-shadow: none; translate: 0 3px; }
 .main-button[aria-disabled="true"] { background: #d9cfc4; color: var(--faded); box-shadow: none; opacity: 1; }
+
+dialog { max-width: min(36rem, 100vw - 24px); border: var(--rule); background: var(--paper); color: var(--ink); }

@@ -1,4 +1,5 @@
-import test_tabs { BrowserTab, TestColor, css, open_tab, wait }
+import test_tabs { BrowserTab, TestColor, css, open_tab, role, wait }
+import ./helpers { choose, open_on_day }
 
 with test_tabs
 
@@ -21,4 +22,30 @@ test "the passenger waits at the signal in her yellow hat" {
   tab = open_tab("/")
   wait(100ms)
   expect stage_color(tab, 160.0, 217.0) == hat_yellow
+}
+
+test "the first morning says what's going on, and the help gives the scores" {
+  tab = open_on_day(1)
+  expect tab.has_text(css(".premise"), "You sell mangoes")
+  tab.click("How to play")
+  expect tab.texts(css("dialog dt")) == ["+1", "+3", "+3", "−2", "−2", "0"]
+  tab.click("Back to the stall")
+  expect tab.count(role(:dialog)) == 0
+}
+
+test "on a phone, the stage and the button are both in view while the train passes" {
+  set_time_limit(120s)
+  tab = open_on_day(16)
+  tab.resize(360, 700)
+  choose(tab, ["you are not doing", "cry if you like", "I do not care", "is it over"])
+  expect not tab.overflows_horizontally(css("html"))
+  tab.click("Fold the awnings")
+  wait(2s)
+  button = tab.bounding_box("Bite your tongue")
+  expect tab.bounding_box(css(".stage canvas")).y >= 0.0 and button.y + button.height <= 700.0
+}
+
+test "random clicking breaks nothing" {
+  set_time_limit(120s)
+  open_on_day(each(1, 30)).run_random_steps(40)
 }

@@ -101,15 +101,16 @@ view MainButton() {
   }
 
   fn press() {
+    if not @is_ready { return }
+    sound.wake()
     match game.phase {
-      :arranging => {
-        sound.wake()
-        game.fold_awnings()
-        if game.phase == :passing { Window.scroll_into_view("stage") }
-      }
-      :passing => game.bite_tongue()
+      :arranging => game.fold_awnings()
+      :passing => return game.bite_tongue()
       :parted | :ended => game.next_morning()
     }
+
+    // On a phone, the stage is likely to be off the top of the screen.
+    Window.scroll_into_view("stage")
   }
 
   <button class="main-button" aria-disabled={not @is_ready} on.click={press()}>

@@ -1,10 +1,12 @@
-.stage { position: relative; margin-bottom: 14px; container-type: inline-size; scroll-margin: 8px; }
+.stage { position: relative; margin-bottom: 14px; scroll-margin: 8px; }
 
 canvas { display: block; width: 100%; aspect-ratio: 1280 / 520; outline: var(--rule); border-radius: 4px; }
 
 .notes { position: absolute; inset: 10px 12px auto; display: flex; align-items: start; gap: 16px; }
 
 .caption { width: 42%; margin-inline-start: auto; padding: 7px 12px 9px; border: 2px solid var(--ink); background: #ffe9a8; box-shadow: 3px 3px 0 #2b213055; }
+.premise { width: 46%; margin: 0; padding: 8px 12px; border: 2px solid var(--ink); background: var(--paper); box-shadow: 3px 3px 0 #2b213055; font-size: 0.92rem; line-height: 1.3; }
+.premise strong { display: block; font: 700 1.1rem/1.25 var(--font-heading); }
 .caption h2 { margin: 0; font-size: 1.1rem; font-weight: 700; }
 .caption p { margin: 0; font-size: 0.92rem; line-height: 1.3; }
 
@@ -20,8 +22,11 @@ canvas { display: block; width: 100%; aspect-ratio: 1280 / 520; outline: var(--r
 }
 
 @media (max-width: 860px) {
-  canvas { aspect-ratio: 760 / 520; }
   .notes { position: static; flex-direction: column; align-items: stretch; gap: 10px; margin-top: 12px; }
-  .caption, .reply { width: auto; max-width: none; margin: 0; }
+  .premise, .caption, .reply { width: auto; max-width: none; margin: 0; }
   .reply p { font-size: 1.1rem; }
+}
+
+@media (max-width: 700px) and (orientation: portrait) {
+  canvas { aspect-ratio: 760 / 520; }
 }

@@ -13,6 +13,12 @@ pub view Market() {
     <canvas role="img" aria-label={description()} on.mount={await animate(element)}></canvas>
     if game.phase is :arranging | :ended {
       <div class="notes" key={game.day_index}>
+        if game.day_index == 0 {
+          <p class="premise">
+            <strong>"You sell mangoes beside the track. "</strong>
+            "For thirty mornings, a passenger will creep past your stall. Whatever you've said by the time her window has gone is all that she hears."
+          </p>
+        }
         if game.diary.card(game.day_index) is some(card) { <Reply card={card}/> }
         <section class="caption" aria-label="Today">
           if game.phase == :ended {

@@ -4,13 +4,17 @@ import widgets/dialog
 import ../game
 import ../rules/diary { Bond }
 import ../sound
+import ./help { Help }
 import ./wording { plain }
 
 pub view Masthead() {
+  var shows_help = false
+
   <header class="masthead">
     <h1>"As the Train Goes By"</h1>
     <Closeness/>
     <div class="tools">
+      <button class="ghost icon" aria-label="How to play" title="How to play" disabled={game.phase == :passing} on.click={@shows_help = true}><Icon name={icons.circle_help}/></button>
       <button
         class="ghost icon"
         aria-label="Sound"
@@ -31,6 +35,7 @@ pub view Masthead() {
       </button>
     </div>
   </header>
+  if @shows_help { <Help on.close={@shows_help = false}/> }
   <dialog.ConfirmDialog/>
 }
 

@@ -1,6 +1,6 @@
 .lines { gap: 6px; }
 .lines :global(li) { max-width: 100%; padding: 2px 6px 0 0; gap: 0; border-radius: 10px; }
-.prompt { max-width: 32rem; margin: auto; text-align: center; color: var(--faded); font-size: 1rem; }
+.prompt { margin: auto; text-align: center; color: var(--faded); font-size: 1rem; }
 .prompt strong { display: block; color: var(--ink); }
 
 .words { display: flex; flex-wrap: wrap; align-items: start; }

@@ -1,4 +1,4 @@
-.strip { margin-top: 36px; padding: 16px 20px 8px; border: var(--rule); border-radius: 4px; background: var(--paper); }
+.strip { margin-top: 20px; padding: 16px 20px 8px; border: var(--rule); border-radius: 4px; background: var(--paper); }
 
 header { display: flex; flex-wrap: wrap; align-items: baseline; gap: 6px 16px; margin-bottom: 14px; }
 h2 { margin: 0; font-size: 1.4rem; font-style: italic; }
