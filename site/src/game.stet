@@ -22,6 +22,9 @@ var run_day = 0
 pub live day_index = if @run is none { @diary.passings.size } else { @run_day }
 pub live day = days[min(@day_index, day_count - 1)]
 
+// What she has made of today's words so far.
+pub live reading = @day.phrases.read(@run?.heard_so_far() else [])
+
 pub type Phase = arranging | passing | parted | ended
 
 pub live phase: Phase = match @run {

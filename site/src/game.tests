@@ -12,11 +12,13 @@ test "a compliment and then a confession are heard, scored, and answered the nex
     == ["“Your hat is ridiculous in the best way, I have been staring since the signal.”"]
   expect tab.texts(css(".remarks strong, .total")) == ["+6", "+3", "+3"]
   expect tab.count(css(".unheard")) == 0
+  expect tab.has_text(css("main > [role=status]"), "She heard: Your hat is ridiculous in the best")
 
   tab.click("Next morning")
   wait(2s)
   expect tab.texts(css(".caption h2")) == ["Day 2: The Book"]
   expect tab.texts(css(".reply p")) == ["I know. You gave a man his change twice."]
+  expect tab.has_text(css("main > [role=status]"), "Day 2. I know. You gave a man")
   expect tab.count(css(".prompt")) == 1
 }
 

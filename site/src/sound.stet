@@ -63,8 +63,7 @@ table tune(mood: Mood) -> List<F64> {
 task parting {
   run while @has_passed
 
-  heard = game.run?.heard_so_far() else return
-  for at, pitch in tune(mood_of(game.day.phrases.read(heard))) {
+  for at, pitch in tune(mood_of(game.reading)) {
     play(:sine, pitch, 0.5, 0.12, delay: 0.14 * F64(at))
   }
 }
