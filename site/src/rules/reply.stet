@@ -17,12 +17,15 @@ const puzzlements: List<Text> = [
   "“#…” I have thought of eleven endings. Two are rude.",
   "I got as far as “#”, and then it was all durians.",
   "“#…” and then a wall. Do go on.",
+  "“#…” The monk says that it's complete as it is.",
+  "“#…” I leaned out for the rest, and got a face full of awning.",
+  "I have put “#” in my diary, and left the page blank after it.",
 ]
 
 const rebuffs: List<Text> = [
   "“#.” Just like that? You might have said something nice first.",
   "“#”, with no warning. I swallowed a cough drop whole.",
-  "One doesn't open with “#”. Try a kind word, and work up to it.",
+  "“#”, and not one compliment first? One works up to these things.",
 ]
 
 // She answers the whole remark that moved her most, and adds a line about any unfinished one.

@@ -10,7 +10,8 @@ test "an unfinished remark gets a postscript, or the whole card if it's all that
   expect reply_to(hear("are you well you smell"))
     == Card { message: "Quite well.", postscript: "So do your mangoes." }
   expect reply_to(hear("you smell")) == Card { message: "So do your mangoes." }
-  expect reply_to(hear("I lov")) == Card { message: "“I lov” WHAT? I didn't sleep." }
+  expect reply_to(hear("I love"))
+    == Card { message: "“I love…” I leaned out for the rest, and got a face full of awning." }
   expect reply_to(hear("")) == Card { message: silence }
 }
 

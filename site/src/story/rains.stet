@@ -120,7 +120,7 @@ pub const days: List<Day> = [
       clauses: [
         phrase(
           :compliment,
-          "you are not doing enough sitting down to be this brave",
+          "you are not doing enough boasting for someone so brave",
           "I didn't feel brave. I've been trying it on since, and it nearly fits.",
         ),
         phrase(
