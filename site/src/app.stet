@@ -8,7 +8,8 @@ import ./views/strip { Strip }
 
 // What a screen reader says as the day goes on, since the focus stays on one button throughout.
 live news: Text = match game.phase {
-  :arranging | :ended => "Day {game.day_index + 1}. {game.diary.card(game.day_index)?.text() else ""}"
+  :arranging | :ended =>
+    "Day {game.day_index + 1}. {game.diary.card(game.day_index)?.text() else ""}"
   :passing => "The train is passing."
   :parted => "She heard: {game.reading.sentence()}"
 }

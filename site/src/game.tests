@@ -1,5 +1,6 @@
 import test_tabs { css, open_tab, wait }
 import ./helpers { choose, open_on_day, say, wait_for_parting }
+import ./story/story { days }
 
 with test_tabs
 
@@ -134,4 +135,20 @@ test "a saved diary that can't be read gives a fresh start" {
   tab.store(:local, "diary", `{"passings": 7}`)
   tab.reload()
   expect tab.texts(css(".caption h2")) == ["Day 1: A Yellow Hat"]
+}
+
+test "granting her wish on each of the thirty days makes you friends" {
+  set_time_limit(10m)
+  tab = open_on_day(1)
+  tab.resize(480, 900)
+  tab.set_frame_rate(4)
+  for day in days {
+    wish = day.phrases.clauses.filter(clause => clause.tone == day.phrases.wish)[0]
+    say(tab, [wish.text()])
+    tab.click("Next morning")
+    wait(1500ms)
+    expect tab.texts(css(".reply p")) == [wish.reply]
+  }
+
+  expect tab.texts(css(".score, .caption h2")) == ["Closeness 90", "Day 31: To Be Continued"]
 }

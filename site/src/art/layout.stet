@@ -10,4 +10,4 @@ pub const rail_y = 430.0
 pub const waiting_x = 165.0
 pub const window_y = 268.0
 
-pub const units_per_centimetre = 1.35
+pub const units_per_centimeter = 1.35

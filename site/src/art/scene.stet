@@ -6,7 +6,7 @@ import ../rules/reply { Mood, mood_of }
 import ../rules/run { Run, lead_in }
 import ../story/day { Day }
 import ./brush { faint, ink }
-import ./layout { stage_width, stall_x, units_per_centimetre, waiting_x }
+import ./layout { stage_width, stall_x, units_per_centimeter, waiting_x }
 import ./lettering { Word }
 import ./people { Face, echo_of }
 
@@ -25,7 +25,7 @@ pub data Scene {
   ending: Bond? = none,
 }
 
-pub fn reach_of(day: Day) -> F64 { F64(day.conditions.din.reach) * units_per_centimetre }
+pub fn reach_of(day: Day) -> F64 { F64(day.conditions.din.reach) * units_per_centimeter }
 
 // She still wears the face that yesterday gave her.
 pub fn waiting_scene(day: Day, mood: Mood, time: F64) -> Scene {

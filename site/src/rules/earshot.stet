@@ -1,7 +1,7 @@
 // How long the window stays within earshot, and what the player can foresee of that.
 import ./speech { Passing, Span }
 
-// A speed is in centimetres a second.
+// A speed is in centimeters a second.
 pub table Pace | speed: Int | label: Str {
   crawling     | 70         | "Crawling"
   ambling      | 85         | "Ambling"
@@ -9,7 +9,7 @@ pub table Pace | speed: Int | label: Str {
   late         | 125        | "Running late"
 }
 
-// A voice carries `reach` centimetres along the track, each way.
+// A voice carries `reach` centimeters along the track, each way.
 pub table Din | reach: Int | label: Str {
   hushed      | 290        | "Hushed"
   chatty      | 250        | "Chatty"

@@ -1,4 +1,4 @@
-// Five metres at 85 centimetres a second.
+// Five meters at 85 centimeters a second.
 expect Conditions { pace: :ambling, din: :chatty }.earshot(100) == 5882
 
 test "a faster train or a louder market leaves less time" (whim: Whim) {

@@ -38,7 +38,16 @@ pub fn Run.bite(edit self) {
   if @can_bite() { @bitten_at = @now }
 }
 
-pub fn Run.passing(self) -> Passing { @conditions.deliver(@words, @whim, @bitten_at) }
+pub fn Run.passing(self) -> Passing {
+  // She receives exactly the words that were spoken within earshot, in order.
+  claim result.heard + result.unheard == @words
+  claim every i, span in @conditions.schedule(@words) {
+    (i < result.heard.size)
+      == (span.to <= @earshot() and (@bitten_at is none or span.from < (@bitten_at else 0)))
+  }
+
+  @conditions.deliver(@words, @whim, @bitten_at)
+}
 
 pub fn Run.heard_so_far(self) -> List<Text> {
   // What the page shows her hearing is what goes in the diary.

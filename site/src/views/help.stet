@@ -4,12 +4,12 @@ import ../rules/reading { Effect }
 import ./wording { signed }
 
 table explanation(effect: Effect) -> Str {
-  :welcome => "a compliment, question, joke or offer"
+  :welcome    => "a compliment, question, joke or offer"
   :wished_for => "the first one of the kind that she's hoping for"
-  :cushioned => "a confession, after a compliment that day"
-  :blunt => "a confession, with no compliment before it"
-  :hurtful => "a slight, which is usually half of something nice"
-  :baffling => "a puzzle (?) or a mix-up (?!)"
+  :cushioned  => "a confession, after a compliment that day"
+  :blunt      => "a confession, with no compliment before it"
+  :hurtful    => "a slight, which is usually half of something nice"
+  :baffling   => "a puzzle (?) or a mix-up (?!)"
 }
 
 pub view Help(on.close) {
@@ -17,17 +17,30 @@ pub view Help(on.close) {
     <div class="stack">
       <h2 id="help-title">"How to play"</h2>
       <ol>
-        <li><strong>"Arrange a sentence. "</strong>"Choose clauses, and drag them into order. A fast train or a loud market leaves less time, and you have to wait out any vendor who shouts."</li>
-        <li><strong>"Fold the awnings. "</strong>"You start talking when her window comes within earshot. The driver may be faster or slower than usual, so watch the yellow bar."</li>
-        <li><strong>"Bite your tongue "</strong>"if the next clause won't fit. You'll finish the word that you're on."</li>
+        <li>
+          <strong>"Arrange a sentence. "</strong>
+          "Choose clauses, and drag them into order. A fast train or a loud market leaves less time, and you have to wait out any vendor who shouts."
+        </li>
+        <li>
+          <strong>"Fold the awnings. "</strong>
+          "You start talking when her window comes within earshot. The driver may be faster or slower than usual, so watch the yellow bar."
+        </li>
+        <li>
+          <strong>"Bite your tongue "</strong>
+          "if the next clause won't fit. You'll finish the word that you're on."
+        </li>
       </ol>
-      <p>"She answers tomorrow, and knows only the words that she heard. Each remark brings you closer, or doesn't:"</p>
+      <p>
+        "She answers tomorrow, and knows only the words that she heard. Each remark brings you closer, or doesn't:"
+      </p>
       <dl>
         for effect in Effect.all {
           <div><dt>{signed(effect.warmth)}</dt><dd>{explanation(effect)}</dd></div>
         }
       </dl>
-      <p>"How close you are after thirty passings decides what happens on the thirty-first morning."</p>
+      <p>
+        "How close you are after thirty passings decides what happens on the thirty-first morning."
+      </p>
       <button class="main-button" on.click={on.close()}>"Back to the stall"</button>
     </div>
   </dialog.Dialog>

@@ -14,7 +14,15 @@ pub view Masthead() {
     <h1>"As the Train Goes By"</h1>
     <Closeness/>
     <div class="tools">
-      <button class="ghost icon" aria-label="How to play" title="How to play" disabled={game.phase == :passing} on.click={@shows_help = true}><Icon name={icons.circle_help}/></button>
+      <button
+        class="ghost icon"
+        aria-label="How to play"
+        title="How to play"
+        disabled={game.phase == :passing}
+        on.click={@shows_help = true}
+      >
+        <Icon name={icons.circle_help}/>
+      </button>
       <button
         class="ghost icon"
         aria-label="Sound"

@@ -7,7 +7,11 @@ pub view WhatWasHeard() {
   <div class="outcome">
     <p>"In {seconds(game.run?.earshot() else 0)} seconds, she heard"</p>
     <p class="heard">
-      if game.reading.remarks.is_empty() { "nothing at all." } else { "“{game.reading.sentence()}”" }
+      if game.reading.remarks.is_empty() {
+        "nothing at all."
+      } else {
+        "“{game.reading.sentence()}”"
+      }
     </p>
     if game.run?.passing() is some(passing) and not passing.unheard.is_empty() {
       <p class="unheard">"She'll never know about “{remainder(game.day, passing)}”."</p>
