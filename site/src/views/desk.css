@@ -1,4 +1,4 @@
-.desk { display: grid; grid-template-columns: 27rem minmax(0, 1fr); gap: 20px; }
+.desk { display: grid; grid-template-columns: min(27rem, 38%) minmax(0, 1fr); gap: 20px; }
 
 h2 { display: flex; align-items: baseline; justify-content: space-between; gap: 8px; margin: 0; font-size: 1.15rem; }
 .wish { font: 600 0.85rem var(--font-sans); letter-spacing: 0; color: var(--rust); }
@@ -37,14 +37,23 @@ h2 { display: flex; align-items: baseline; justify-content: space-between; gap: 
 
 .sentence { display: grid; flex: 1; align-content: center; min-height: 8.5rem; padding: 8px 12px; border: 2px solid var(--ink); border-radius: 22px; background: #fff; }
 
-footer { display: flex; align-items: center; justify-content: space-between; gap: 16px; min-height: 46px; }
-/* However short the screen is, the tongue has to be within reach. */
-.passing footer { position: sticky; bottom: 0; padding-bottom: 6px; margin-bottom: -6px; background: var(--newsprint); }
+/* However short the screen is, the button stays within reach. */
+footer {
+  position: sticky;
+  bottom: 0;
+  display: flex;
+  align-items: center;
+  justify-content: space-between;
+  gap: 16px;
+  padding-block: 3px 7px;
+  background: var(--newsprint);
+}
 footer :global(p) { margin: 0; font-size: 0.85rem; }
 
 @media (max-width: 860px) {
   /* The stage, the words and the button have to be on the screen together. */
   .passing .hand, .passing .outlook { display: none; }
+  .arranging footer { position: static; }
   .parted .draft { order: -1; }
   .desk { grid-template-columns: minmax(0, 1fr); gap: 14px; }
   footer { flex-direction: column; align-items: stretch; gap: 10px; }
