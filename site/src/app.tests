@@ -17,6 +17,7 @@ fn stage_color(tab: BrowserTab, x: F64, y: F64) -> TestColor {
 }
 
 const hat_yellow = TestColor { r: 255, g: 216, b: 61, a: 255 }
+const livery = TestColor { r: 200, g: 64, b: 47, a: 255 }
 
 test "the passenger waits at the signal in her yellow hat" {
   tab = open_tab("/")
@@ -48,4 +49,21 @@ test "on a phone, the stage and the button are both in view while the train pass
 test "random clicking breaks nothing" {
   set_time_limit(120s)
   open_on_day(each(1, 30)).run_random_steps(40)
+}
+
+test "the awnings fold, her window goes by the stall, and the awnings come back" {
+  set_time_limit(120s)
+  tab = open_on_day(1)
+  choose(tab, ["take a mango"])
+  wait(200ms)
+  awning = stage_color(tab, 1200.0, 240.0)
+  tab.click("Fold the awnings")
+  wait(2s)
+  expect stage_color(tab, 1200.0, 240.0) != awning and stage_color(tab, 850.0, 390.0) != livery
+
+  // At any speed of the driver's, the cab has passed this point by now and the tail hasn't.
+  wait(4500ms)
+  expect stage_color(tab, 850.0, 390.0) == livery
+  wait(10s)
+  expect stage_color(tab, 1200.0, 240.0) == awning and stage_color(tab, 850.0, 390.0) != livery
 }

@@ -1,5 +1,6 @@
 import test_tabs { css, open_tab, wait }
-import ./helpers { choose, open_on_day, say, wait_for_parting }
+import ./helpers { choose, open_on_day, open_with, say, wait_for_parting }
+import ./rules/diary { diary_of, passing }
 import ./story/story { days }
 
 with test_tabs
@@ -151,4 +152,33 @@ test "granting her wish on each of the thirty days makes you friends" {
   }
 
   expect tab.texts(css(".score, .caption h2")) == ["Closeness 90", "Day 31: To Be Continued"]
+}
+
+test "the next morning is the same whatever went unheard" {
+  unheard = each("", "of all", "in the best way take a mango for the road")
+  tab = open_with(diary_of([passing("your hat is ridiculous", unheard: unheard)]))
+  wait(2s)
+  expect tab.texts(css(".score, .reply p"))
+    == ["Closeness −2", "It was my mother's hat. She also had views on fruit sellers."]
+  expect tab.name_of(css(".stage canvas")).ends_with("The passenger looks cross.")
+}
+
+test "starting over in another tab stops the train in this one" {
+  set_time_limit(120s)
+  tab = open_on_day(12)
+  choose(tab, ["come back"])
+  tab.click("Fold the awnings")
+  wait(3s)
+  tab.store(:local, "diary", `{"passings": []}`)
+  wait(7s)
+  expect tab.texts(css(".caption h2")) == ["Day 1: A Yellow Hat"]
+  expect tab.count(css(".prompt")) == 1 and tab.count(css(".panels canvas")) == 0
+}
+
+test "a saved diary with too many days gives a fresh start" {
+  tab = open_on_day(2)
+  entries = List.filled(31, Text(`{"heard": ["I"], "unheard": []}`)).join(",")
+  tab.store(:local, "diary", "\{\"passings\": [{entries}]}")
+  tab.reload()
+  expect tab.texts(css(".caption h2")) == ["Day 1: A Yellow Hat"]
 }
