@@ -1,6 +1,7 @@
 // The title, how the friendship stands, and the controls that are always at hand.
 import icons { Icon }
 import widgets/dialog
+import widgets/tooltips
 import ../game
 import ../rules/diary { Bond }
 import ../sound
@@ -17,7 +18,7 @@ pub view Masthead() {
       <button
         class="ghost icon"
         aria-label="How to play"
-        title="How to play"
+        data-tip="How to play"
         disabled={game.phase == :passing}
         on.click={@shows_help = true}
       >
@@ -26,7 +27,7 @@ pub view Masthead() {
       <button
         class="ghost icon"
         aria-label="Sound"
-        title="Sound"
+        data-tip="Sound"
         aria-pressed={not sound.is_muted}
         on.click={sound.toggle()}
       >
@@ -35,7 +36,7 @@ pub view Masthead() {
       <button
         class="ghost icon"
         aria-label="Start over"
-        title="Start over"
+        data-tip="Start over"
         disabled={game.diary.passings.is_empty() or game.phase == :passing}
         on.click={await ask_to_start_over()}
       >
@@ -45,6 +46,7 @@ pub view Masthead() {
   </header>
   if @shows_help { <Help on.close={@shows_help = false}/> }
   <dialog.ConfirmDialog/>
+  <tooltips.Tooltips/>
 }
 
 fn ask_to_start_over() {
@@ -73,11 +75,11 @@ view Closeness() {
           class="station"
           class.reached={bond.least <= @closeness}
           style.left="{bond.least}%"
-          title="{bond.label}: {bond.least}"
+          data-tip="{bond.label}: {bond.least}"
         ></span>
       }
     </span>
-    <span class="score" title="Closeness">
+    <span class="score" data-tip="Closeness">
       <Icon name={icons.heart}/><span class="sr-only">"Closeness "</span>{plain(@closeness)}
     </span>
   </div>
