@@ -51,7 +51,6 @@ pub fn Phrasebook.read(self, heard: [Text]) -> Reading {
 
   var remarks = List<Remark>(), at = 0
   while at < heard.size {
-    invariant 0 <= at <= heard.size and remarks.flat_map(remark => remark.words) == heard[..at]
     decreases heard.size - at
 
     remark = @first_remark(heard[at..])

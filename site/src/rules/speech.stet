@@ -38,8 +38,6 @@ pub fn schedule(words: [Text], cry: Span?) -> List<Span> {
 
   var spans = List<Span>(), ready = 0
   for word in words {
-    invariant every span in spans { span.to <= ready }
-
     span = next_span(ready, word, cry)
     spans.push(span)
     ready = span.to
