@@ -1,5 +1,6 @@
-import test_tabs { BrowserTab, TestColor, css, open_tab, role, wait }
-import ./helpers { choose, open_on_day }
+import test_tabs { BoundingBox, BrowserTab, TestColor, css, open_tab, role, wait }
+import ./helpers { choose, open_on_day, wait_for_parting }
+import ./story/story { days }
 
 with test_tabs
 
@@ -34,16 +35,34 @@ test "the first morning says what's going on, and the help gives the scores" {
   expect tab.count(role(:dialog)) == 0
 }
 
-test "on a phone, the stage and the button are both in view while the train passes" {
-  set_time_limit(120s)
-  tab = open_on_day(16)
-  tab.resize(360, 700)
-  choose(tab, ["you are not doing", "cry if you like", "I do not care", "is it over"])
+fn is_on_screen(box: BoundingBox, width: Int, height: Int) -> Bool {
+  (right, bottom) = (box.x + box.width, box.y + box.height)
+  box.x >= 0.0 and box.y >= 0.0 and right <= F64(width) and bottom <= F64(height)
+}
+
+// Day 16 has the most to say, and day 18 has a cry among its words.
+test "on a phone held either way, the stage, the words and the button are in view together" {
+  set_time_limit(5m)
+  (day, width, height) =
+    each((16, 360, 700), (18, 844, 390), (16, 844, 390), (16, 932, 430), (18, 667, 375))
+  tab = open_on_day(day)
+  tab.resize(width, height)
+  choose(tab, days[day - 1].phrases.clauses.map(clause => clause.text()))
   expect not tab.overflows_horizontally(css("html"))
   tab.click("Fold the awnings")
   wait(2s)
+  expect not tab.overflows_horizontally(css("html"))
   button = tab.bounding_box("Bite your tongue")
-  expect tab.bounding_box(css(".stage canvas")).y >= 0.0 and button.y + button.height <= 700.0
+  expect is_on_screen(button, width, height)
+  for box in tab.bounding_boxes(css(".stage canvas, .word")) {
+    expect is_on_screen(box, width, height) and not box.overlaps(button)
+  }
+
+  tab.set_frame_rate(4)
+  wait_for_parting(tab)
+  for box in tab.bounding_boxes(css(".heard, .main-button")) {
+    expect is_on_screen(box, width, height)
+  }
 }
 
 test "random clicking breaks nothing" {

@@ -50,11 +50,21 @@ footer {
 }
 footer :global(p) { margin: 0; font-size: 0.85rem; }
 
-@media (max-width: 860px) {
+@media (max-width: 860px), (max-height: 500px) {
   /* The stage, the words and the button have to be on the screen together. */
   .passing .hand, .passing .outlook { display: none; }
   .arranging footer { position: static; }
   .parted .draft { order: -1; }
   .desk { grid-template-columns: minmax(0, 1fr); gap: 14px; }
   footer { flex-direction: column; align-items: stretch; gap: 10px; }
+}
+
+/* A phone that's held sideways has no room under the words, so the button goes beside them. */
+@media (max-height: 500px) and (orientation: landscape) {
+  .parted .outlook { display: none; }
+  :is(.passing, .parted) .draft { flex-direction: row; align-items: start; gap: 10px; }
+  :is(.passing, .parted) .sentence { min-height: 0; padding: 4px 8px; border-radius: 12px; }
+  :is(.passing, .parted) footer { position: static; padding: 0; }
+  :is(.passing, .parted) footer :global(p) { display: none; }
+  :is(.passing, .parted) .main-button { width: 7rem; min-width: 0; height: 4.5rem; white-space: normal; line-height: 1.2; }
 }

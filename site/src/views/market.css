@@ -21,7 +21,7 @@ canvas { display: block; width: 100%; aspect-ratio: 1280 / 520; outline: var(--r
   .reply { animation: none; }
 }
 
-@media (max-width: 860px) {
+@media (max-width: 860px), (max-height: 500px) {
   .notes { position: static; flex-direction: column; align-items: stretch; gap: 10px; margin-top: 12px; }
   .premise, .caption, .reply { width: auto; max-width: none; margin: 0; }
   .reply p { font-size: 1.1rem; }
@@ -29,4 +29,10 @@ canvas { display: block; width: 100%; aspect-ratio: 1280 / 520; outline: var(--r
 
 @media (max-width: 700px) and (orientation: portrait) {
   canvas { aspect-ratio: 760 / 520; }
+}
+
+/* On a phone that's held sideways, the stage leaves room for three rows of words. */
+@media (max-height: 500px) and (orientation: landscape) {
+  .stage { margin-bottom: 8px; }
+  canvas { width: min(100%, max(100dvh - 145px, 120px) * 1280 / 520); margin-inline: auto; }
 }
