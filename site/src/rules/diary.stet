@@ -31,10 +31,19 @@ pub fn Diary.reading(self, day: Int) -> Reading {
   days[day].phrases.read(@passings[day].heard)
 }
 
-pub fn Diary.mood(self, day: Int) -> Mood { mood_of(@reading(day)) }
+pub fn Diary.mood(self, day: Int) -> Mood {
+  require 0 <= day < @passings.size
+  claim never panics
+  claim terminates
+  claim result == mood_of(days[day].phrases.read(@passings[day].heard))
+
+  mood_of(@reading(day))
+}
 
 // The card that she holds up on a morning answers the morning before, so the first day has none.
 pub fn Diary.card(self, day: Int) -> Card? {
+  claim never panics
+  claim terminates
   claim if 1 <= day <= @passings.size {
     result == reply_to(days[day - 1].phrases.read(@passings[day - 1].heard))
   } else {
@@ -44,9 +53,17 @@ pub fn Diary.card(self, day: Int) -> Card? {
   if 1 <= day <= @passings.size { reply_to(@reading(day - 1)) } else { none }
 }
 
-pub fn Diary.closeness(self) -> Int { total_warmth(@passings.map(passing => passing.heard)) }
+pub fn Diary.closeness(self) -> Int {
+  claim never panics
+  claim terminates
+  claim result == range_list(0, @passings.size).sum(day => @reading(day).warmth())
+
+  total_warmth(@passings.map(passing => passing.heard))
+}
 
 fn total_warmth(heard: [List<Text>]) -> Int {
+  claim result == range_list(0, heard.size).sum(day => days[day].phrases.read(heard[day]).warmth())
+
   var total = 0
   for day, words in heard { total += days[day].phrases.read(words).warmth() }
   total
@@ -76,7 +93,19 @@ pub table Bond | least: Int | label: Str {
   dear         | 100        | "Worth missing a stop for"
 }
 
-pub fn Diary.bond(self) -> Bond { bond_at(@closeness()) }
+pub fn Diary.bond(self) -> Bond {
+  // Every diary has an ending, and they change at 25, 60 and 100.
+  claim never panics
+  claim terminates
+  claim match result {
+    :strangers => @closeness() < 25
+    :nodding => 25 <= @closeness() < 60
+    :friends => 60 <= @closeness() < 100
+    :dear => 100 <= @closeness()
+  }
+
+  bond_at(@closeness())
+}
 
 fn bond_at(closeness: Int) -> Bond {
   Bond.all.last_where(bond => bond.least <= closeness) else :strangers

@@ -93,6 +93,7 @@ pub table Effect | warmth: Int {
 
 pub fn Reading.effect(self, at: Int) -> Effect {
   require 0 <= at < @remarks.size
+  claim result.warmth == worth(self, at)
 
   // A confession warms her if she has already heard a compliment, and otherwise it chills her.
   claim if @remarks[at].tone == :confession {
@@ -120,10 +121,45 @@ pub fn Reading.effect(self, at: Int) -> Effect {
 
 pub fn Reading.effects(self) -> List<Effect> { List.filled_by(@remarks.size, at => @effect(at)) }
 
-pub fn Reading.warmth(self) -> Int { @effects().sum(effect => effect.warmth) }
+pub fn Reading.warmth(self) -> Int {
+  // Every reading has a worth, which is that of its remarks added up.
+  claim never panics
+  claim terminates
+  claim result == range_list(0, @remarks.size).sum(at => worth(self, at))
+  claim -2 * @remarks.size <= result <= 3 * @remarks.size
+
+  @effects().sum(effect => effect.warmth)
+}
+
+// What a remark is worth, in README.md's words and numbers.
+pub spec fn worth(reading: Reading, at: Int) -> Int {
+  require 0 <= at < reading.remarks.size
+
+  tone = reading.remarks[at].tone
+  match tone {
+    :puzzle | :mix_up => 0
+    :slight => -2
+    :confession => if has_heard(reading, :compliment, at) { 3 } else { -2 }
+    :compliment | :question | :joke | :offer => if tone == reading.wish
+        and not has_heard(reading, tone, at) {
+      3
+    } else {
+      1
+    }
+  }
+}
+
+// Whether one of the first `count` remarks has this tone.
+pub spec fn has_heard(reading: Reading, tone: Tone, count: Int) -> Bool {
+  require count <= reading.remarks.size
+
+  any i in 0..count { reading.remarks[i].tone == tone }
+}
 
 // The words as they'd be written down, with a capital letter, and a comma between remarks.
 pub fn Reading.punctuated(self) -> List<Text> {
+  claim result.size == @remarks.flat_map(remark => remark.words).size
+
   var written = List<Text>()
   for remark in @remarks {
     if edit written.last() is some(word) { word.add(",") }
@@ -136,6 +172,9 @@ pub fn Reading.punctuated(self) -> List<Text> {
 
 // A sentence that was cut off ends in a dash.
 pub fn Reading.sentence(self) -> Text {
+  claim never panics
+  claim terminates
+
   last = @remarks.last() else return "…"
   ending = if not last.is_whole { "—" } else if last.tone == :question { "?" } else { "." }
   @punctuated().join(" ") + ending

@@ -30,6 +30,10 @@ const rebuffs: List<Text> = [
 
 // She answers the whole remark that moved her most, and adds a line about any unfinished one.
 pub fn reply_to(reading: Reading) -> Card {
+  // Every reading has a card.
+  claim never panics
+  claim terminates
+
   last = reading.remarks.last() else return Card { message: silence }
   last_at = reading.remarks.size - 1
   weightiest = weightiest_whole_remark(reading)
@@ -59,6 +63,10 @@ fn quote(remark: Remark, lines: [Text]) -> Text {
 pub type Mood = calm | pleased | smitten | puzzled | startled | cross
 
 pub fn mood_of(reading: Reading) -> Mood {
+  // Every reading has a face.
+  claim never panics
+  claim terminates
+
   effects = reading.effects()
   if effects.has(:hurtful) { return :cross }
   if effects.has(:blunt) { return :startled }
