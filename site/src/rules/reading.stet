@@ -49,6 +49,13 @@ pub fn Phrasebook.read(self, heard: [Text]) -> Reading {
     }
   }
 
+  // Words are only taken to be unfinished if they don't begin with a whole clause.
+  claim every remark in result.remarks {
+    remark.is_whole or every clause in @clauses { not opens(clause.words, remark.words) }
+  }
+
+  claim every remark in result.remarks { remark.words.size > 0 }
+
   var remarks = List<Remark>(), at = 0
   while at < heard.size {
     decreases heard.size - at
@@ -63,6 +70,66 @@ pub fn Phrasebook.read(self, heard: [Text]) -> Reading {
 
 spec fn is_taken_as(remark: Remark, phrase: Phrase) -> Bool {
   remark.words == phrase.words and remark.tone == phrase.tone and remark.reply == phrase.reply
+}
+
+spec fn opens(start: [Text], words: [Text]) -> Bool {
+  start.size <= words.size and every i, word in start { words[i] == word }
+}
+
+// No clause is the start of another.
+pub spec fn Phrasebook.is_unambiguous(self) -> Bool {
+  every one in @clauses {
+    every other in @clauses {
+      if opens(one.words, other.words) { one == other }
+    }
+  }
+}
+
+// Whichever clauses the player has finished, and whatever she hears after them, she takes each of
+// them as it was meant.
+pub proof fn finished_clauses_are_recognized(book: Phrasebook, finished: [Phrase], heard: [Text]) {
+  require book.is_unambiguous()
+  require every clause in finished { book.clauses.has(clause) }
+  require opens(finished.flat_map(clause => clause.words), heard)
+  claim are_recognized(finished, book.read(heard).remarks)
+
+  remarks_line_up(book, finished, book.read(heard).remarks)
+}
+
+spec fn are_recognized(finished: [Phrase], remarks: [Remark]) -> Bool {
+  finished.size <= remarks.size
+    and every i, clause in finished { remarks[i].is_whole and is_taken_as(remarks[i], clause) }
+}
+
+// The first remark and the first clause open the same words, so one is the start of the other, and
+// they're the same. The rest follow in turn.
+proof fn remarks_line_up(book: Phrasebook, finished: [Phrase], remarks: [Remark]) {
+  require book.is_unambiguous()
+  require every clause in finished { book.clauses.has(clause) }
+  require opens(finished.flat_map(clause => clause.words), remarks.flat_map(remark => remark.words))
+  require every i, remark in remarks {
+    if remark.is_whole {
+      any clause in book.clauses { is_taken_as(remark, clause) }
+    } else {
+      i == remarks.size - 1
+        and every clause in book.clauses { not opens(clause.words, remark.words) }
+    }
+  }
+
+  claim are_recognized(finished, remarks)
+
+  if finished.size > 0 {
+    meant = finished.flat_map(clause => clause.words)
+    heard = remarks.flat_map(remark => remark.words)
+    prove meant == finished[0].words + finished[1..].flat_map(clause => clause.words)
+    prove remarks.size > 0
+    prove heard == remarks[0].words + remarks[1..].flat_map(remark => remark.words)
+    prove opens(finished[0].words, heard) and opens(remarks[0].words, heard)
+    prove remarks[0].is_whole
+    prove opens(finished[0].words, remarks[0].words) or opens(remarks[0].words, finished[0].words)
+    prove is_taken_as(remarks[0], finished[0])
+    remarks_line_up(book, finished[1..], remarks[1..])
+  }
 }
 
 fn Phrasebook.first_remark(self, rest: [Text]) -> Remark {

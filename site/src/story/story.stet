@@ -11,3 +11,6 @@ pub const days: List<Day> =
 
 pub const day_count = 30
 expect days.size == day_count
+
+// She can tell each day's clauses apart, so `finished_clauses_are_recognized` holds of the story.
+claim every day in days { day.phrases.is_unambiguous() }
