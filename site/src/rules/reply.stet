@@ -1,6 +1,6 @@
 // The card that the passenger writes overnight, and the face that she makes. Both are worked out
 // from a reading and nothing else.
-import ./reading { Reading, Remark, capitalized }
+import ./reading { Reading, Remark, capitalized, has_heard, worth }
 
 pub data Card { message: Text, postscript: Text? = none }
 
@@ -33,6 +33,25 @@ pub fn reply_to(reading: Reading) -> Card {
   // Every reading has a card.
   claim never panics
   claim terminates
+  claim if reading.remarks.is_empty() { result == Card { message: silence } }
+
+  // The finished remarks come first, since `Phrasebook.read` leaves only the last one unfinished.
+  spec finished = reading.remarks.count(remark => remark.is_whole)
+  claim if finished > 0 {
+    any at in 0..finished {
+      moved_her_most(reading, finished, at) and result.message == answer(reading, at)
+    }
+  }
+
+  // An unfinished remark gets the postscript, or the whole card if it's all that she heard.
+  claim if reading.remarks.last() is some(last) {
+    about_last = answer(reading, reading.remarks.size - 1)
+    if finished == 0 {
+      result == Card { message: about_last }
+    } else {
+      result.postscript == if last.is_whole { none } else { some(about_last) }
+    }
+  }
 
   last = reading.remarks.last() else return Card { message: silence }
   last_at = reading.remarks.size - 1
@@ -42,6 +61,16 @@ pub fn reply_to(reading: Reading) -> Card {
   Card { message: answer(reading, weightiest), postscript }
 }
 
+// Of the first `count` remarks, none is worth more either way, and no later one is worth as much.
+spec fn moved_her_most(reading: Reading, count: Int, at: Int) -> Bool {
+  require 0 <= at < count <= reading.remarks.size
+
+  weight = worth(reading, at).abs()
+  every other in 0..count {
+    worth(reading, other).abs() < weight or (worth(reading, other).abs() == weight and other <= at)
+  }
+}
+
 // Of two that weigh the same, she remembers the later.
 fn weightiest_whole_remark(reading: Reading) -> Int? {
   whole = List.filled_by(reading.remarks.count(remark => remark.is_whole), at => at)
@@ -49,9 +78,24 @@ fn weightiest_whole_remark(reading: Reading) -> Int? {
 }
 
 fn answer(reading: Reading, at: Int) -> Text {
+  // She gives the reply that was written for it, unless it was a puzzle or a blunt confession.
+  spec heard = reading.remarks[at]
+  claim result
+    == if is_blunt(reading, at) {
+      quote(heard, rebuffs)
+    } else {
+      heard.reply else quote(heard, puzzlements)
+    }
+
   remark = reading.remarks[at]
   if reading.effect(at) == :blunt { return quote(remark, rebuffs) }
   remark.reply else quote(remark, puzzlements)
+}
+
+spec fn is_blunt(reading: Reading, at: Int) -> Bool {
+  require 0 <= at < reading.remarks.size
+
+  reading.remarks[at].tone == :confession and not has_heard(reading, :compliment, at)
 }
 
 // The length of the words picks the line, so that she doesn't often repeat herself.
@@ -66,6 +110,24 @@ pub fn mood_of(reading: Reading) -> Mood {
   // Every reading has a face.
   claim never panics
   claim terminates
+
+  // A slight outweighs a blunt confession, and that outweighs a softened one.
+  spec count = reading.remarks.size
+  claim result
+    == if has_heard(reading, :slight, count) {
+      :cross
+    } else if any at in 0..count { is_blunt(reading, at) } {
+      :startled
+    } else if has_heard(reading, :confession, count) {
+      :smitten
+    } else if count == 0 or reading.remarks[count - 1].tone is :puzzle | :mix_up {
+      :puzzled
+    } else {
+      :pleased
+    }
+
+  // She looks upset exactly when some remark has cost the player something.
+  claim (result is :cross | :startled) == any at in 0..count { worth(reading, at) < 0 }
 
   effects = reading.effects()
   if effects.has(:hurtful) { return :cross }
