@@ -42,6 +42,11 @@ pub fn final_scene(day: Day, bond: Bond, time: F64) -> Scene {
 }
 
 pub fn passing_scene(day: Day, run: Run, time: F64) -> Scene {
+  // She leaves with the face that goes in the diary.
+  claim if run.has_passed() {
+    result.passenger?.mood == mood_of(day.phrases.read(run.passing().heard))
+  }
+
   window_x = window_position(run, reach_of(day))
   gaze = ((window_x - stall_x) / 150.0).clamp(-1.0, 1.0)
   mood = listening_mood(day.phrases.read(run.heard_so_far()), run.has_passed())
@@ -63,6 +68,13 @@ pub fn passing_scene(day: Day, run: Run, time: F64) -> Scene {
     cry: run.cry(),
     speech: speech_of(day, run),
   }
+}
+
+// At no moment does her face on the stage depend on a word that she hasn't heard.
+pub proof fn face_ignores_the_unheard(day: Day, one: Run, other: Run, time: F64) {
+  require one.heard_so_far() == other.heard_so_far() and one.has_passed() == other.has_passed()
+  claim passing_scene(day, one, time).passenger?.mood
+    == passing_scene(day, other, time).passenger?.mood
 }
 
 // A word is faint until she has heard the whole of it, and stays so if she never does.

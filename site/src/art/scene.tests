@@ -37,3 +37,14 @@ test "the balloon has the words begun so far, and inks only those that she has h
     == "I will be here, you are tough as durian, I am"
   expect speech.filter(word => word.color == faint).map(word => word.text) == ["scared", "too"]
 }
+
+test "once she has gone, her face is that of the words she heard, however the sentence goes on" {
+  // The window leaves at 6493 ms, between the ends of "ridiculous" and "in". "way" ends at 7575.
+  words = words_of(
+    "are you lost or just going far take a mango for the road your hat is ridiculous in the best way"
+  )
+  var run = Run(days[0].conditions, words, 110)
+  run.advance(u16(lead_in + each(6493, 7000, 9000)))
+  scene = passing_scene(days[0], run, 0.0)
+  expect scene.passenger?.mood == :cross and scene.player.mood == :startled
+}

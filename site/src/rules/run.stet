@@ -16,8 +16,18 @@ pub type Run {
   pub readonly now: Int,
   pub readonly bitten_at: Int?,
 }
+  // The sentence and the driver's speed are settled from the start. Once she has gone, so is what
+  // she heard, which is why the day can be saved at that moment.
+  claim every method {
+    @words == old @words
+      and @earshot() == old @earshot()
+      and if old @has_passed() { @has_passed() and @passing() == old @passing() }
+  }
 
 pub fn Run.new(conditions: Conditions, words: [Text], whim: Whim) -> Run {
+  claim result.words == words and result.conditions == conditions and result.bitten_at is none
+  claim result.earshot() == conditions.earshot(whim) and result.now < 0
+
   Run { conditions, words, whim, now: -lead_in, bitten_at: none }
 }
 
@@ -34,6 +44,9 @@ pub fn Run.can_bite(self) -> Bool { @bitten_at is none and earliest_bite <= @now
 pub fn Run.bite(edit self) {
   // Nothing that she has heard can be taken back.
   claim @heard_so_far().size == old @heard_so_far().size
+
+  // The first bite counts from the moment that it's made, and any other does nothing.
+  claim if old @can_bite() { @bitten_at == @now } else { identical(self, old self) }
 
   if @can_bite() { @bitten_at = @now }
 }
@@ -52,6 +65,12 @@ pub fn Run.passing(self) -> Passing {
 pub fn Run.heard_so_far(self) -> List<Text> {
   // What the page shows her hearing is what goes in the diary.
   claim if @has_passed() { result == @passing().heard }
+
+  // Until then, she has heard just those of its words that have ended.
+  claim result.size <= @passing().heard.size and result == @words[..result.size]
+  claim every i, span in @conditions.schedule(@words) {
+    (i < result.size) == (i < @passing().heard.size and span.to <= @now)
+  }
 
   speech.deliver(@words, @conditions.cry?.span, min(@now, @earshot()), @bitten_at).heard
 }
