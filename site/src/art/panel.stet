@@ -21,6 +21,18 @@ pub const frame_height = 420.0
 pub const pen_blue = "#23408e"
 
 pub fn draw_panel(brush: Brush, panel: Panel) {
+  // The balloon has the heard words and no others, and her card and her face are the panel's own.
+  claim draw_balloon called
+  claim before draw_balloon(_, block) {
+    any fit(_, words) returned fitted {
+      identical(fitted, block) and words == lettered(panel.balloon)
+    }
+  }
+
+  claim if panel.card is not none { draw_card called }
+  claim before draw_card(_, card) { panel.card == card }
+  claim before draw_passenger(_, face) { face.mood == panel.mood }
+
   draw_frame(brush, "{panel.number}. {panel.day.title}", () => {
     brush.at(-scatter(panel.number) * 800.0, 0, () => draw_sky(brush, panel.day.sky, 0.0))
     draw_carriage(brush, panel)
@@ -47,6 +59,10 @@ pub fn draw_panel(brush: Brush, panel: Panel) {
 
 // The thirty-first morning has her answer to the thirtieth.
 pub fn draw_last_panel(brush: Brush, bond: Bond, card: Card?) {
+  claim if card is not none { draw_card called }
+  claim before draw_card(_, drawn) { card == drawn }
+  claim before draw_finale(_, drawn) { bond == drawn }
+
   draw_frame(brush, "31. {ending_for(bond).title}", () => {
     brush.block(0, 0, panel_width, frame_height, sky_colors(:golden).1)
     brush.dot(200, 330, 170, "#ffd27a")

@@ -17,6 +17,15 @@ const pixels_per_unit = 1.5
 
 // A title comes first, and the thirty-first morning last if the story is over.
 pub fn draw_poster(diary: Diary, is_ended: Bool) -> HTMLCanvasElement? {
+  // It draws only the diary's own panels, and ends with her answer to the thirtieth day.
+  claim before draw_panel(_, panel) { panels(diary).has(panel) }
+  claim if result is not none { draw_panel.calls.size == diary.passings.size }
+  claim before draw_last_panel(_, bond, card) {
+    is_ended and bond == diary.bond() and card == diary.card(30)
+  }
+
+  claim if is_ended and result is not none { draw_last_panel called }
+
   count = 1 + diary.passings.size + (if is_ended { 1 } else { 0 })
   width = 2.0 * margin + F64(min(count, most_columns)) * (panel_width + gap) - gap
   height = 2.0 * margin + F64(count.ceil_div(most_columns)) * panel_height

@@ -34,6 +34,13 @@ pub fn Stage.draw(self, scene: Scene) {
 }
 
 fn Stage.draw_scene(self, brush: Brush, scene: Scene) {
+  // The bar is given the same reach that the window's position is worked out from.
+  claim before draw_earshot(_, reach, window_x) {
+    identical(reach, reach_of(scene.day)) and identical(window_x, scene.window_x)
+  }
+
+  claim before draw_train(_, passenger) { identical(passenger, scene.passenger) }
+
   draw_sky(brush, scene.day.sky, scene.time)
   @town.draw(brush, draw_town)
   draw_awnings(brush, scene.folded, scene.time)

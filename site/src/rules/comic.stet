@@ -2,7 +2,7 @@
 import ../story/day { Day }
 import ../story/story { days }
 import ./diary { Diary }
-import ./reply { Card, Mood }
+import ./reply { Card, Mood, mood_of }
 import ./speech { Passing }
 
 pub data Panel {
@@ -17,6 +17,17 @@ pub data Panel {
 }
 
 pub fn panels(diary: Diary) -> List<Panel> {
+  // Each passing has its panel, and only the gutter can know of the unheard words.
+  claim result.size == diary.passings.size
+  claim every at, panel in result {
+    heard = days[at].phrases.read(diary.passings[at].heard)
+    panel.number == at + 1
+      and panel.day == days[at]
+      and panel.card == diary.card(at)
+      and panel.balloon == heard.sentence()
+      and panel.mood == mood_of(heard)
+  }
+
   List.filled_by(diary.passings.size, at => Panel {
     number: at + 1,
     day: days[at],
