@@ -1,10 +1,26 @@
 // A friendship carried on through a train's window, a few seconds a day.
+import widgets/dialog
 import ./game
+import ./rules/diary { Diary }
+import ./rules/run { Run }
 import ./views/desk { Desk }
 import ./views/epilogue { Epilogue }
 import ./views/market { Market }
 import ./views/masthead { Masthead }
 import ./views/strip { Strip }
+
+// The driver goes at 82% to 122% of the day's pace, each as likely as the next.
+claim before Run.new(_, _, whim) {
+  any Random.below(choices) returned drawn { choices == 41 and whim == 82 + drawn }
+}
+
+// A day is only recorded as its run delivered it, and only once she has gone.
+claim before Diary.record(_, _, passing) {
+  any Run.passing(run) returned delivered { run.has_passed() and delivered == passing }
+}
+
+// The friendship is never forgotten without asking.
+claim before game.start_over() { dialog.confirm returned true }
 
 // What a screen reader says as the day goes on, since the focus stays on one button throughout.
 live news: Text = match game.phase {

@@ -46,11 +46,6 @@ pub fn reorder(move: sortable.Move<Text>) {
 }
 
 pub fn fold_awnings() {
-  // The driver goes at 82% to 122% of the day's pace, each as likely as the next.
-  claim before Run.new(_, _, whim) {
-    any Random.below(choices) returned drawn { choices == 41 and whim == 82 + drawn }
-  }
-
   if @phase != :arranging or @sentence.is_empty() { return }
   whim = slowest_whim + Random.below(fastest_whim - slowest_whim + 1)
   @run_day = @day_index

@@ -1,9 +1,14 @@
-import test_tabs { css, open_tab, wait }
+import json
+import test_tabs { BrowserTab, becomes_true, css, open_tab, wait }
 import ./helpers { choose, open_on_day, open_with, say, wait_for_parting }
 import ./rules/diary { diary_of, passing }
 import ./story/story { days }
 
 with test_tabs
+
+fn seconds_shown(tab: BrowserTab) -> F64 {
+  tab.texts(css(".outcome p"))[0].words().list()[1].to_float() else panic("no time is shown")
+}
 
 test "a compliment and then a confession are heard, scored, and answered the next morning" {
   set_time_limit(120s)
@@ -49,8 +54,7 @@ test "a long sentence is cut off where the time that's shown ran out" {
   set_time_limit(120s)
   tab = open_on_day(17)
   say(tab, ["I will be here", "tough as durian", "I am scared", "nice weather"])
-  shown =
-    tab.texts(css(".outcome p"))[0].words().list()[1].to_float() else panic("no time is shown")
+  shown = seconds_shown(tab)
   expect 3.4 <= shown <= 5.0
 
   // The words end at these times, and the time shown is rounded to a tenth of a second.
@@ -61,6 +65,24 @@ test "a long sentence is cut off where the time that's shown ran out" {
   heard = tab.texts(css(".heard"))[0].words().list().size
   expect ends.count(end => end <= shown - 0.05) <= heard <= ends.count(end => end <= shown + 0.05)
   expect heard + tab.texts(css(".unheard"))[0].words().list().size - 4 == 17
+}
+
+test "the driver is sometimes faster than the day's pace and sometimes slower, within the forecast" {
+  set_time_limit(120s)
+  tab = open_on_day(1)
+  tab.resize(480, 900)
+  tab.set_frame_rate(4)
+  var times = List<F64>()
+  for _ in 0..8 {
+    say(tab, ["take a mango"])
+    times.push(seconds_shown(tab))
+    tab.store(:local, "diary", `{"passings": []}`)
+  }
+
+  // At the day's pace, five meters take 7.1 seconds.
+  expect tab.texts(css(".outlook dd"))[2] == "5.9 to 8.7 s"
+  expect times.all(time => 5.9 <= time <= 8.7)
+  expect times.any(time => time < 6.8) and times.any(time => time > 7.5)
 }
 
 test "the train waits for a sentence, and a double click doesn't bite" {
@@ -181,4 +203,33 @@ test "a saved diary with too many days gives a fresh start" {
   tab.store(:local, "diary", "\{\"passings\": [{entries}]}")
   tab.reload()
   expect tab.texts(css(".caption h2")) == ["Day 1: A Yellow Hat"]
+}
+
+test "a tab that missed another's passing doesn't overwrite it, and catches up" {
+  set_time_limit(120s)
+  tab = open_on_day(1)
+  choose(tab, ["take a mango"])
+  tab.click("Fold the awnings")
+  other = json.encode(diary_of([passing("are you lost")]))
+  tab.store(:local, "diary", other, is_heard: false)
+  wait(13s)
+  expect tab.stored(:local, "diary") == other
+  expect tab.texts(css(".reply p, .caption h2")) == ["I am on rails.", "Day 2: The Book"]
+}
+
+test "the day is saved as she leaves earshot, with the unheard words kept apart" {
+  set_time_limit(120s)
+  tab = open_on_day(1)
+  choose(tab, ["your hat"])
+  tab.click("Fold the awnings")
+  wait(3800ms)
+  tab.click("Bite your tongue")
+
+  // She's in earshot until at least 8.3 seconds after the click, and then the train has to leave.
+  wait(4s)
+  expect tab.count(css(".panels canvas")) == 0
+  expect becomes_true(4s, () => tab.count(css(".panels canvas")) == 1)
+  expect tab.is_visible("Tongue bitten")
+  expect tab.stored(:local, "diary")
+    == `{"passings":[{"heard":["your","hat","is","ridiculous"],"unheard":["in","the","best","way"]}]}`
 }
