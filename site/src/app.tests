@@ -26,6 +26,44 @@ test "the passenger waits at the signal in her yellow hat" {
   expect stage_color(tab, 160.0, 217.0) == hat_yellow
 }
 
+const bar_yellow = TestColor { r: 255, g: 194, b: 71, a: 255 }
+const bar_gray = TestColor { r: 230, g: 222, b: 214, a: 255 }
+
+test "the earshot bar runs as far as a voice carries, each way from the stall" {
+  set_time_limit(120s)
+
+  // The stall is at 700, and a centimeter is 1.35 units. These days are chatty, loud and hushed.
+  (day, from, to) = each((1, 362.5, 1037.5), (5, 416.5, 983.5), (9, 308.5, 1091.5))
+  tab = open_on_day(day)
+  wait(100ms)
+  expect [from - 5.0, from + 5.0, to - 5.0, to + 5.0].map(
+    x => stage_color(tab, x, 170.0) == bar_yellow
+  ) == [false, true, true, false]
+}
+
+test "the bar runs out over her hat, and she stops hearing when it has" {
+  set_time_limit(120s)
+  tab = open_on_day(1)
+  choose(tab, ["take a mango"])
+  tab.click("Fold the awnings")
+  wait(7s)
+
+  // A frame at a time, until the yellow has shrunk to its last 40 units.
+  for _ in 0..40 {
+    if stage_color(tab, 997.5, 170.0) == bar_gray { break }
+    wait(100ms)
+  }
+
+  // Her hat is paler within earshot, where the stage is lit.
+  expect stage_color(tab, 997.5, 217.0) == TestColor { r: 255, g: 219, b: 76, a: 255 }
+  expect stage_color(tab, 1030.0, 170.0) == bar_yellow
+
+  // Those units take from 0.35 to 0.52 seconds, and the panel comes when she has gone.
+  expect tab.count(css(".panels canvas")) == 0
+  wait(600ms)
+  expect tab.count(css(".panels canvas")) == 1 and stage_color(tab, 1030.0, 170.0) == bar_gray
+}
+
 test "the first morning says what's going on, and the help gives the scores" {
   tab = open_on_day(1)
   expect tab.has_text(css(".premise"), "You sell mangoes")

@@ -28,6 +28,27 @@ test "each panel has her answer to the one before, the words she heard, and the 
   expect panel_color(tab, 2, 106.0, 208.0) == TestColor { r: 238, g: 189, b: 147, a: 255 }
 }
 
+// The colors along a line across the middle of the first panel.
+fn cross_section(heard: Str, unheard: Str, y: F64) -> List<TestColor> {
+  tab = open_with(diary_of([passing(heard, unheard: unheard)]))
+  scale = tab.bounding_box(panel(1)).width / 400.0
+  colors = List.filled_by(30, at => tab.color_at(panel(1), F64(100 + 6 * at) * scale, y * scale))
+  tab.close()
+  colors
+}
+
+test "a panel's balloon is lettered with the heard words, and only its gutter with the unheard" {
+  set_time_limit(120s)
+  (balloon_y, gutter_y) = (358.0, 444.0)
+  balloon = cross_section("your hat", "is ridiculous", balloon_y)
+  expect cross_section("your hat", "is ridiculous in the best way", balloon_y) == balloon
+  expect cross_section("your hat is", "ridiculous", balloon_y) != balloon
+
+  gutter = cross_section("your hat", "is ridiculous", gutter_y)
+  expect cross_section("your hat", "is ridiculous in the best way", gutter_y) != gutter
+  expect cross_section("your hat", "", gutter_y).all(color => color.a == 0)
+}
+
 test "a passing adds its panel" {
   set_time_limit(120s)
   tab = open_on_day(1)
@@ -49,4 +70,25 @@ test "the strip is saved as one picture, with a cell for the title and each pane
   file = tab.downloads()[0]
   expect file.name == "as-the-train-goes-by.png"
   expect file.body.be32(16) == u32(width) and file.body.be32(20) == u32(height)
+}
+
+fn saved_picture(last_words: Str) -> List<u8> {
+  tab = open_with(diary_of(List.filled(29, passing("")) + [passing(last_words)]))
+  before = tab.downloads().size
+  tab.click("Save as a picture")
+  expect becomes_true(10s, () => tab.downloads().size > before)
+  picture = tab.downloads()[before].body
+  tab.close()
+  picture
+}
+
+test "the saved picture ends with her answer to the thirtieth day" {
+  set_time_limit(5m)
+
+  // A balloon always starts with a capital, so these two give the same thirty panels. But she only
+  // knows the first as a phrase, so her last card differs.
+  (known, unknown) = ("there is a stool", "There is a stool")
+  picture = saved_picture(known)
+  expect saved_picture(known) == picture
+  expect saved_picture(unknown) != picture
 }
