@@ -33,3 +33,11 @@ test "her face shows how the sentence landed" {
 test "she has something to say to any words at all" (heard: List<Text>) {
   expect not reply_to(sample.read(heard)).message.is_blank()
 }
+
+test "each of her puzzled and startled lines quotes the words that she heard" {
+  // The length of the words picks the line, so these reach them all.
+  messages = List.filled_by(8, extra => reply_to(hear("mango{"o".repeat(extra)}")).message)
+  expect Set.of(messages).size == puzzlements.size
+  for extra, message in messages { expect message.contains("“Mango{"o".repeat(extra)}") }
+  expect (puzzlements + rebuffs).all(line => line.contains("“#"))
+}

@@ -36,6 +36,13 @@ pub fn schedule(words: [Text], cry: Span?) -> List<Span> {
     span.from == (if i == 0 { 0 } else { result[i - 1].to }) or cry?.to == span.from
   }
 
+  // And a word only waits if it would have run into the cry.
+  claim every i, span in result {
+    ready = if i == 0 { 0 } else { result[i - 1].to }
+    span.from == ready
+      or (cry is some(noise) and ready < noise.to and noise.from < ready + span.to - span.from)
+  }
+
   var spans = List<Span>(), ready = 0
   for word in words {
     span = next_span(ready, word, cry)

@@ -32,6 +32,10 @@ test "each beginning is the start of a clause, and no clause is the start of ano
     }
 
     for clause in clauses { expect clauses.count(other => starts(other, clause)) == 1 }
+
+    // Of two beginnings with the same words, the second's reply could never be given.
+    beginnings = day.phrases.beginnings.map(beginning => beginning.words)
+    expect Set.of(beginnings).size == beginnings.size
   }
 }
 
