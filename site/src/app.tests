@@ -1,5 +1,6 @@
 import test_tabs { BoundingBox, BrowserTab, TestColor, css, open_tab, role, wait }
-import ./helpers { choose, open_on_day, wait_for_parting }
+import ./helpers { choose, open_on_day, open_with, wait_for_parting }
+import ./rules/diary { diary_of, passing }
 import ./story/story { days }
 
 with test_tabs
@@ -24,6 +25,16 @@ test "the passenger waits at the signal in her yellow hat" {
   tab = open_tab("/")
   wait(100ms)
   expect stage_color(tab, 160.0, 217.0) == hat_yellow
+}
+
+test "at the signal, her face is flushed only if she heard a slight the day before" {
+  (heard, unheard, cheek) = each(
+    ("your hat is ridiculous", "in the best way", TestColor { r: 238, g: 149, b: 119, a: 255 }),
+    ("your hat", "is ridiculous", TestColor { r: 238, g: 189, b: 147, a: 255 }),
+  )
+  tab = open_with(diary_of([passing(heard, unheard: unheard)]))
+  wait(100ms)
+  expect stage_color(tab, 143.0, 260.0) == cheek
 }
 
 const bar_yellow = TestColor { r: 255, g: 194, b: 71, a: 255 }
