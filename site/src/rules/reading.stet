@@ -122,12 +122,8 @@ proof fn remarks_line_up(book: Phrasebook, finished: [Phrase], remarks: [Remark]
     meant = finished.flat_map(clause => clause.words)
     heard = remarks.flat_map(remark => remark.words)
     prove meant == finished[0].words + finished[1..].flat_map(clause => clause.words)
-    prove remarks.size > 0
     prove heard == remarks[0].words + remarks[1..].flat_map(remark => remark.words)
-    prove opens(finished[0].words, heard) and opens(remarks[0].words, heard)
-    prove remarks[0].is_whole
     prove opens(finished[0].words, remarks[0].words) or opens(remarks[0].words, finished[0].words)
-    prove is_taken_as(remarks[0], finished[0])
     remarks_line_up(book, finished[1..], remarks[1..])
   }
 }
