@@ -26,6 +26,10 @@ pub fn draw_poster(diary: Diary, is_ended: Bool) -> HTMLCanvasElement? {
 
   claim if is_ended and result is not none { draw_last_panel called }
 
+  // The days come in order, each in a cell of its own after the title's.
+  claim before draw_panel(_, panel) { panel.number == draw_panel.calls.size + 1 }
+  claim before in_cell(_, cell) { cell == in_cell.calls.size }
+
   count = 1 + diary.passings.size + (if is_ended { 1 } else { 0 })
   width = 2.0 * margin + F64(min(count, most_columns)) * (panel_width + gap) - gap
   height = 2.0 * margin + F64(count.ceil_div(most_columns)) * panel_height
