@@ -25,3 +25,10 @@ test "only the first bite counts, and only between the approach and the parting"
   expect run.passing().heard.size == 2 and run.begun().size == 2
   expect [-1001, -1000, 2799, 2800].map(now => run_at(now).can_bite()) == [false, true, true, false]
 }
+
+test "the word that the player is shown to be on is finished, even if they bite just as it begins" {
+  var run = run_at(each(0, 1, 559, 560, 561))
+  shown = run.begun().size
+  run.bite()
+  expect run.passing().heard.size == shown
+}
