@@ -45,6 +45,9 @@ pub fn Run.bite(edit self) {
   // Nothing that she has heard can be taken back.
   claim @heard_so_far().size == old @heard_so_far().size
 
+  // Nor can a word that the player has been shown to begin.
+  claim @begun() == old @begun()
+
   // The first bite counts from the moment that it's made, and any other does nothing.
   claim if old @can_bite() { @bitten_at == @now } else { identical(self, old self) }
 
