@@ -78,9 +78,11 @@ pub fn Run.heard_so_far(self) -> List<Text> {
   speech.deliver(@words, @conditions.cry?.span, min(@now, @earshot()), @bitten_at).heard
 }
 
-// The words that have been begun, whether or not anyone is there to hear them.
+// The words that have been begun, whether or not anyone is there to hear them. They're the ones
+// that a bite at this moment would leave to be finished.
 pub fn Run.begun(self) -> List<Span> {
-  @conditions.schedule(@words).filter(span => span.from <= @now and is_spoken(span, @bitten_at))
+  moment = min(@now, @bitten_at else @now)
+  @conditions.schedule(@words).filter(span => is_spoken(span, moment))
 }
 
 pub fn Run.is_speaking(self) -> Bool { @begun().any(span => @now < span.to) }

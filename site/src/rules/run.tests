@@ -13,7 +13,7 @@ test "she hears each word as it ends, until the window has gone" {
 }
 
 test "the player talks on after she has gone" {
-  expect [-1, 0, 2800, 9000].map(now => run_at(now).begun().size) == [0, 1, 6, 7]
+  expect [-1, 0, 1, 2800, 2801, 9000].map(now => run_at(now).begun().size) == [0, 0, 1, 5, 6, 7]
   expect run_at(3919).is_speaking() and not run_at(3920).is_speaking()
 }
 
