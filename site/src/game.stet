@@ -9,7 +9,10 @@ import ./rules/run { Run }
 import ./rules/speech { Passing }
 import ./story/story { day_count, days }
 
-live saved = storage.slot("diary", Diary(), on.outside_change: clear_desk())
+// Only the area `:unsent` outlasts a browser that's killed. A diary that an earlier version of the
+// page left in `:local` stands in until the first save.
+live earlier = storage.slot("diary", Diary(), on.outside_change: clear_desk())
+live saved = storage.slot("diary", @earlier.value, area: :unsent, on.outside_change: clear_desk())
 pub live diary = @saved.value
 
 // The clauses that the player has chosen today, in order.
@@ -63,6 +66,7 @@ pub fn next_morning() {
 pub fn start_over() {
   clear_desk()
   @saved.set(Diary())
+  if @earlier.found is not none { @earlier.set(Diary()) }
 }
 
 fn clear_desk() {

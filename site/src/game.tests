@@ -1,5 +1,5 @@
 import json
-import test_tabs { BrowserTab, becomes_true, css, open_tab, wait }
+import test_tabs { BrowserTab, becomes_true, css, open_blank_tab, open_tab, wait }
 import ./helpers { choose, open_on_day, open_with, say, wait_for_parting }
 import ./rules/diary { diary_of, passing }
 import ./story/story { days }
@@ -76,7 +76,7 @@ test "the driver is sometimes faster than the day's pace and sometimes slower, w
   for _ in 0..8 {
     say(tab, ["take a mango"])
     times.push(seconds_shown(tab))
-    tab.store(:local, "diary", `{"passings": []}`)
+    tab.store(:unsent, "diary", `{"passings": []}`)
   }
 
   // At the day's pace, five meters take 7.1 seconds.
@@ -155,7 +155,7 @@ test "the game goes on when nothing can be saved" {
 test "a saved diary that can't be read gives a fresh start" {
   set_time_limit(120s)
   tab = open_on_day(12)
-  tab.store(:local, "diary", `{"passings": 7}`)
+  tab.store(:unsent, "diary", `{"passings": 7}`)
   tab.reload()
   expect tab.texts(css(".caption h2")) == ["Day 1: A Yellow Hat"]
 }
@@ -191,7 +191,7 @@ test "starting over in another tab stops the train in this one" {
   choose(tab, ["come back"])
   tab.click("Fold the awnings")
   wait(3s)
-  tab.store(:local, "diary", `{"passings": []}`)
+  tab.store(:unsent, "diary", `{"passings": []}`)
   wait(7s)
   expect tab.texts(css(".caption h2")) == ["Day 1: A Yellow Hat"]
   expect tab.count(css(".prompt")) == 1 and tab.count(css(".panels canvas")) == 0
@@ -200,7 +200,7 @@ test "starting over in another tab stops the train in this one" {
 test "a saved diary with too many days gives a fresh start" {
   tab = open_on_day(2)
   entries = List.filled(31, Text(`{"heard": ["I"], "unheard": []}`)).join(",")
-  tab.store(:local, "diary", "\{\"passings\": [{entries}]}")
+  tab.store(:unsent, "diary", "\{\"passings\": [{entries}]}")
   tab.reload()
   expect tab.texts(css(".caption h2")) == ["Day 1: A Yellow Hat"]
 }
@@ -211,9 +211,9 @@ test "a tab that missed another's passing doesn't overwrite it, and catches up" 
   choose(tab, ["take a mango"])
   tab.click("Fold the awnings")
   other = json.encode(diary_of([passing("are you lost")]))
-  tab.store(:local, "diary", other, is_heard: false)
+  tab.store(:unsent, "diary", other, is_heard: false)
   wait(13s)
-  expect tab.stored(:local, "diary") == other
+  expect tab.stored(:unsent, "diary") == other
   expect tab.texts(css(".reply p, .caption h2")) == ["I am on rails.", "Day 2: The Book"]
 }
 
@@ -230,6 +230,25 @@ test "the day is saved as she leaves earshot, with the unheard words kept apart"
   expect tab.count(css(".panels canvas")) == 0
   expect becomes_true(4s, () => tab.count(css(".panels canvas")) == 1)
   expect tab.is_visible("Tongue bitten")
-  expect tab.stored(:local, "diary")
+  expect tab.stored(:unsent, "diary")
     == `{"passings":[{"heard":["your","hat","is","ridiculous"],"unheard":["in","the","best","way"]}]}`
+}
+
+test "a diary from an earlier version of the page is carried on, and forgotten by starting over" {
+  set_time_limit(120s)
+  tab = open_blank_tab()
+  tab.set_frame_rate(10)
+  tab.store(:local, "diary", json.encode(diary_of([passing("are you lost")])))
+  tab.visit("/")
+  say(tab, ["is that book"])
+  tab.reload()
+  expect tab.stored(:unsent, "diary")
+    == json.encode(diary_of([passing("are you lost"), passing("is that book any good")]))
+  expect tab.texts(css(".caption h2")) == ["Day 3: Seven Across"]
+
+  tab.click("Start over")
+  tab.click("Forget it all")
+  tab.reload()
+  expect tab.texts(css(".caption h2")) == ["Day 1: A Yellow Hat"]
+  expect tab.stored(:local, "diary") == `{"passings":[]}`
 }

@@ -6,8 +6,9 @@ import ./rules/diary { Diary, diary_of, passing }
 pub fn open_with(diary: Diary) -> BrowserTab {
   tab = open_blank_tab()
   tab.set_frame_rate(10)
-  tab.store(:local, "diary", json.encode(diary))
   tab.visit("/")
+  tab.store(:unsent, "diary", json.encode(diary))
+  tab.reload()
   tab
 }
 
