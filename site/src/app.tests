@@ -1,6 +1,7 @@
 import test_tabs { BoundingBox, BrowserTab, TestColor, css, open_tab, role, wait }
 import ./helpers { choose, open_on_day, open_with, wait_for_parting }
 import ./rules/diary { diary_of, passing }
+import ./rules/reading { Phrase }
 import ./story/story { days }
 
 with test_tabs
@@ -89,23 +90,38 @@ fn is_on_screen(box: BoundingBox, width: Int, height: Int) -> Bool {
   box.x >= 0.0 and box.y >= 0.0 and right <= F64(width) and bottom <= F64(height)
 }
 
-// Day 16 has the most to say, and day 18 has a cry among its words.
-test "on a phone held either way, the stage, the words and the button are in view together" {
-  set_time_limit(5m)
-  (day, width, height) =
-    each((16, 360, 700), (18, 844, 390), (16, 844, 390), (16, 932, 430), (18, 667, 375))
-  tab = open_on_day(day)
+// Starts to say the clauses, and expects that nothing which the player has to watch or press is off
+// the screen or covered.
+fn expect_passing_in_view(tab: BrowserTab, clauses: [Phrase], width: Int, height: Int) {
   tab.resize(width, height)
-  choose(tab, days[day - 1].phrases.clauses.map(clause => clause.text()))
+  choose(tab, clauses.map(clause => clause.text()))
   expect not tab.overflows_horizontally(css("html"))
   tab.click("Fold the awnings")
   wait(2s)
   expect not tab.overflows_horizontally(css("html"))
-  button = tab.bounding_box("Bite your tongue")
-  expect is_on_screen(button, width, height)
+  expect is_on_screen(tab.bounding_box("Bite your tongue"), width, height)
+  expect tab.bounding_box(css(".stage canvas")).height >= 110.0
+
+  // The footer has the button, and hides whatever is behind it.
+  footer = tab.bounding_box(css(".desk footer"))
   for box in tab.bounding_boxes(css(".stage canvas, .word")) {
-    expect is_on_screen(box, width, height) and not box.overlaps(button)
+    expect is_on_screen(box, width, height) and not box.overlaps(footer)
   }
+}
+
+// Day 16 has the most to say, and day 18 has a cry among its words.
+test "on a laptop or a phone, the stage, the words and the button are in view together" {
+  set_time_limit(5m)
+  (day, width, height) = each(
+    (16, 1366, 650),
+    (16, 360, 700),
+    (18, 844, 390),
+    (16, 844, 390),
+    (16, 932, 430),
+    (18, 667, 375),
+  )
+  tab = open_on_day(day)
+  expect_passing_in_view(tab, days[day - 1].phrases.clauses, width, height)
 
   tab.set_frame_rate(4)
   wait_for_parting(tab)
