@@ -1,3 +1,4 @@
+import random
 import test_tabs { BoundingBox, BrowserTab, TestColor, css, open_tab, role, wait }
 import ./helpers { choose, open_on_day, open_with, wait_for_parting }
 import ./rules/diary { diary_of, passing }
@@ -128,6 +129,35 @@ test "on a laptop or a phone, the stage, the words and the button are in view to
   for box in tab.bounding_boxes(css(".heard, .main-button")) {
     expect is_on_screen(box, width, height)
   }
+}
+
+test "the longest sentence is in view on the smallest screens, and each side of where styles change" {
+  set_time_limit(5m)
+  (width, height) = each(
+    (320, 568),
+    (568, 320),
+    (700, 701),
+    (700, 501),
+    (860, 500),
+    (860, 501),
+    (861, 501),
+    (860, 601),
+    (861, 720),
+    (861, 721),
+    (1280, 800),
+  )
+  expect_passing_in_view(open_on_day(16), days[15].phrases.clauses, width, height)
+}
+
+test "any day's clauses are in view in any order, on any screen of 320 by 568 or more" {
+  set_time_limit(5m)
+  var rng = random.new(each(0..12))
+  day = rng.below(days.size)
+  var clauses = copy days[day].phrases.clauses
+  rng.shuffle(edit clauses)
+  (short, long) = (320 + rng.below(500), 568 + rng.below(1000))
+  (width, height) = if rng.below(3) == 0 { (short, long) } else { (long, short) }
+  expect_passing_in_view(open_on_day(day + 1), clauses, width, height)
 }
 
 test "random clicking breaks nothing" {
