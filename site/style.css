@@ -22,6 +22,19 @@ html, body { background: var(--newsprint); color: var(--ink); }
 /* The stage shrinks on a short screen, to leave room for the desk under it. */
 main { max-width: clamp(1000px, (100dvh - 320px) * 2.46, 1320px); margin: 0 auto; padding: 0 16px 48px; }
 
+/* There's no time to scroll while the train passes, so the stage gets only the height that the words leave. */
+.play { display: flex; flex-direction: column; scroll-margin-top: 8px; }
+.play.passing { max-height: max(100dvh - 8px, 19.5rem); }
+
+/* On a screen that's smaller than any phone's, scrolling is better than having no stage. */
+@media (max-width: 560px) {
+  .play.passing { max-height: max(100dvh - 8px, 30rem); }
+}
+
+@media (min-width: 861px) and (min-height: 501px) {
+  .play.parted { max-height: calc(100dvh - 8px); }
+}
+
 h1, h2 { font-family: var(--font-heading); font-weight: 700; letter-spacing: 0; }
 
 .main-button {

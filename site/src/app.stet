@@ -33,8 +33,10 @@ live news: Text = match game.phase {
 view Page() {
   <main>
     <Masthead/>
-    <Market/>
-    if game.phase == :ended { <Epilogue/> } else { <Desk/> }
+    <div id="play" class="play {game.phase.name}">
+      <Market/>
+      if game.phase == :ended { <Epilogue/> } else { <Desk/> }
+    </div>
     <Strip/>
     <p class="sr-only" role="status">{@news}</p>
   </main>

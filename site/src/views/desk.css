@@ -50,9 +50,17 @@ footer {
 }
 footer :global(p) { margin: 0; font-size: 0.85rem; }
 
-@media (max-width: 860px), (max-height: 500px) {
-  /* The stage, the words and the button have to be on the screen together. */
+/* The stage, the words and the button have to be on the screen together. */
+@media (max-width: 860px), (max-height: 720px) {
   .passing .hand, .passing .outlook { display: none; }
+  .desk.passing { grid-template-columns: minmax(0, 1fr); }
+}
+
+@media (max-width: 860px) and (max-height: 600px) {
+  .passing footer :global(p) { display: none; }
+}
+
+@media (max-width: 860px), (max-height: 500px) {
   .arranging footer { position: static; }
   .parted .draft { order: -1; }
   .desk { grid-template-columns: minmax(0, 1fr); gap: 14px; }
@@ -66,5 +74,5 @@ footer :global(p) { margin: 0; font-size: 0.85rem; }
   :is(.passing, .parted) .sentence { min-height: 0; padding: 4px 8px; border-radius: 12px; }
   :is(.passing, .parted) footer { position: static; padding: 0; }
   :is(.passing, .parted) footer :global(p) { display: none; }
-  :is(.passing, .parted) .main-button { width: 7rem; min-width: 0; height: 4.5rem; white-space: normal; line-height: 1.2; }
+  :is(.passing, .parted) .main-button { width: 6rem; min-width: 0; height: 4.5rem; padding-inline: 4px; white-space: normal; line-height: 1.2; }
 }

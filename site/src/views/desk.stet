@@ -110,7 +110,7 @@ view MainButton() {
     }
 
     // On a phone, the stage is likely to be off the top of the screen.
-    Window.scroll_into_view("stage")
+    Window.scroll_into_view(if game.phase == :passing { "play" } else { "stage" })
   }
 
   <button class="main-button" aria-disabled={not @is_ready} on.click={press()}>

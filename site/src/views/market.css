@@ -1,6 +1,10 @@
 .stage { position: relative; margin-bottom: 14px; scroll-margin: 8px; }
 
-canvas { display: block; width: 100%; aspect-ratio: 1280 / 520; outline: var(--rule); border-radius: 4px; }
+.stage, .picture { display: flex; flex-direction: column; min-height: 0; }
+
+/* When it's short of height, the canvas narrows too, since there's nothing beyond the market's ends. */
+.picture { container-type: size; width: 100%; aspect-ratio: 1280 / 520; }
+canvas { flex: none; width: min(100cqw, 100cqh * 1280 / 520); height: 100cqh; margin-inline: auto; outline: var(--rule); border-radius: 4px; }
 
 .notes { position: absolute; inset: 10px 12px auto; display: flex; align-items: start; gap: 16px; }
 
@@ -28,11 +32,11 @@ canvas { display: block; width: 100%; aspect-ratio: 1280 / 520; outline: var(--r
 }
 
 @media (max-width: 700px) and (orientation: portrait) {
-  canvas { aspect-ratio: 760 / 520; }
+  .picture { aspect-ratio: 760 / 520; }
 }
 
 /* On a phone that's held sideways, the stage leaves room for three rows of words. */
 @media (max-height: 500px) and (orientation: landscape) {
   .stage { margin-bottom: 8px; }
-  canvas { width: min(100%, max(100dvh - 145px, 120px) * 1280 / 520); margin-inline: auto; }
+  .picture { max-height: max(100dvh - 145px, 120px); }
 }

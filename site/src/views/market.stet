@@ -10,7 +10,9 @@ live mood: Mood = if game.day_index == 0 { :calm } else { game.diary.mood(game.d
 
 pub view Market() {
   <div id="stage" class="stage">
-    <canvas role="img" aria-label={description()} on.mount={await animate(element)}></canvas>
+    <div class="picture">
+      <canvas role="img" aria-label={description()} on.mount={await animate(element)}></canvas>
+    </div>
     if game.phase is :arranging | :ended {
       <div class="notes" key={game.day_index}>
         if game.day_index == 0 {

@@ -25,8 +25,8 @@
 .legend { display: flex; flex-wrap: wrap; gap: 0 14px; color: var(--faded); }
 .key::before { content: ""; display: inline-block; width: 18px; height: 12px; margin-inline-end: 5px; vertical-align: -1px; }
 
-@media (max-height: 500px) and (orientation: landscape) {
+@media (max-width: 860px) and (max-height: 720px), (max-height: 500px) {
   .prompter { gap: 0 14px; padding-inline: 0; }
-  .prompter .spoken { padding-block: 0; font-size: 0.9rem; }
+  .prompter .spoken { padding: 0 2px; font-size: 0.9rem; }
   .prompter .mark { line-height: 1.15; }
 }
