@@ -1,6 +1,6 @@
 import random
 import test_tabs { BoundingBox, BrowserTab, TestColor, css, open_tab, role, wait }
-import ./helpers { choose, open_on_day, open_with, wait_for_parting }
+import ./helpers { choose, open_on_day, open_with, say, wait_for_parting }
 import ./rules/diary { diary_of, passing }
 import ./rules/reading { Phrase }
 import ./story/story { days }
@@ -91,6 +91,10 @@ fn is_on_screen(box: BoundingBox, width: Int, height: Int) -> Bool {
   box.x >= 0.0 and box.y >= 0.0 and right <= F64(width) and bottom <= F64(height)
 }
 
+fn alerts(tab: BrowserTab) -> List<BoundingBox> {
+  if tab.is_visible(role(:alert)) { tab.bounding_boxes(role(:alert)) } else { [] }
+}
+
 // Starts to say the clauses, and expects that nothing which the player has to watch or press is off
 // the screen or covered.
 fn expect_passing_in_view(tab: BrowserTab, clauses: [Phrase], width: Int, height: Int) {
@@ -158,6 +162,20 @@ test "any day's clauses are in view in any order, on any screen of 320 by 568 or
   (short, long) = (320 + rng.below(500), 568 + rng.below(1000))
   (width, height) = if rng.below(3) == 0 { (short, long) } else { (long, short) }
   expect_passing_in_view(open_on_day(day + 1), clauses, width, height)
+}
+
+test "a day that couldn't be saved is reported, and the report doesn't hide the next day's button" {
+  set_time_limit(120s)
+  tab = open_on_day(15)
+  tab.resize(375, 553)
+  tab.set_storage_full(true)
+  say(tab, ["how is he"])
+  expect tab.has_text(role(:alert), "couldn't be saved")
+  tab.press("space")
+  choose(tab, days[15].phrases.clauses.map(clause => clause.text()))
+  tab.press_in("Fold the awnings", "space")
+  wait(3s)
+  expect not alerts(tab).any(alert => alert.overlaps(tab.bounding_box("Bite your tongue")))
 }
 
 test "random clicking breaks nothing" {
