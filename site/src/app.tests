@@ -112,6 +112,10 @@ fn expect_passing_in_view(tab: BrowserTab, clauses: [Phrase], width: Int, height
   for box in tab.bounding_boxes(css(".stage canvas, .word")) {
     expect is_on_screen(box, width, height) and not box.overlaps(footer)
   }
+
+  for alert in alerts(tab) {
+    expect not tab.bounding_boxes(css(".stage, .desk")).any(box => box.overlaps(alert))
+  }
 }
 
 // Day 16 has the most to say, and day 18 has a cry among its words.
@@ -176,6 +180,17 @@ test "a day that couldn't be saved is reported, and the report doesn't hide the 
   tab.press_in("Fold the awnings", "space")
   wait(3s)
   expect not alerts(tab).any(alert => alert.overlaps(tab.bounding_box("Bite your tongue")))
+}
+
+test "whichever save has failed, nothing covers any of a passing" {
+  set_time_limit(5m)
+  (width, height) = each((375, 553), (844, 390), (1366, 650))
+  tab = open_on_day(15)
+  tab.set_storage_full(true)
+  say(tab, ["how is he"])
+  tab.click("Next morning")
+  tab.click("Sound")
+  expect_passing_in_view(tab, days[15].phrases.clauses, width, height)
 }
 
 test "random clicking breaks nothing" {
