@@ -25,6 +25,7 @@ main { max-width: clamp(1000px, (100dvh - 320px) * 2.46, 1320px); margin: 0 auto
 /* There's no time to scroll while the train passes, so the stage gets only the height that the words leave. */
 .play { display: flex; flex-direction: column; scroll-margin-top: 8px; }
 .play.passing { max-height: max(100dvh - 8px, 19.5rem); }
+.play > .alert { margin: 0 0 10px; }
 
 /* On a screen that's smaller than any phone's, scrolling is better than having no stage. */
 @media (max-width: 560px) {

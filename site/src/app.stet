@@ -35,9 +35,18 @@ view Page() {
     <Masthead/>
     <div id="play" class="play {game.phase.name}">
       <Market/>
+      if game.phase != :passing { <StorageTrouble/> }
       if game.phase == :ended { <Epilogue/> } else { <Desk/> }
     </div>
     <Strip/>
     <p class="sr-only" role="status">{@news}</p>
   </main>
+}
+
+view StorageTrouble() {
+  if game.has_save_failed {
+    <p role="alert" class="alert danger">
+      "Your strip couldn't be saved on this device. You can play on, and keep it as a picture."
+    </p>
+  }
 }

@@ -11,9 +11,20 @@ import ./story/story { day_count, days }
 
 // Only the area `:unsent` outlasts a browser that's killed. A diary that an earlier version of the
 // page left in `:local` stands in until the first save.
-live earlier = storage.slot("diary", Diary(), on.outside_change: clear_desk())
-live saved = storage.slot("diary", @earlier.value, area: :unsent, on.outside_change: clear_desk())
+live earlier = storage.slot("diary", Diary(), shows_notice: false, on.outside_change: clear_desk())
+
+live saved = storage.slot(
+  "diary",
+  @earlier.value,
+  area: :unsent,
+  shows_notice: false,
+  on.outside_change: clear_desk(),
+)
+
 pub live diary = @saved.value
+
+// The page reports this itself, since a slot's own notice would lie over the button.
+pub live has_save_failed = @saved.has_failed
 
 // The clauses that the player has chosen today, in order.
 pub var sentence: List<Phrase> = []

@@ -1,5 +1,5 @@
 import json
-import test_tabs { BrowserTab, becomes_true, css, open_blank_tab, open_tab, wait }
+import test_tabs { BrowserTab, becomes_true, css, open_blank_tab, open_tab, role, wait }
 import ./helpers { choose, open_on_day, open_with, say, wait_for_parting }
 import ./rules/diary { diary_of, passing }
 import ./story/story { days }
@@ -150,6 +150,14 @@ test "the game goes on when nothing can be saved" {
   }
 
   expect tab.texts(css(".caption h2")) == ["Day 14: A Cold"]
+  expect tab.has_text(role(:alert), "couldn't be saved")
+
+  // The next save that works has those days too.
+  tab.set_storage_full(false)
+  say(tab, ["I have ginger"])
+  expect tab.count(role(:alert)) == 0
+  tab.reload()
+  expect tab.texts(css(".caption h2")) == ["Day 15: Flowers"]
 }
 
 test "a saved diary that can't be read gives a fresh start" {

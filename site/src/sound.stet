@@ -4,7 +4,7 @@ import storage
 import ./game
 import ./rules/reply { Mood, mood_of }
 
-live muted = storage.slot("muted", false)
+live muted = storage.slot("muted", false, shows_notice: false)
 pub live is_muted = @muted.value
 
 pub fn toggle() { @muted.set(not @is_muted) }
