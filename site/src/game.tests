@@ -160,12 +160,14 @@ test "the game goes on when nothing can be saved" {
   expect tab.texts(css(".caption h2")) == ["Day 15: Flowers"]
 }
 
-test "a saved diary that can't be read gives a fresh start" {
+test "a saved diary that can't be read gives a fresh start, and the player is told" {
   set_time_limit(120s)
   tab = open_on_day(12)
+  expect tab.count(role(:alert)) == 0
   tab.store(:unsent, "diary", `{"passings": 7}`)
   tab.reload()
   expect tab.texts(css(".caption h2")) == ["Day 1: A Yellow Hat"]
+  expect tab.has_text(role(:alert), "couldn't be read")
 }
 
 test "granting her wish on each of the thirty days makes you friends" {
