@@ -1,5 +1,7 @@
 import json
-import test_tabs { BrowserTab, becomes_true, css, open_blank_tab, open_tab, role, wait }
+import test_tabs {
+  BrowserTab, TabStorageArea, becomes_true, css, open_blank_tab, open_tab, role, wait,
+}
 import ./helpers { choose, open_on_day, open_with, say, wait_for_parting }
 import ./rules/diary { diary_of, passing }
 import ./story/story { days }
@@ -261,4 +263,20 @@ test "a diary from an earlier version of the page is carried on, and forgotten b
   tab.reload()
   expect tab.texts(css(".caption h2")) == ["Day 1: A Yellow Hat"]
   expect tab.stored(:local, "diary") == `{"passings":[]}`
+}
+
+test "however and wherever a diary is damaged, that's reported until a new day is saved, and it's kept" {
+  set_time_limit(5m)
+  whole = json.encode(diary_of([passing("your hat", unheard: "is ridiculous")]))
+  area = each(TabStorageArea.unsent, TabStorageArea.local)
+  damaged =
+    each(whole.first_bytes(30), whole.replace("passings", "days"), whole.replace(`"hat"`, "7"))
+  tab = open_tab("/")
+  tab.set_frame_rate(4)
+  tab.store(area, "diary", damaged)
+  tab.reload()
+  expect tab.has_text(role(:alert), "couldn't be read")
+  say(tab, ["take a mango"])
+  expect tab.count(role(:alert)) == 0
+  expect tab.stored_keys(area).any(key => tab.stored(area, key) == damaged)
 }
