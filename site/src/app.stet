@@ -48,5 +48,9 @@ view StorageTrouble() {
     <p role="alert" class="alert danger">
       "Your strip couldn't be saved on this device. You can play on, and keep it as a picture."
     </p>
+  } else if game.is_save_unreadable {
+    <p role="alert" class="alert danger">
+      "Your saved strip couldn't be read, so the story starts again from here."
+    </p>
   }
 }

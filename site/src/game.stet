@@ -23,8 +23,11 @@ live saved = storage.slot(
 
 pub live diary = @saved.value
 
-// The page reports this itself, since a slot's own notice would lie over the button.
+// The page reports these itself, since a slot's own notice would lie over the button.
 pub live has_save_failed = @saved.has_failed
+
+pub live is_save_unreadable =
+  @saved.is_unreadable or (@saved.found is none and @earlier.is_unreadable)
 
 // The clauses that the player has chosen today, in order.
 pub var sentence: List<Phrase> = []
