@@ -82,6 +82,7 @@ test "the first morning says what's going on, and the help gives the scores" {
   expect tab.has_text(css(".premise"), "You sell mangoes")
   tab.click("How to play")
   expect tab.texts(css("dialog dt")) == ["+1", "+3", "+3", "−2", "−2", "0"]
+  expect tab.has_text(role(:dialog), "Window friends: 60")
   tab.click("Back to the stall")
   expect tab.count(role(:dialog)) == 0
 }

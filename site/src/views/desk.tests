@@ -43,3 +43,20 @@ test "each word shows how she'd take it, and moving the compliment first softens
     "Cut off after “signal”, she's left with a confession, softened by a compliment. That's +6 for the day.",
   ]
 }
+
+// Presses Tab until a clause's words have the focus.
+fn tab_to_words(tab: BrowserTab) {
+  for _ in 0..6 {
+    tab.press("tab")
+    if tab.count(css(".sentence li :focus .word")) > 0 { return }
+  }
+}
+
+test "the keyboard can find out what it would mean to be cut off after a word" {
+  tab = open_on_day(1)
+  choose(tab, ["your hat"])
+  tab_to_words(tab)
+  for _ in 0..3 { tab.press("right") }
+  expect tab.texts(css(".consequence"))
+    == ["Cut off after “ridiculous”, she's left with a slight. That's −2 for the day."]
+}
