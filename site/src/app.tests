@@ -87,6 +87,15 @@ test "the first morning says what's going on, and the help gives the scores" {
   expect tab.count(role(:dialog)) == 0
 }
 
+test "the help has all that's in the tooltips which the keyboard can't reach" {
+  tab = open_on_day(1)
+  targets = List.filled_by(4, at => css(".track > :nth-child({at + 2})")) + [css(".score")]
+  expect tab.count(css("[data-tip]:not(button)")) == targets.size
+  tips = targets.filter_map(target => tab.attribute(target, "data-tip"))
+  tab.click("How to play")
+  expect tips.filter(tip => tab.has_text(role(:dialog), tip)).size == targets.size
+}
+
 fn is_on_screen(box: BoundingBox, width: Int, height: Int) -> Bool {
   (right, bottom) = (box.x + box.width, box.y + box.height)
   box.x >= 0.0 and box.y >= 0.0 and right <= F64(width) and bottom <= F64(height)

@@ -1,5 +1,6 @@
 import test_tabs { BrowserTab, css }
 import ../helpers { choose, open_on_day }
+import ../story/story { days }
 
 with test_tabs
 
@@ -59,4 +60,35 @@ test "the keyboard can find out what it would mean to be cut off after a word" {
   for _ in 0..3 { tab.press("right") }
   expect tab.texts(css(".consequence"))
     == ["Cut off after “ridiculous”, she's left with a slight. That's −2 for the day."]
+}
+
+test "the arrow keys find out just what the pointer does, at every word of a sentence" {
+  set_time_limit(5m)
+  day = each(1, 18)
+  tab = open_on_day(day)
+  clauses = days[day - 1].phrases.clauses[..3]
+  choose(tab, clauses.map(clause => clause.text()))
+
+  var by_keys = List<Text>(), by_pointer = List<Text>()
+  for clause in clauses {
+    tab_to_words(tab)
+    for _ in clause.words {
+      by_keys.extend(tab.texts(css(".consequence")))
+      tab.press("right")
+    }
+  }
+
+  // The legend comes back when the focus goes on.
+  tab.press("tab")
+  expect tab.count(css(".legend")) == 1
+
+  for row, clause in clauses {
+    for word in clause.words {
+      tab.hover(css(".sentence li:nth-child({row + 1}) .spoken", text: word))
+      by_pointer.extend(tab.texts(css(".consequence")))
+    }
+  }
+
+  expect by_pointer.size == clauses.sum(clause => clause.words.size)
+  expect by_keys == by_pointer
 }
