@@ -1,5 +1,6 @@
 // How to play. The numbers come from the rules, so that they can't go out of date.
 import widgets/dialog
+import ../rules/diary { Bond }
 import ../rules/reading { Effect }
 import ./wording { signed }
 
@@ -19,7 +20,7 @@ pub view Help(on.close) {
       <ol>
         <li>
           <strong>"Arrange a sentence. "</strong>
-          "Choose clauses, and drag them into order. A fast train or a loud market leaves less time, and you have to wait out any vendor who shouts."
+          "Choose clauses, and drag them into order. Point at a word, or use the arrow keys, to try stopping there. A fast train or a loud market leaves less time, and you have to wait out any vendor who shouts."
         </li>
         <li>
           <strong>"Fold the awnings. "</strong>
@@ -39,8 +40,11 @@ pub view Help(on.close) {
         }
       </dl>
       <p>
-        "How close you are after thirty passings decides what happens on the thirty-first morning."
+        "Closeness is shown by the heart. After thirty passings, it decides what happens on the thirty-first morning."
       </p>
+      <ul>
+        for bond in Bond.all { <li>"{bond.label}: {bond.least}"</li> }
+      </ul>
       <button class="main-button" on.click={on.close()}>"Back to the stall"</button>
     </div>
   </dialog.Dialog>

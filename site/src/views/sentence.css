@@ -6,7 +6,8 @@
 .words { display: flex; flex-wrap: wrap; align-items: start; }
 .word { display: grid; text-align: center; }
 .spoken { padding: 2px 3px; font-size: 1rem; font-weight: 600; line-height: 1.3; }
-.word:hover .mark { outline: 2px solid var(--ink); border-radius: 4px; }
+.trial { display: block; border-radius: 4px; scroll-margin-bottom: 6rem; }
+.word:hover .mark, .trial:focus-visible .tried .mark { outline: 2px solid var(--ink); border-radius: 4px; }
 
 .sure .spoken, .key.sure::before { background: #cdeccb; border-bottom: 3px solid #2f7d46; }
 .maybe .spoken, .key.maybe::before { background: #ffe9b0; border-bottom: 3px dotted #a86a00; }

@@ -24,9 +24,33 @@ pub view Sentence(on.point: Stop?) {
       flow={:across}
       on.move={game.reorder(value)}
     >
-      view row(line) { <Words line={line} on.point={on.point(value)}/> }
+      view row(line) { <Trial line={line} on.point={on.point(value)}/> }
     </Sortable>
   }
+}
+
+// A clause whose words can be tried as places to stop, by the pointer or by the arrow keys.
+view Trial(line: Line, on.point: Stop?) {
+  var tried = 0
+
+  fn try_word(at: Int) {
+    @tried = at.clamp(0, line.stops.size - 1)
+    on.point(line.stops[@tried])
+  }
+
+  <span
+    class="trial"
+    role="group"
+    tabindex="0"
+    aria-label="Places to stop in “{line.clause.text()}”"
+    on.focus={try_word(@tried)}
+    on.keydown.left.prevent={try_word(@tried - 1)}
+    on.keydown.right.prevent={try_word(@tried + 1)}
+    on.keydown={if event.key == "Tab" { on.point(none) }}
+    on.pointerleave={if not event.touch { on.point(none) }}
+  >
+    <Words line={line} tried={@tried} on.point={try_word(value)}/>
+  </span>
 }
 
 // The same words while they're being said.
@@ -44,8 +68,8 @@ table chance_label(chance: Chance) -> Str {
   :lost  => "too late"
 }
 
-view Words(line: Line, begun: Int = 0, on.point: Stop?) {
-  <span class="words" on.pointerleave={if not event.touch { on.point(none) }}>
+view Words(line: Line, begun: Int = 0, tried: Int? = none, on.point: Int) {
+  <span class="words">
     for at, stop in line.stops key at {
       if stop.waits_for_cry and game.day.conditions.cry is some(cry) {
         <span class="cry">{cry.words}</span>
@@ -53,9 +77,10 @@ view Words(line: Line, begun: Int = 0, on.point: Stop?) {
       <span
         class="word {stop.chance.name}"
         class.said={line.first_word + at < begun}
+        class.tried={tried == at}
         role="img"
         aria-label="{stop.word}: {chance_label(stop.chance)}, {verdict(stop.tone, stop.effect)}"
-        on.pointerenter={on.point(stop)}
+        on.pointerenter={on.point(at)}
       >
         <span class="spoken">{stop.word}</span>
         <span class="mark {stop.effect.name}">
