@@ -105,6 +105,14 @@ fn alerts(tab: BrowserTab) -> List<BoundingBox> {
   if tab.is_visible(role(:alert)) { tab.bounding_boxes(role(:alert)) } else { [] }
 }
 
+test "on a short screen, the help opens at its beginning" {
+  (width, height) = each((844, 390), (320, 568))
+  tab = open_on_day(1)
+  tab.resize(width, height)
+  tab.click("How to play")
+  expect is_on_screen(tab.bounding_box(css("#help-title")), width, height)
+}
+
 // Starts to say the clauses, and expects that nothing which the player has to watch or press is off
 // the screen or covered.
 fn expect_passing_in_view(tab: BrowserTab, clauses: [Phrase], width: Int, height: Int) {
