@@ -16,7 +16,7 @@ table explanation(effect: Effect) -> Str {
 pub view Help(on.close) {
   <dialog.Dialog aria-labelledby="help-title" on.close={on.close()}>
     <div class="stack">
-      <h2 id="help-title">"How to play"</h2>
+      <h2 id="help-title" tabindex="-1" autofocus>"How to play"</h2>
       <ol>
         <li>
           <strong>"Arrange a sentence. "</strong>
