@@ -1,0 +1,50 @@
+#!/usr/bin/env python3
+"""The pictures come back after the browser has lost its graphics, which wipes every canvas."""
+import json
+import tempfile
+import time
+
+from support.chromium import Browser, serve_site, skip
+
+# These put the canvases on a GPU that's drawn in software, and hold the stage still.
+FLAGS = [
+    "--enable-gpu", "--use-angle=swiftshader", "--enable-unsafe-swiftshader",
+    "--ignore-gpu-blocklist", "--enable-gpu-rasterization", "--force-prefers-reduced-motion",
+]
+
+# Each canvas's average color, which doesn't depend on just how its edges were smoothed.
+COLORS = """[...document.querySelectorAll(".panels canvas")].map(canvas => {
+  const pen = new OffscreenCanvas(40, 40).getContext("2d", { willReadFrequently: true })
+  pen.drawImage(canvas, 0, 0, 40, 40)
+  const sums = [0, 0, 0, 0]
+  pen.getImageData(0, 0, 40, 40).data.forEach((level, at) => sums[at % 4] += level)
+  return sums.map(sum => sum / 1600)
+})"""
+
+
+def differing(before, after):
+    pairs = enumerate(zip(before, after, strict=True))
+    return [at for at, colors in pairs if any(abs(a - b) > 1 for a, b in zip(*colors))]
+
+
+address = serve_site()
+diary = json.dumps({"passings": [{"heard": ["you"], "unheard": ["look"]}] * 2})
+with tempfile.TemporaryDirectory(ignore_cleanup_errors=True) as profile:
+    with Browser(address, profile, FLAGS) as browser:
+        browser.wait_for("document.querySelector('.blank') != null")
+        browser.ask(f"localStorage.diary = {json.dumps(diary)}; location.reload()")
+        browser.wait_for("document.querySelector('.panels canvas') != null")
+        time.sleep(2)
+        before = browser.ask(COLORS)
+        assert len(before) == 2 and all(opacity > 200 for *_, opacity in before), before
+
+        browser.ask("addEventListener('contextrestored', () => window.isRestored = true, true)")
+        browser.call("Browser.crashGpuProcess")
+        browser.wait_for("window.isRestored", seconds=30)
+        if not browser.ask("window.isRestored"):
+            skip("This Chromium doesn't keep its canvases on a GPU.")
+
+        deadline = time.monotonic() + 30
+        while (wiped := differing(before, browser.ask(COLORS))) and time.monotonic() < deadline:
+            time.sleep(1)
+        assert not wiped, f"these canvases weren't painted again: {wiped}"

@@ -1,0 +1,92 @@
+"""Drives Chromium through its debugging pipe, for the failures that a page test can't cause."""
+import fcntl
+import functools
+import http.server
+import json
+import os
+import shutil
+import signal
+import subprocess
+import sys
+import threading
+import time
+
+CHROMIUM = os.environ.get("CHROME_PATH") or shutil.which("chromium")
+
+
+class Browser:
+    """Chromium with the page open. It's killed at the end of its `with` block."""
+
+    def __init__(self, address, profile, flags=()):
+        self.address = address
+        its_input, self.requests = os.pipe()
+        self.replies, its_output = os.pipe()
+
+        def connect():
+            copies = [fcntl.fcntl(end, fcntl.F_DUPFD, 10) for end in (its_input, its_output)]
+            os.dup2(copies[0], 3)
+            os.dup2(copies[1], 4)
+
+        self.process = subprocess.Popen(
+            [CHROMIUM, "--headless", "--no-sandbox", "--disable-background-networking",
+             "--remote-debugging-pipe", f"--user-data-dir={profile}", *flags],
+            preexec_fn=connect, close_fds=False, start_new_session=True, stderr=subprocess.DEVNULL,
+        )
+        os.close(its_input)
+        os.close(its_output)
+        self.unread, self.session = b"", {}
+
+    def __enter__(self):
+        tab = self.call("Target.createTarget", url=self.address)
+        self.session = self.call("Target.attachToTarget", **tab, flatten=True)
+        return self
+
+    def __exit__(self, *_):
+        os.killpg(self.process.pid, signal.SIGKILL)
+        self.process.wait()
+
+    def call(self, method, **params):
+        request = {"id": 1, "method": method, "params": params, **self.session}
+        os.write(self.requests, json.dumps(request).encode() + b"\0")
+        while True:
+            while b"\0" not in self.unread:
+                self.unread += os.read(self.replies, 1 << 16) or sys.exit("Chromium has stopped.")
+            text, self.unread = self.unread.split(b"\0", 1)
+            reply = json.loads(text)
+            if "id" in reply:
+                return reply.get("result", {})
+
+    def ask(self, code):
+        reply = self.call("Runtime.evaluate", expression=code, returnByValue=True)
+        return reply.get("result", {}).get("value")
+
+    def wait_for(self, code, seconds=60):
+        deadline = time.monotonic() + seconds
+        while not self.ask(code) and time.monotonic() < deadline:
+            time.sleep(0.1)
+
+    def click(self, selector):
+        element = f"document.querySelector({json.dumps(selector)})"
+        self.wait_for(f"{element} != null")
+        self.ask(f"{element}.click()")
+
+
+class QuietHandler(http.server.SimpleHTTPRequestHandler):
+    def log_message(self, *_):
+        pass
+
+
+def skip(reason):
+    with open(os.environ["SKIP_FILE"], "w") as file:
+        file.write(reason)
+    sys.exit(0)
+
+
+def serve_site():
+    """Serves the built site until the script ends, and returns its address."""
+    if not CHROMIUM:
+        skip("Chromium isn't installed.")
+    handler = functools.partial(QuietHandler, directory=os.environ["SITE"])
+    server = http.server.ThreadingHTTPServer(("127.0.0.1", 0), handler)
+    threading.Thread(target=server.serve_forever, daemon=True).start()
+    return f"http://127.0.0.1:{server.server_port}/"
