@@ -13,7 +13,7 @@ FLAGS = [
 ]
 
 # Each canvas's average color, which doesn't depend on just how its edges were smoothed.
-COLORS = """[...document.querySelectorAll(".panels canvas")].map(canvas => {
+COLORS = """[...document.querySelectorAll("canvas")].map(canvas => {
   const pen = new OffscreenCanvas(40, 40).getContext("2d", { willReadFrequently: true })
   pen.drawImage(canvas, 0, 0, 40, 40)
   const sums = [0, 0, 0, 0]
@@ -28,7 +28,9 @@ def differing(before, after):
 
 
 address = serve_site()
-diary = json.dumps({"passings": [{"heard": ["you"], "unheard": ["look"]}] * 2})
+
+# A finished game has every kind of canvas: the stage, the days' panels and the last one.
+diary = json.dumps({"passings": [{"heard": ["you"], "unheard": ["look"]}] * 30})
 with tempfile.TemporaryDirectory(ignore_cleanup_errors=True) as profile:
     with Browser(address, profile, FLAGS) as browser:
         browser.wait_for("document.querySelector('.blank') != null")
@@ -36,7 +38,7 @@ with tempfile.TemporaryDirectory(ignore_cleanup_errors=True) as profile:
         browser.wait_for("document.querySelector('.panels canvas') != null")
         time.sleep(2)
         before = browser.ask(COLORS)
-        assert len(before) == 2 and all(opacity > 200 for *_, opacity in before), before
+        assert len(before) == 32 and all(opacity > 200 for *_, opacity in before), before
 
         browser.ask("addEventListener('contextrestored', () => window.isRestored = true, true)")
         browser.call("Browser.crashGpuProcess")
