@@ -40,10 +40,10 @@ with tempfile.TemporaryDirectory(ignore_cleanup_errors=True) as profile:
         before = browser.ask(COLORS)
         assert len(before) == 32 and all(opacity > 200 for *_, opacity in before), before
 
-        browser.ask("addEventListener('contextrestored', () => window.isRestored = true, true)")
+        browser.ask("addEventListener('contextlost', () => window.wasLost = true, true)")
         browser.call("Browser.crashGpuProcess")
-        browser.wait_for("window.isRestored", seconds=30)
-        if not browser.ask("window.isRestored"):
+        browser.wait_for("window.wasLost", seconds=30)
+        if not browser.ask("window.wasLost"):
             skip("This Chromium doesn't keep its canvases on a GPU.")
 
         deadline = time.monotonic() + 30

@@ -113,5 +113,9 @@ pub fn prepare(
   Brush { pen }
 }
 
+// Whether the browser has wiped a canvas since it was prepared, which also resets its pen. Stet has
+// no handler for the event that says so.
+pub fn is_wiped(canvas: HTMLCanvasElement) -> Bool { canvas.get_context("2d")?.line_join == :miter }
+
 // A number from 0 to 1 that looks random, and is always the same for a seed.
 pub fn scatter(seed: Int) -> F64 { ((F64(seed) * 12.9898).sin() * 43758.5453).floor_mod(1.0) }

@@ -1,5 +1,6 @@
 // The stage, with the day's caption and the passenger's card laid over it.
 import browser
+import ../art/brush { is_wiped }
 import ../art/scene { Scene, final_scene, passing_scene, waiting_scene }
 import ../art/stage { Stage }
 import ../game
@@ -8,10 +9,19 @@ import ../story/endings { ending_for }
 
 live mood: Mood = if game.day_index == 0 { :calm } else { game.diary.mood(game.day_index - 1) }
 
+// A browser that loses its graphics wipes every canvas. The stage notices on its next frame, and
+// whatever has this as its key is then painted afresh.
+pub var wipes = 0
+
 pub view Market() {
   <div id="stage" class="stage">
     <div class="picture">
-      <canvas role="img" aria-label={description()} on.mount={await animate(element)}></canvas>
+      <canvas
+        key={@wipes}
+        role="img"
+        aria-label={description()}
+        on.mount={await animate(element)}
+      ></canvas>
     </div>
     if game.phase is :arranging | :ended {
       <div class="notes" key={game.day_index}>
@@ -62,15 +72,19 @@ const drawing_up = 1200.0
 fn animate(canvas: HTMLCanvasElement) {
   stage = Stage(canvas)
   var shown_day = game.day_index, morning = -drawing_up
+  var now = await Window.next_frame()
   loop {
-    now = await Window.next_frame()
     if shown_day != game.day_index { (shown_day, morning) = (game.day_index, now) }
     var scene = scene_at(
       if Window.matches_media("(prefers-reduced-motion: reduce)") { 0.0 } else { now / 1000.0 }
     )
     scene.window_x -= 430.0 * max(1.0 - (now - morning) / drawing_up, 0.0).powi(2)
     stage.draw(scene)
+    now = await Window.next_frame()
+    if is_wiped(canvas) { break }
   }
+
+  @wipes += 1
 }
 
 fn scene_at(time: F64) -> Scene {

@@ -8,6 +8,7 @@ import ../game
 import ../rules/comic { Panel, panels }
 import ../story/endings { ending_for }
 import ../story/story { day_count }
+import ./market
 
 pub view Strip() {
   var has_failed = false
@@ -26,7 +27,7 @@ pub view Strip() {
     if @has_failed {
       <p role="alert" class="alert danger">"This browser couldn't make the picture."</p>
     }
-    <div class="panels">
+    <div class="panels" key={market.wipes}>
       for panel in @drawn { <Picture key={panel.description()} panel={panel}/> }
       if game.phase == :ended {
         <LastPicture/>
