@@ -238,6 +238,12 @@ pub fn Reading.sentence(self) -> Text {
   claim never panics
   claim terminates
 
+  // It has all of the words, and nothing after them but one mark.
+  claim if not @remarks.is_empty() {
+    written = @punctuated().join(" ")
+    result == written + "—" or result == written + "?" or result == written + "."
+  }
+
   last = @remarks.last() else return "…"
   ending = if not last.is_whole { "—" } else if last.tone == :question { "?" } else { "." }
   @punctuated().join(" ") + ending

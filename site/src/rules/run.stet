@@ -51,6 +51,10 @@ pub fn Run.bite(edit self) {
   // The first bite counts from the moment that it's made, and any other does nothing.
   claim if old @can_bite() { @bitten_at == @now } else { identical(self, old self) }
 
+  // It's never refused while she can hear, and never replaced.
+  claim if old @bitten_at is none and 0 <= @now < @earshot() { @bitten_at == @now }
+  claim if old @bitten_at is not none { @bitten_at == old @bitten_at }
+
   if @can_bite() { @bitten_at = @now }
 }
 

@@ -43,8 +43,12 @@ test "there is always time for her wish, and never for everything" {
   for day in days {
     wish = day.phrases.clauses.filter(clause => clause.tone == day.phrases.wish)
     expect day.conditions.deliver(wish[0].words, fastest_whim, none).unheard == []
-    everything = day.phrases.clauses.flat_map(clause => clause.words)
-    expect day.conditions.deliver(everything, slowest_whim, none).unheard != []
+
+    // The order matters, since it decides how long a word waits for a cry.
+    for clauses in arrangements(day.phrases.clauses).filter(clauses => clauses.size == 4) {
+      everything = clauses.flat_map(clause => clause.words)
+      expect day.conditions.deliver(everything, slowest_whim, none).unheard != []
+    }
   }
 }
 
@@ -61,6 +65,10 @@ test "every stopping point of every sentence is read as the clauses that were fi
       expect reading.remarks.map(remark => remark.tone)
         == finished.map(clause => clause.tone) + [meant?.tone else :puzzle]
       expect not reply_to(reading).message.is_blank()
+
+      // Written out, it's the words that she heard, with nothing added but commas and a capital.
+      expect reading.punctuated().map(word => word.replace(",", "").lower_ascii())
+        == (finished.flat_map(clause => clause.words) + tail).map(word => word.lower_ascii())
     }
   }
 }
