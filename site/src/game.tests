@@ -126,6 +126,14 @@ test "a reload starts the day again while she's in earshot, and keeps it once sh
     == ["I have a season ticket. But it's nice to be asked.", "Day 13: First Rain"]
 }
 
+test "a reload drops the clauses that were being arranged" {
+  tab = open_on_day(12)
+  choose(tab, ["come back", "worth the wait"])
+  expect tab.count(css(".sentence li")) == 2
+  tab.reload()
+  expect tab.count(css(".sentence li")) == 0 and tab.is_disabled("Fold the awnings")
+}
+
 test "when two tabs play the same day, the first to finish counts and the other follows it" {
   set_time_limit(120s)
   first = open_on_day(12)
