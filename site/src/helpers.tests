@@ -12,6 +12,11 @@ pub fn open_with(diary: Diary) -> BrowserTab {
   tab
 }
 
+// Opens the page on the morning after she heard these words, with silence on all the days before.
+pub fn open_after(day: Int, heard: Str) -> BrowserTab {
+  open_with(diary_of(List.filled(day - 1, passing("")) + [passing(heard)]))
+}
+
 // Opens the page on a day, counted from 1, after silence on all the days before.
 pub fn open_on_day(day: Int) -> BrowserTab {
   open_with(diary_of(List.filled(day - 1, passing(""))))
