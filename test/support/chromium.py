@@ -60,6 +60,28 @@ class Browser:
         reply = self.call("Runtime.evaluate", expression=code, returnByValue=True)
         return reply.get("result", {}).get("value")
 
+    def run(self, code):
+        """Like `ask`, but waits for a promise, and fails if the code throws."""
+        reply = self.call("Runtime.evaluate", expression=code, returnByValue=True, awaitPromise=True)
+        assert "result" in reply and "exceptionDetails" not in reply, reply
+        return reply["result"].get("value")
+
+    def resize(self, width, height):
+        self.call("Emulation.setDeviceMetricsOverride", width=width, height=height,
+                  deviceScaleFactor=1, mobile=False)
+
+    def open_after(self, heard):
+        """Opens a game in which she has heard these words, a text for each day so far."""
+        diary = json.dumps({"passings": [{"heard": day.split(), "unheard": []} for day in heard]})
+        self.wait_for("document.querySelector('.panels') != null")
+
+        # A diary in localStorage counts until a day has been played.
+        self.run(f"localStorage.diary = {json.dumps(diary)}; window.isStale = true")
+        self.call("Page.reload")
+        self.wait_for(
+            f"!window.isStale && document.querySelector('.caption h2')"
+            f".textContent.startsWith('Day {len(heard) + 1}:')")
+
     def wait_for(self, code, seconds=60):
         deadline = time.monotonic() + seconds
         while not self.ask(code) and time.monotonic() < deadline:

@@ -1,5 +1,11 @@
+import random
 import test_tabs { BoundingBox, BrowserTab, css, wait }
-import ../helpers { open_after }
+import ../helpers { open_after, open_on_day }
+import ../rules/earshot { slowest_whim }
+import ../rules/rehearsal { words_in }
+import ../rules/reply { reply_to }
+import ../story/day { Day }
+import ../story/story { arrangements, days }
 
 with test_tabs
 
@@ -51,4 +57,55 @@ test "an ordinary card leaves all of the earshot bar showing" {
     "P.S. “I…” I asked the conductor, and he doesn't know either.",
   ]
   expect_window_and_bar_uncovered(tab, 338.0)
+}
+
+// Of all that she could hear on a day, the words that get the longest card.
+fn wordiest(day: Day) -> Text {
+  var stops = List<List<Text>>()
+  for sentence in arrangements(day.phrases.clauses).filter(clauses => clauses.size == 4) {
+    heard = day.conditions.deliver(words_in(sentence), slowest_whim, none).heard
+    for count in 1..=heard.size { stops.push(heard[..count]) }
+  }
+
+  longest = stops.max_by(words => reply_to(day.phrases.read(words)).text().size)
+  longest?.join(" ") else panic("she can hear nothing")
+}
+
+fn holds(outer: BoundingBox, inner: BoundingBox) -> Bool {
+  outer.x <= inner.x
+    and outer.y <= inner.y
+    and inner.x + inner.width <= outer.x + outer.width
+    and inner.y + inner.height <= outer.y + outer.height
+}
+
+// The bar is the highest thing that matters, and wherever she is, her face is under it.
+fn expect_notes_whole_and_only_over_the_sky(tab: BrowserTab) {
+  market = on_stage(tab, 0.0, 157.0, 1280.0, 363.0)
+  others = tab.bounding_boxes(css(".masthead, .desk, .epilogue")) + [market]
+  notes = tab.bounding_boxes(css(".notes > *"))
+  expect notes.size == 2 and not notes[0].overlaps(notes[1])
+  for note in notes { expect not others.any(other => note.overlaps(other)) }
+  for line in tab.bounding_boxes(css(".notes > * > *")) {
+    expect notes.any(note => holds(note, line))
+  }
+
+  expect not tab.overflows_horizontally(css("html"))
+}
+
+test "on any morning and any screen, the longest card and the caption cover nothing but sky" {
+  set_time_limit(5m)
+  days_played = each(0..=days.size)
+  tab = if days_played == 0 {
+    open_on_day(1)
+  } else {
+    open_after(days_played, wordiest(days[days_played - 1]))
+  }
+
+  // The notes are tightest just where they move onto the stage, and on the smallest phone.
+  var rng = random.new(days_played)
+  drawn = List.filled_by(3, _ => (320 + rng.below(1300), 568 + rng.below(500)))
+  for (width, height) in drawn + [(861, 501), (320, 568)] {
+    tab.resize(width, height)
+    expect_notes_whole_and_only_over_the_sky(tab)
+  }
 }
