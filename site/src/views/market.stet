@@ -1,4 +1,4 @@
-// The stage, with the day's caption and the passenger's card laid over it.
+// The stage, with the day's caption and the passenger's card laid over its sky.
 import browser
 import ../art/brush { is_wiped }
 import ../art/scene { Scene, final_scene, passing_scene, waiting_scene }
