@@ -1,6 +1,6 @@
 import random
-import test_tabs { BoundingBox, BrowserTab, css, wait }
-import ../helpers { open_after, open_on_day }
+import test_tabs { BoundingBox, BrowserTab, TestColor, css, wait }
+import ../helpers { choose, open_after, open_on_day }
 import ../rules/earshot { slowest_whim }
 import ../rules/rehearsal { words_in }
 import ../rules/reply { reply_to }
@@ -107,5 +107,34 @@ test "on any morning and any screen, the longest card and the caption cover noth
   for (width, height) in drawn + [(861, 501), (320, 568)] {
     tab.resize(width, height)
     expect_notes_whole_and_only_over_the_sky(tab)
+  }
+}
+
+const balloon_white = TestColor { r: 255, g: 255, b: 255, a: 255 }
+
+// Whether any of a balloon is within 60 units to either side of a point of the canvas.
+fn has_balloon_near(tab: BrowserTab, x: F64, y: F64) -> Bool {
+  scale = tab.bounding_box(css(".stage canvas")).height / 520.0
+  List
+    .filled_by(31, at => x - 60.0 + 4.0 * F64(at))
+    .any(across => tab.color_at(css(".stage canvas"), across * scale, y * scale) == balloon_white)
+}
+
+test "as her window goes by the stall, the balloon is over neither her face nor the pointer" {
+  set_time_limit(5m)
+
+  // On a phone the picture follows her, and the stall is near its middle as she goes by.
+  (width, stall) = each((1280, 700.0), (390, 390.0))
+  tab = open_on_day(1)
+  tab.resize(width, 800)
+  choose(tab, ["your hat", "I have been staring", "take a mango"])
+  tab.click("Fold the awnings")
+
+  // She's level with the stall after 5.3 to 6.8 seconds, as the driver pleases.
+  wait(5300ms)
+  for _ in 0..4 {
+    (pointer_y, face_y) = (185.0, 262.0)
+    expect not has_balloon_near(tab, stall, face_y) and not has_balloon_near(tab, stall, pointer_y)
+    wait(500ms)
   }
 }
