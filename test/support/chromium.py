@@ -66,6 +66,11 @@ class Browser:
         assert "result" in reply and "exceptionDetails" not in reply, reply
         return reply["result"].get("value")
 
+    def preload(self, code):
+        """Runs the code before the page's own, from the next time that it's loaded."""
+        self.call("Page.enable")
+        self.call("Page.addScriptToEvaluateOnNewDocument", source=code)
+
     def resize(self, width, height):
         self.call("Emulation.setDeviceMetricsOverride", width=width, height=height,
                   deviceScaleFactor=1, mobile=False)

@@ -1,0 +1,72 @@
+#!/usr/bin/env python3
+"""In every frame of a passing, the balloons are clear of her, and the player's points at him.
+
+A page test reads one pixel at a time, and this reads all of each frame.
+"""
+import tempfile
+
+from support.chromium import Browser, serve_site
+
+# Each frame is a fifth of a second of the game's time, however fast this machine is.
+WATCH = """
+const [white, yellow] = [0xffffffff, 0xff4de1ff]
+
+// The seller's color, which is darker in the rain.
+const isSkin = color => [[217, 160, 111], [201, 151, 110]].some(skin =>
+  skin.every((level, at) => Math.abs((color >> 8 * at & 255) - level) <= 1))
+
+const nextFrame = requestAnimationFrame
+let realTime, gameTime = 0
+window.framesSeen = []
+window.requestAnimationFrame = draw => nextFrame(now => {
+  if (now != realTime) {
+    realTime = now
+    gameTime += 200
+    if (document.querySelector(".passing .said")) framesSeen.push(look())
+  }
+  draw(gameTime)
+})
+
+// Heights are in the stage's units.
+function look() {
+  const canvas = document.querySelector(".stage canvas"), scale = canvas.height / 520
+  const { width, data } = canvas.getContext("2d").getImageData(0, 0, canvas.width, canvas.height)
+  const pixels = new Uint32Array(data.buffer)
+  const band = (top, bottom) =>
+    pixels.subarray(Math.floor(top * scale) * width, Math.ceil(bottom * scale) * width)
+
+  // The pointer, her hat and her face go by between the top of the bar and her chin.
+  const lane = band(157, 296)
+  const isClear = !lane.includes(white) && !lane.includes(yellow)
+
+  // A tail has to come close to his face, somewhere between his hair and his chin.
+  const brow = [...band(400, 401).subarray(0, width)].flatMap((color, x) => isSkin(color) ? x : [])
+  const seller = brow[brow.length >> 1]
+  const pointsAtSeller = band(350, 439).some((color, at) =>
+    color == white && Math.abs(at % width - seller) < 50 * scale)
+  return { isClear, pointsAtSeller, hasCry: pixels.includes(yellow) }
+}
+"""
+
+# Day 16 has the most to say, and the others have each vendor's cry. None has her white flowers.
+PASSINGS = [(16, 1280, 800), (16, 320, 568), (3, 390, 800), (6, 1024, 768), (9, 568, 320)]
+
+address = serve_site()
+with tempfile.TemporaryDirectory(ignore_cleanup_errors=True) as profile:
+    with Browser(address, profile) as browser:
+        browser.preload(WATCH)
+        for day, *screen in PASSINGS:
+            browser.call("Storage.clearDataForOrigin", origin=address, storageTypes="all")
+            browser.resize(*screen)
+            browser.open_after([""] * (day - 1))
+            for place in range(1, 5):
+                browser.click(f".choice:nth-of-type({place})")
+            browser.click(".arranging .main-button[aria-disabled=false]")
+            browser.wait_for("document.querySelector('.parted') != null")
+
+            frames, where = browser.run("framesSeen"), f"on day {day} at {screen}"
+            assert len(frames) > 30, f"{where}, only {len(frames)} frames were seen"
+            assert any(frame["hasCry"] for frame in frames) == (day != 16), where
+            for rule in ["isClear", "pointsAtSeller"]:
+                broken = [at for at, frame in enumerate(frames) if not frame[rule]]
+                assert not broken, f"{where}, {rule} fails in {len(broken)} of {len(frames)} frames"
