@@ -16,13 +16,16 @@ const isSkin = color => [[217, 160, 111], [201, 151, 110]].some(skin =>
   skin.every((level, at) => Math.abs((color >> 8 * at & 255) - level) <= 1))
 
 const nextFrame = requestAnimationFrame
-let realTime, gameTime = 0
+let realTime, gameTime = 0, wasSpeaking = false
 window.framesSeen = []
 window.requestAnimationFrame = draw => nextFrame(now => {
   if (now != realTime) {
     realTime = now
     gameTime += 200
-    if (document.querySelector(".passing .said")) framesSeen.push(look())
+
+    // The canvas is a frame behind the words on the desk.
+    if (wasSpeaking) framesSeen.push(look())
+    wasSpeaking = document.querySelector(".passing .said") != null
   }
   draw(gameTime)
 })
@@ -69,4 +72,4 @@ with tempfile.TemporaryDirectory(ignore_cleanup_errors=True) as profile:
             assert any(frame["hasCry"] for frame in frames) == (day != 16), where
             for rule in ["isClear", "pointsAtSeller"]:
                 broken = [at for at, frame in enumerate(frames) if not frame[rule]]
-                assert not broken, f"{where}, {rule} fails in {len(broken)} of {len(frames)} frames"
+                assert not broken, f"{where}, {rule} fails in frames {broken} of {len(frames)}"

@@ -71,9 +71,9 @@ pub fn Block.draw(self, brush: Brush, x: F64, y: F64) {
   }
 }
 
-// `tail` is a path that starts and ends inside the balloon.
-pub fn draw_balloon(brush: Brush, block: Block, x: F64, y: F64, tail: Str) {
-  (width, height) = (max(block.width() + 32.0, 70.0), block.height() + 20.0)
+// `tail` is a path that starts and ends inside the balloon. `padding` is above and below the words.
+pub fn draw_balloon(brush: Brush, block: Block, x: F64, y: F64, tail: Str, padding: F64 = 10.0) {
+  (width, height) = (max(block.width() + 32.0, 70.0), block.height() + 2.0 * padding)
   brush.line(tail, width: 5)
   brush.box(x - width / 2.0, y - height / 2.0, width, height, "#fff", radius: 20)
   brush.flat(tail, "#fff")

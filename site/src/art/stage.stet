@@ -5,7 +5,7 @@ import ./brush { Brush, comic_font, prepare }
 import ./finale { draw_finale }
 import ./layer { Layer }
 import ./layout { player_y, stage_height, stall_x, waiting_x, window_y }
-import ./lettering { Hand, draw_balloon, draw_shout, fit }
+import ./lettering { Hand, Word, draw_balloon, draw_shout, fit }
 import ./people { Face, draw_player }
 import ./scene { Scene, reach_of }
 import ./sky { draw_rain, draw_sky }
@@ -64,16 +64,23 @@ fn Stage.draw_scene(self, brush: Brush, scene: Scene) {
   draw_rain(brush, scene.day.sky, scene.time)
 }
 
+// The player's balloon fits between his chin and the foot of the stage. From anywhere above him, its
+// tail would have to cross her path.
+fn draw_speech(brush: Brush, words: [Word], left: F64, right: F64) {
+  hand = Hand { style: "700", family: comic_font, size: 30 }
+  block = fit(brush, words, hand, min(right - left - 56.0, 960.0), 65)
+  margin = block.width() / 2.0 + 28.0
+  x = min(max(stall_x + 56.0, left + margin), right - margin)
+  padding = 5.0
+  y = stage_height - 2.0 - padding - block.height() / 2.0
+  root = y - block.height() / 2.0
+  tail = "M{stall_x + 34.0} {root} L{stall_x + 24.0} {player_y + 12.0} L{stall_x + 78.0} {root}z"
+  draw_balloon(brush, block, x, y, tail, padding: padding)
+}
+
 // Balloons are kept between the edges of the part of the stage that's in view.
 fn draw_voices(brush: Brush, scene: Scene, left: F64, right: F64) {
-  if not scene.speech.is_empty() {
-    block = fit(brush, scene.speech, Hand { style: "700", family: comic_font, size: 30 }, 660, 110)
-    margin = block.width() / 2.0 + 28.0
-    x = min(max(stall_x, left + margin), right - margin)
-    tail = "M{stall_x - 13.0} 76 Q{stall_x - 2.0} 230 {stall_x + 30.0} 366 Q{stall_x + 4.0} 230 {stall_x + 13.0} 76z"
-    draw_balloon(brush, block, x, 76, tail)
-  }
-
+  if not scene.speech.is_empty() { draw_speech(brush, scene.speech, left, right) }
   if scene.cry is some(cry) {
     x = min(max(pitch(cry.vendor).0, left + 160.0), right - 160.0)
     brush.at(

@@ -133,7 +133,8 @@ test "as her window goes by the stall, the balloon is over neither her face nor 
   // She's level with the stall after 5.3 to 6.8 seconds, as the driver pleases.
   wait(5300ms)
   for _ in 0..4 {
-    (pointer_y, face_y) = (185.0, 262.0)
+    (pointer_y, face_y, sellers_chin_y) = (185.0, 262.0, 440.0)
+    expect has_balloon_near(tab, stall + 30.0, sellers_chin_y)
     expect not has_balloon_near(tab, stall, face_y) and not has_balloon_near(tab, stall, pointer_y)
     wait(500ms)
   }
