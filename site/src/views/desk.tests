@@ -1,4 +1,4 @@
-import test_tabs { BrowserTab, css }
+import test_tabs { BrowserTab, css, wait }
 import ../helpers { choose, open_on_day }
 import ../story/story { days }
 
@@ -91,4 +91,34 @@ test "the arrow keys find out just what the pointer does, at every word of a sen
 
   expect by_pointer.size == clauses.sum(clause => clause.words.size)
   expect by_keys == by_pointer
+}
+
+// The sentence's words, a text for each row that they're shown on.
+fn rows(tab: BrowserTab) -> List<Text> {
+  spoken = tab.texts(css(".spoken"))
+  boxes = tab.bounding_boxes(css(".spoken"))
+  var found = List<Text>()
+  for at, word in spoken {
+    if edit found.last() is some(row) and boxes[at].y == boxes[at - 1].y {
+      row.add(" {word}")
+    } else {
+      found.push(word)
+    }
+  }
+
+  found
+}
+
+test "the clauses share rows in the same way before and after the awnings fold" {
+  set_time_limit(120s)
+  tab = open_on_day(1)
+  choose(tab, ["your hat", "I have been staring", "take a mango"])
+  arranged = rows(tab)
+  expect arranged == [
+    "your hat is ridiculous in the best way I have been staring since the signal",
+    "take a mango for the road",
+  ]
+  tab.click("Fold the awnings")
+  wait(4s)
+  expect rows(tab) == arranged
 }
