@@ -3,8 +3,9 @@ import json
 import test_tabs { BrowserTab, becomes_true, css, open_blank_tab }
 import ./rules/diary { Diary, diary_of, passing }
 
-pub fn open_with(diary: Diary) -> BrowserTab {
+pub fn open_with(diary: Diary, has_touch_screen: Bool = false) -> BrowserTab {
   tab = open_blank_tab()
+  if has_touch_screen { tab.add_touch_screen() }
   tab.set_frame_rate(10)
   tab.visit("/")
   tab.store(:unsent, "diary", json.encode(diary))
@@ -18,8 +19,8 @@ pub fn open_after(day: Int, heard: Str) -> BrowserTab {
 }
 
 // Opens the page on a day, counted from 1, after silence on all the days before.
-pub fn open_on_day(day: Int) -> BrowserTab {
-  open_with(diary_of(List.filled(day - 1, passing(""))))
+pub fn open_on_day(day: Int, has_touch_screen: Bool = false) -> BrowserTab {
+  open_with(diary_of(List.filled(day - 1, passing(""))), has_touch_screen: has_touch_screen)
 }
 
 pub fn choose(tab: BrowserTab, clauses: [Text]) {

@@ -1,3 +1,4 @@
+import random
 import test_tabs { BrowserTab, css, wait }
 import ../helpers { choose, open_on_day }
 import ../story/story { days }
@@ -121,4 +122,26 @@ test "the clauses share rows in the same way before and after the awnings fold" 
   tab.click("Fold the awnings")
   wait(4s)
   expect rows(tab) == arranged
+}
+
+test "on any screen of 1024 by 768 or more, each word of any sentence stays on its row" {
+  set_time_limit(5m)
+  day = each(0..days.size)
+  var rng = random.new(day), clauses = copy days[day].phrases.clauses
+  rng.shuffle(edit clauses)
+  (width, height) = match day % 5 {
+    0 | 1 => (1024, 768)
+    2 => (768, 1024)
+    else => (1024 + rng.below(900), 768 + rng.below(300))
+  }
+
+  // A finger may get a larger handle to drag by than a mouse does.
+  tab = open_on_day(day + 1, has_touch_screen: day % 2 == 1)
+  tab.resize(width, height)
+  choose(tab, clauses.map(clause => clause.text()))
+  arranged = rows(tab)
+  tab.set_frame_rate(4)
+  tab.click("Fold the awnings")
+  wait(4s)
+  expect tab.count(css(".said")) > 0 and rows(tab) == arranged
 }
