@@ -164,12 +164,15 @@ test "the longest sentence is in view on the smallest screens, and each side of 
     (568, 320),
     (700, 701),
     (700, 501),
+    (767, 721),
+    (768, 721),
     (860, 500),
     (860, 501),
     (861, 501),
     (860, 601),
     (861, 720),
     (861, 721),
+    (1024, 768),
     (1280, 800),
   )
   expect_passing_in_view(open_on_day(16), days[15].phrases.clauses, width, height)

@@ -64,8 +64,8 @@ fn Stage.draw_scene(self, brush: Brush, scene: Scene) {
   draw_rain(brush, scene.day.sky, scene.time)
 }
 
-// The player's balloon fits between his chin and the foot of the stage. From anywhere above him, its
-// tail would have to cross her path.
+// The player's balloon fits between his chin and the foot of the stage. From anywhere above him,
+// its tail would have to cross her path.
 fn draw_speech(brush: Brush, words: [Word], left: F64, right: F64) {
   hand = Hand { style: "700", family: comic_font, size: 30 }
   block = fit(brush, words, hand, min(right - left - 56.0, 960.0), 65)

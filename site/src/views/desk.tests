@@ -119,9 +119,10 @@ test "the clauses share rows in the same way before and after the awnings fold" 
     "your hat is ridiculous in the best way I have been staring since the signal",
     "take a mango for the road",
   ]
+  expect tab.is_visible("Move take a mango for the road")
   tab.click("Fold the awnings")
   wait(4s)
-  expect rows(tab) == arranged
+  expect rows(tab) == arranged and not tab.is_visible("Move take a mango for the road")
 }
 
 test "on any screen of 1024 by 768 or more, each word of any sentence stays on its row" {

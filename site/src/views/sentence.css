@@ -19,15 +19,25 @@
 
 .cry { margin: 3px 5px; padding: 1px 5px; rotate: -5deg; background: var(--ink); color: var(--mango); font-size: 0.75rem; font-weight: 800; }
 
-.prompter { display: flex; flex-wrap: wrap; gap: 12px 22px; padding-inline: 12px; }
-.prompter .spoken { font-size: 1.1rem; }
+/* The clauses can't be moved any more, but their handles and borders keep their room. */
+.prompter { pointer-events: none; }
+.prompter :global(li) { border-color: transparent; }
+.prompter :global(.sortable-handle) { visibility: hidden; }
 .word.said .spoken { background: var(--ink); color: var(--paper); }
 
 .legend { display: flex; flex-wrap: wrap; gap: 0 14px; color: var(--faded); }
 .key::before { content: ""; display: inline-block; width: 18px; height: 12px; margin-inline-end: 5px; vertical-align: -1px; }
 
+/* A smaller screen repacks the words, to keep them in view. */
+@media (max-width: 767px), (max-height: 720px) {
+  .prompter .lines { gap: 12px 22px; padding-inline: 12px; }
+  .prompter .lines :global(li) { min-height: 0; padding: 0; border: 0; }
+  .prompter :global(.sortable-handle) { display: none; }
+  .prompter .spoken { font-size: 1.1rem; }
+}
+
 @media (max-width: 860px) and (max-height: 720px), (max-height: 500px) {
-  .prompter { gap: 0 14px; padding-inline: 0; }
+  .prompter .lines { gap: 0 14px; padding-inline: 0; }
   .prompter .spoken { padding: 0 2px; font-size: 0.9rem; }
   .prompter .mark { line-height: 1.15; }
 }

@@ -15,18 +15,24 @@ pub view Sentence(on.point: Stop?) {
       <strong>"A confession needs a compliment before it."</strong>
     </p>
   } else {
-    <Sortable
-      class="lines"
-      items={@lines}
-      id={line => line.clause.text()}
-      name={line => line.clause.text()}
-      label="Clauses, in the order you'll say them"
-      flow={:across}
-      on.move={game.reorder(value)}
-    >
+    <Lines>
       view row(line) { <Trial line={line} on.point={on.point(value)}/> }
-    </Sortable>
+    </Lines>
   }
+}
+
+// The clauses are in this one list both before and after the awnings fold, so they keep their rows.
+view Lines(row: view(Line)) {
+  <Sortable
+    class="lines"
+    items={@lines}
+    id={line => line.clause.text()}
+    name={line => line.clause.text()}
+    label="Clauses, in the order you'll say them"
+    flow={:across}
+    row={row}
+    on.move={game.reorder(value)}
+  />
 }
 
 // A clause whose words can be tried as places to stop, by the pointer or by the arrow keys.
@@ -58,7 +64,9 @@ pub view Prompter() {
   live begun = game.run?.begun().size else 0
 
   <div class="prompter">
-    for line in @lines key line.clause.text() { <Words line={line} begun={@begun}/> }
+    <Lines>
+      view row(line) { <Words line={line} begun={@begun}/> }
+    </Lines>
   </div>
 }
 
