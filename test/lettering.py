@@ -1,0 +1,125 @@
+#!/usr/bin/env python3
+"""The strip and the saved picture letter every word that she heard and every word of her card.
+
+This reads what the canvases were told to write, and keeps only the words whose ink can be seen.
+"""
+import random
+import re
+import tempfile
+
+from support.chromium import Browser, serve_site
+
+WATCH = """
+const written = new WeakMap()
+const pens = CanvasRenderingContext2D.prototype
+const { fillText } = pens
+const { toBlob } = HTMLCanvasElement.prototype
+const pixelsIn = (pen, area) => new Uint32Array(pen.getImageData(...area).data.buffer)
+
+pens.fillText = function (text, x, y) {
+  if (this.canvas.closest(".stage")) return fillText.call(this, text, x, y)
+  const size = this.measureText(text), transform = this.getTransform()
+  const start = transform.transformPoint({ x, y })
+  const end = transform.transformPoint({ x: x + size.width, y })
+  const height = parseFloat(this.font.match(/[\\d.]+px/)) * transform.d
+  const area = [start.x, start.y - height / 2, end.x - start.x + 1, height].map(Math.round)
+  const before = pixelsIn(this, area)
+  fillText.call(this, text, x, y)
+  const after = pixelsIn(this, area)
+  const ink = [...after.keys()].filter(at => after[at] != before[at])
+
+  // The next word may touch the edge of this one.
+  const shows = () => {
+    const now = pixelsIn(this, area)
+    return ink.filter(at => now[at] == after[at]).length > 0.9 * ink.length
+  }
+
+  if (!written.has(this.canvas)) written.set(this.canvas, [])
+  written.get(this.canvas).push({ text, left: start.x, right: end.x, y: start.y, height, shows })
+}
+
+window.wordsOn = canvas => written.get(canvas).filter(word => word.shows())
+
+HTMLCanvasElement.prototype.toBlob = function (...request) {
+  window.savedWords = wordsOn(this)
+  toBlob.apply(this, request)
+}
+"""
+
+PANELS = """[...document.querySelectorAll(".panels canvas")]
+  .map(canvas => [canvas.ariaLabel, canvas.width / 400, wordsOn(canvas)])"""
+
+CLAUSES = """[...document.querySelectorAll(".clause")].map(clause => clause.textContent)"""
+
+
+def read(words, scale, left, top):
+    """The card and the balloon of the panel with this corner, which is in the panel's own units."""
+    def between(high, low):
+        found = [
+            word for word in words
+            if left + 4 < word["left"] / scale and word["right"] / scale < left + 396
+            and top + high < (word["y"] - word["height"] / 2) / scale
+            and (word["y"] + word["height"] / 2) / scale < top + low
+        ]
+        for one, other in zip(found, found[1:]):
+            drop = (other["y"] - one["y"]) / one["height"]
+            is_beside = abs(drop) < 0.5 and other["left"] > one["right"]
+            assert is_beside or drop >= 1, f"{other} doesn't come after {one}"
+        return " ".join(word["text"] for word in found)
+
+    return between(29, 210), between(210, 416)
+
+
+def expect_all_lettered(browser, heard):
+    """Returns each panel's card and balloon, once they're found to be whole in both places."""
+    browser.open_after(heard)
+    browser.click(".strip header button")
+    browser.wait_for("window.savedWords != null")
+    saved, panels = browser.run("savedWords"), browser.run(PANELS)
+    assert len(panels) == len(heard) + (len(heard) == 30), len(panels)
+
+    lettered = []
+    for number, (label, scale, words) in enumerate(panels, 1):
+        card, balloon = read(words, scale, 0, 0)
+        in_picture = read(saved, 1.5, 30 + 416 * (number % 4), 30 + 470 * (number // 4))
+        assert in_picture == (card, balloon), f"panel {number} is saved as {in_picture}"
+
+        # The label is what a screen reader is given, and the page tests read that.
+        meant = re.search(r"Her card: (.*?)(?: You: |$)", label)
+        assert card == (meant[1] if meant else ""), f"“{card}” is the card of: {label}"
+        if number <= 30:
+            bare = re.sub("[,.?—…]", "", balloon)
+            assert bare.lower() == heard[number - 1].lower(), f"“{balloon}” is said in: {label}"
+        lettered.append((card, balloon))
+
+    return lettered
+
+
+def cut_off(clauses, rng):
+    words = " ".join(rng.sample(clauses, len(clauses))).split()
+    return " ".join(words[:rng.randint(0, len(words))])
+
+
+address = serve_site()
+with tempfile.TemporaryDirectory(ignore_cleanup_errors=True) as profile:
+    with Browser(address, profile) as browser:
+        story = []
+        for day in range(30):
+            browser.open_after([""] * day)
+            story.append(browser.run(CLAUSES))
+
+        browser.preload(WATCH)
+        long = ("I do not care about mangoes when you look like that "
+                "you are not doing enough boasting for someone so")
+        *_, (_, balloon), (card, _) = expect_all_lettered(browser, [""] * 15 + [long, ""])
+        assert balloon == ("I do not care about mangoes when you look like that, "
+                           "you are not doing enough boasting for someone so—"), balloon
+        assert card == ("“I do not care about mangoes when you look like that.” Just like that? "
+                        "You might have said something nice first. P.S. “You are not doing enough "
+                        "boasting for someone so” WHAT? I didn't sleep."), card
+
+        # All but the last word is more than she ever has time to hear, and gets a postscript.
+        expect_all_lettered(browser, [" ".join(clauses).rsplit(" ", 1)[0] for clauses in story])
+        for seed in range(2):
+            rng = random.Random(seed)
+            expect_all_lettered(browser, [cut_off(clauses, rng) for clauses in story])
