@@ -6,6 +6,8 @@ import ./brush { Brush, comic_font, ink }
 pub data Word { text: Text, color: Text = ink, starts_row: Bool = false }
 
 pub fn lettered(text: Str, color: Str = ink) -> List<Word> {
+  claim result.map(word => word.text) == text.words().list().map(word => Text(word))
+
   text.words().list().map(word => Word { text: word, color, starts_row: word == "P.S." })
 }
 
@@ -13,6 +15,8 @@ pub data Row { words: List<Word>, width: F64 }
 
 // Words that have been broken into rows.
 pub data Block { rows: List<Row>, font: Text, row_height: F64 }
+
+pub spec fn Block.words(self) -> [Word] { @rows.flat_map(row => row.words) }
 
 pub fn Block.height(self) -> F64 { F64(@rows.size) * @row_height }
 
@@ -25,6 +29,9 @@ const smallest_size = 9.0
 
 // Breaks the words into rows, at the largest size up to the hand's own that fits the room.
 pub fn fit(brush: Brush, words: [Word], hand: Hand, width: F64, height: F64) -> Block {
+  // However little room there is, no word is dropped or moved.
+  claim result.words() == words
+
   var size = hand.size
   loop {
     font = "{hand.style} {size}px {hand.family}"
@@ -36,9 +43,13 @@ pub fn fit(brush: Brush, words: [Word], hand: Hand, width: F64, height: F64) -> 
 }
 
 fn wrap(brush: Brush, words: [Word], width: F64) -> List<Row> {
+  claim result.flat_map(row => row.words) == words
+
   space = brush.pen.measure_text(" ").width
   var rows = List<Row>()
-  for word in words {
+  for at, word in words {
+    invariant rows.flat_map(row => row.words) == words[..at]
+
     length = brush.pen.measure_text(word.text).width
     if edit rows.last() is some(row)
         and not word.starts_row
@@ -55,6 +66,10 @@ fn wrap(brush: Brush, words: [Word], width: F64) -> List<Row> {
 
 // The block is centered on the point.
 pub fn Block.draw(self, brush: Brush, x: F64, y: F64) {
+  // Every word is written, once and in its turn.
+  claim Brush.write.calls.size == @words().size
+  claim before Brush.write(_, text) { @words().get(Brush.write.calls.size)?.text == text }
+
   for i, row in @rows {
     var left = x - row.width / 2.0
     for word in row.words {
@@ -73,6 +88,9 @@ pub fn Block.draw(self, brush: Brush, x: F64, y: F64) {
 
 // `tail` is a path that starts and ends inside the balloon. `padding` is above and below the words.
 pub fn draw_balloon(brush: Brush, block: Block, x: F64, y: F64, tail: Str, padding: F64 = 10.0) {
+  claim Block.draw.calls.size == 1
+  claim before Block.draw(drawn) { identical(drawn, block) }
+
   (width, height) = (max(block.width() + 32.0, 70.0), block.height() + 2.0 * padding)
   brush.line(tail, width: 5)
   brush.box(x - width / 2.0, y - height / 2.0, width, height, "#fff", radius: 20)

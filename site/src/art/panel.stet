@@ -6,7 +6,7 @@ import ../rules/reply { Card, Mood }
 import ../story/endings { ending_for }
 import ./brush { Brush, book_font, comic_font, paper, scatter }
 import ./finale { draw_finale }
-import ./lettering { Hand, draw_balloon, fit, lettered }
+import ./lettering { Block, Hand, draw_balloon, fit, lettered }
 import ./people { Face, draw_passenger, draw_player, echo_of }
 import ./produce { draw_basket }
 import ./sky { draw_rain, draw_sky, sky_colors }
@@ -124,6 +124,10 @@ fn draw_seller(brush: Brush, hers: Mood) {
 }
 
 pub fn draw_card(brush: Brush, card: Card) {
+  // It letters the whole card, with any postscript.
+  claim Block.draw.calls.size == 1
+  claim before Block.draw(block) { block.words() == lettered(card.text(), color: pen_blue) }
+
   hand = Hand { style: "italic 600", family: book_font, size: 21 }
   block = fit(brush, lettered(card.text(), color: pen_blue), hand, 350, 84)
   (width, height) = (block.width() + 24.0, block.height() + 14.0)

@@ -5,6 +5,10 @@ import ./reading { Reading, Remark, capitalized, has_heard, worth }
 pub data Card { message: Text, postscript: Text? = none }
 
 pub fn Card.text(self) -> Text {
+  // It leaves out neither part.
+  claim result.starts_with(@message)
+  claim if @postscript is some(postscript) { result.ends_with(postscript) }
+
   if @postscript is some(postscript) { "{@message} P.S. {postscript}" } else { @message }
 }
 
