@@ -32,6 +32,12 @@ setInterval(() => meters.forEach(meter => {
   meter.getFloatTimeDomainData(samples)
   loudest = Math.max(loudest, ...samples.map(Math.abs))
 }), 10)
+
+// Waits by the sound's own clock, which falls behind on a busy machine.
+window.listenFor = async seconds => {
+  const [{ context }] = meters.keys(), end = context.currentTime + seconds
+  while (context.currentTime < end) await new Promise(done => setTimeout(done, 10))
+}
 """
 
 SWITCH = "[aria-label=Sound]"
@@ -51,6 +57,22 @@ def finish_day(browser):
     heard = browser.run("[notes, loudest]")
     browser.run("notes = []; loudest = 0")
     return heard
+
+
+def expect_cut_short(browser, wave, pitch):
+    """Turns the sound off as soon as a note of this kind is begun, and then on again."""
+    begun = f"notes.some(([wave, pitch]) => wave == '{wave}' && pitch >= {pitch})"
+    browser.wait_for(begun)
+    assert browser.run(begun), f"no {wave} note was played"
+    browser.click(f"{SWITCH}[aria-pressed=true]")
+    browser.wait_for(f"document.querySelector('{SWITCH}').ariaPressed == 'false'")
+
+    # The meter holds the last twentieth of a second.
+    loudest = browser.run(
+        "listenFor(0.1).then(() => loudest = 0).then(() => listenFor(0.5)).then(() => loudest)")
+    assert loudest == 0, f"a {wave} note went on at {loudest} after the sound was turned off"
+    browser.run("notes = []")
+    browser.click(f"{SWITCH}[aria-pressed=false]")
 
 
 address = serve_site()
@@ -73,3 +95,6 @@ with tempfile.TemporaryDirectory(ignore_cleanup_errors=True) as profile:
         tune = [pitch for wave, pitch in notes if wave == "sine"]
         assert notes[:2] == HORN and len(voice) >= 5 and len(tune) >= 2, notes
         assert loudest > 0.05, loudest
+
+        fold_awnings(browser)
+        expect_cut_short(browser, *HORN[0])
