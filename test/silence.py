@@ -98,3 +98,9 @@ with tempfile.TemporaryDirectory(ignore_cleanup_errors=True) as profile:
 
         fold_awnings(browser)
         expect_cut_short(browser, *HORN[0])
+        finish_day(browser)
+
+        # Day 6 has the other sounds, in this order: the wheels, a cry, the voice and the tune.
+        fold_awnings(browser)
+        for wave, pitch in [("triangle", 0), ("sawtooth", 400), ("triangle", 200), ("sine", 0)]:
+            expect_cut_short(browser, wave, pitch)
