@@ -100,7 +100,7 @@ with tempfile.TemporaryDirectory(ignore_cleanup_errors=True) as profile:
         expect_cut_short(browser, *HORN[0])
         finish_day(browser)
 
-        # Day 6 has the other sounds, in this order: the wheels, a cry, the voice and the tune.
+        # Day 6 has the other sounds, seconds apart: the wheels, the voice, a cry and the tune.
         fold_awnings(browser)
-        for wave, pitch in [("triangle", 0), ("sawtooth", 400), ("triangle", 200), ("sine", 0)]:
+        for wave, pitch in [("triangle", 0), ("triangle", 200), ("sawtooth", 400), ("sine", 0)]:
             expect_cut_short(browser, wave, pitch)

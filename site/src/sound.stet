@@ -9,11 +9,25 @@ pub live is_muted = @muted.value
 
 pub fn toggle() { @muted.set(not @is_muted) }
 
-// A browser allows sound only after a click or a key press, so this is made in a handler.
-var audio: AudioContext? = none
+// Every note reaches the speakers through this. A browser allows sound only after a click or a key
+// press, so it's made in a handler.
+var output: GainNode? = none
 
 pub fn wake() {
-  if @audio is none and window.supports("AudioContext") { @audio = AudioContext() }
+  if @output is not none or not window.supports("AudioContext") { return }
+  context = AudioContext()
+  volume = GainNode(context)
+  volume.connect(context.destination)
+  @output = volume
+}
+
+// The switch also silences the notes that have already begun.
+task follow_the_switch {
+  restart on @is_muted
+
+  if @output is some(output) {
+    output.gain.value = if @is_muted { 0.0 } else { 1.0 }
+  }
 }
 
 live is_passing = game.phase == :passing
@@ -77,8 +91,9 @@ fn play(
   delay: F64 = 0.0,
   bend: F64 = 1.0,
 ) {
-  context = @audio else return
+  speakers = @output else return
   if @is_muted or not Window.is_visible() { return }
+  context = speakers.context
   start = context.current_time + delay
   tone = OscillatorNode(context, frequency: pitch, type: wave)
   tone.frequency.set_value_at_time(pitch, start)
@@ -88,7 +103,7 @@ fn play(
   volume.gain.linear_ramp_to_value_at_time(loudness, start + 0.015)
   volume.gain.exponential_ramp_to_value_at_time(0.002, start + length)
   tone.connect(volume)
-  volume.connect(context.destination)
+  volume.connect(speakers)
   tone.start(start)
   tone.stop(start + length)
 }
