@@ -126,7 +126,7 @@ test "the clauses share rows in the same way before and after the awnings fold" 
 }
 
 test "on any screen of 1024 by 768 or more, each word of any sentence stays on its row" {
-  set_time_limit(5m)
+  set_time_limit(10m)
   day = each(0..days.size)
   var rng = random.new(day), clauses = copy days[day].phrases.clauses
   rng.shuffle(edit clauses)

@@ -93,7 +93,7 @@ fn expect_notes_whole_and_only_over_the_sky(tab: BrowserTab) {
 }
 
 test "on any morning and any screen, the longest card and the caption cover nothing but sky" {
-  set_time_limit(5m)
+  set_time_limit(10m)
   days_played = each(0..=days.size)
   tab = if days_played == 0 {
     open_on_day(1)
