@@ -14,8 +14,21 @@ pub table Tone | label: Str {
 
 pub type Words = List<Text> where it.size > 0
 
+// These words lead into the rest of a clause that was cut off yesterday.
+pub const as_i_was_saying: List<Text> = ["as", "I", "was", "saying"]
+
+// What such a clause brings with it from yesterday.
+pub data Resumption {
+  beginning: List<Text>,
+  whole: List<Text>,
+  // She took the beginning for a slight.
+  mends: Bool,
+  was_wished_for: Bool,
+  follows_compliment: Bool,
+}
+
 // Some words that mean something to her, and what she'd write back.
-pub data Phrase { words: Words, tone: Tone, reply: Text }
+pub data Phrase { words: Words, tone: Tone, reply: Text, resumes: Resumption? = none }
 
 pub fn Phrase.text(self) -> Text { @words.join(" ") }
 
@@ -23,7 +36,18 @@ pub fn Phrase.text(self) -> Text { @words.join(" ") }
 pub data Phrasebook { clauses: List<Phrase>, beginnings: List<Phrase>, wish: Tone }
 
 // One part of what she heard. A puzzle has no reply ready.
-pub data Remark { words: List<Text>, tone: Tone, reply: Text?, is_whole: Bool }
+pub data Remark {
+  words: List<Text>,
+  tone: Tone,
+  reply: Text?,
+  is_whole: Bool,
+  resumes: Resumption? = none,
+}
+
+// Whether it finishes yesterday's clause.
+pub fn Remark.is_late(self) -> Bool { @resumes is not none }
+
+pub fn Remark.mends(self) -> Bool { @resumes?.mends else false }
 
 pub data Reading { remarks: List<Remark>, wish: Tone }
 
@@ -44,14 +68,25 @@ pub fn Phrasebook.read(self, heard: [Text]) -> Reading {
     } else if remark.reply is not none {
       any phrase in @beginnings { is_taken_as(remark, phrase) }
     } else {
-      remark.tone == :puzzle
-        and every phrase in @beginnings + @clauses { phrase.words != remark.words }
+      remark.tone == :puzzle and every phrase in @beginnings { phrase.words != remark.words }
     }
   }
 
-  // Words are only taken to be unfinished if they don't begin with a whole clause.
+  // Words are only taken to be unfinished if they don't begin with a whole clause, other than one
+  // that would finish yesterday's for a second time.
   claim every remark in result.remarks {
-    remark.is_whole or every clause in @clauses { not opens(clause.words, remark.words) }
+    remark.is_whole or every clause in @clauses {
+      if opens(clause.words, remark.words) {
+        clause.resumes is not none and any other in result.remarks { other.is_late() }
+      }
+    }
+  }
+
+  // Yesterday's clause is finished once at most, and only when she has heard the end of it.
+  claim every i, remark in result.remarks {
+    if remark.is_late() {
+      remark.is_whole and every j in 0..i { not result.remarks[j].is_late() }
+    }
   }
 
   claim every remark in result.remarks { remark.words.size > 0 }
@@ -60,7 +95,7 @@ pub fn Phrasebook.read(self, heard: [Text]) -> Reading {
   while at < heard.size {
     decreases heard.size - at
 
-    remark = @first_remark(heard[at..])
+    remark = @first_remark(heard[at..], not remarks.any(earlier => earlier.is_late()))
     at += remark.words.size
     remarks.push(remark)
   }
@@ -69,7 +104,10 @@ pub fn Phrasebook.read(self, heard: [Text]) -> Reading {
 }
 
 spec fn is_taken_as(remark: Remark, phrase: Phrase) -> Bool {
-  remark.words == phrase.words and remark.tone == phrase.tone and remark.reply == phrase.reply
+  remark.words == phrase.words
+    and remark.tone == phrase.tone
+    and remark.reply == phrase.reply
+    and if remark.is_whole { remark.resumes == phrase.resumes }
 }
 
 spec fn opens(start: [Text], words: [Text]) -> Bool {
@@ -86,14 +124,15 @@ pub spec fn Phrasebook.is_unambiguous(self) -> Bool {
 }
 
 // Whichever clauses the player has finished, and whatever she hears after them, she takes each of
-// them as it was meant.
+// them as it was meant. The desk has only one choice that finishes yesterday's.
 pub proof fn finished_clauses_are_recognized(book: Phrasebook, finished: [Phrase], heard: [Text]) {
   require book.is_unambiguous()
   require every clause in finished { book.clauses.has(clause) }
+  require finished.count(clause => clause.resumes is not none) <= 1
   require opens(finished.flat_map(clause => clause.words), heard)
   claim are_recognized(finished, book.read(heard).remarks)
 
-  remarks_line_up(book, finished, book.read(heard).remarks)
+  remarks_line_up(book, finished, book.read(heard).remarks, false)
 }
 
 spec fn are_recognized(finished: [Phrase], remarks: [Remark]) -> Bool {
@@ -103,16 +142,25 @@ spec fn are_recognized(finished: [Phrase], remarks: [Remark]) -> Bool {
 
 // The first remark and the first clause open the same words, so one is the start of the other, and
 // they're the same. The rest follow in turn.
-proof fn remarks_line_up(book: Phrasebook, finished: [Phrase], remarks: [Remark]) {
+proof fn remarks_line_up(
+  book: Phrasebook,
+  finished: [Phrase],
+  remarks: [Remark],
+  has_resumed: Bool,
+) {
   require book.is_unambiguous()
   require every clause in finished { book.clauses.has(clause) }
+  require finished.count(clause => clause.resumes is not none) <= if has_resumed { 0 } else { 1 }
   require opens(finished.flat_map(clause => clause.words), remarks.flat_map(remark => remark.words))
   require every i, remark in remarks {
     if remark.is_whole {
       any clause in book.clauses { is_taken_as(remark, clause) }
     } else {
-      i == remarks.size - 1
-        and every clause in book.clauses { not opens(clause.words, remark.words) }
+      i == remarks.size - 1 and not remark.is_late() and every clause in book.clauses {
+        if opens(clause.words, remark.words) {
+          clause.resumes is not none and (has_resumed or any other in remarks { other.is_late() })
+        }
+      }
     }
   }
 
@@ -124,13 +172,22 @@ proof fn remarks_line_up(book: Phrasebook, finished: [Phrase], remarks: [Remark]
     prove meant == finished[0].words + finished[1..].flat_map(clause => clause.words)
     prove heard == remarks[0].words + remarks[1..].flat_map(remark => remark.words)
     prove opens(finished[0].words, remarks[0].words) or opens(remarks[0].words, finished[0].words)
-    remarks_line_up(book, finished[1..], remarks[1..])
+    remarks_line_up(book, finished[1..], remarks[1..], has_resumed or remarks[0].is_late())
   }
 }
 
-fn Phrasebook.first_remark(self, rest: [Text]) -> Remark {
-  if @clauses.first_where(clause => begins_with(rest, clause.words)) is some(clause) {
-    return Remark { words: clause.words, tone: clause.tone, reply: clause.reply, is_whole: true }
+fn Phrasebook.first_remark(self, rest: [Text], can_resume: Bool) -> Remark {
+  finished: read Phrase? = @clauses.first_where(
+    clause => begins_with(rest, clause.words) and (can_resume or clause.resumes is none)
+  )
+  if finished is some(clause) {
+    return Remark {
+      words: clause.words,
+      tone: clause.tone,
+      reply: clause.reply,
+      is_whole: true,
+      resumes: clause.resumes,
+    }
   }
 
   if @beginnings.first_where(beginning => beginning.words == rest) is some(beginning) {
@@ -140,7 +197,7 @@ fn Phrasebook.first_remark(self, rest: [Text]) -> Remark {
   Remark { words: rest, tone: :puzzle, reply: none, is_whole: false }
 }
 
-fn begins_with(words: [Text], start: [Text]) -> Bool {
+pub fn begins_with(words: [Text], start: [Text]) -> Bool {
   start.size <= words.size and words[..start.size] == start
 }
 
@@ -154,13 +211,22 @@ pub table Effect | warmth: Int {
   baffling       | 0
 }
 
+// What mending a slight adds to a remark's worth.
+pub const mending = 2
+
 pub fn Reading.effect(self, at: Int) -> Effect {
   require 0 <= at < @remarks.size
-  claim result.warmth == worth(self, at)
+  claim result.warmth == worth_unmended(self, at)
 
   // A confession warms her if she has already heard a compliment, and otherwise it chills her.
   claim if @remarks[at].tone == :confession {
-    result.warmth == if (any i in 0..at { @remarks[i].tone == :compliment }) { 3 } else { -2 }
+    result.warmth
+      == if @remarks[at].resumes?.follows_compliment == true
+          or (any i in 0..at { @remarks[i].tone == :compliment }) {
+            3
+          } else {
+            -2
+          }
   }
 
   // Merely puzzling her never costs anything, and a slight never pays.
@@ -169,46 +235,73 @@ pub fn Reading.effect(self, at: Int) -> Effect {
 
   tone = @remarks[at].tone
   earlier = @remarks[..at]
+  resumes = @remarks[at].resumes
+  is_softened =
+    (resumes?.follows_compliment else false) or earlier.any(remark => remark.tone == :compliment)
+  is_wished_for = resumes?.was_wished_for
+    else (tone == @wish and not earlier.any(remark => remark.tone == tone and not remark.is_late()))
   match tone {
-    :confession => if earlier.any(remark => remark.tone == :compliment) {
-      :cushioned
-    } else {
-      :blunt
-    }
+    :confession => if is_softened { :cushioned } else { :blunt }
     :slight => :hurtful
     :mix_up | :puzzle => :baffling
-    _ if tone == @wish and not earlier.any(remark => remark.tone == tone) => :wished_for
+    _ if is_wished_for => :wished_for
     else => :welcome
   }
 }
 
 pub fn Reading.effects(self) -> List<Effect> { List.filled_by(@remarks.size, at => @effect(at)) }
 
+pub fn Reading.warmth_of(self, at: Int) -> Int {
+  require 0 <= at < @remarks.size
+  claim result == worth(self, at)
+
+  @effect(at).warmth + (if @remarks[at].mends() { mending } else { 0 })
+}
+
 pub fn Reading.warmth(self) -> Int {
   // Every reading has a worth, which is that of its remarks added up.
   claim never panics
   claim terminates
   claim result == range_list(0, @remarks.size).sum(at => worth(self, at))
-  claim -2 * @remarks.size <= result <= 3 * @remarks.size
+  claim -2 * @remarks.size
+    <= result
+    <= 3 * @remarks.size + 2 * @remarks.count(remark => remark.mends())
 
-  @effects().sum(effect => effect.warmth)
+  List.filled_by(@remarks.size, at => @warmth_of(at)).sum()
 }
 
 // What a remark is worth, in README.md's words and numbers.
 pub spec fn worth(reading: Reading, at: Int) -> Int {
   require 0 <= at < reading.remarks.size
 
-  tone = reading.remarks[at].tone
-  match tone {
+  worth_unmended(reading, at) + (if reading.remarks[at].resumes?.mends == true { 2 } else { 0 })
+}
+
+pub spec fn worth_unmended(reading: Reading, at: Int) -> Int {
+  require 0 <= at < reading.remarks.size
+
+  match reading.remarks[at].tone {
     :puzzle | :mix_up => 0
     :slight => -2
-    :confession => if has_heard(reading, :compliment, at) { 3 } else { -2 }
-    :compliment | :question | :joke | :offer => if tone == reading.wish
-        and not has_heard(reading, tone, at) {
-      3
-    } else {
-      1
-    }
+    :confession => if comes_after_compliment(reading, at) { 3 } else { -2 }
+    :compliment | :question | :joke | :offer => if is_hoped_for(reading, at) { 3 } else { 1 }
+  }
+}
+
+// Yesterday's compliments count only for a clause that was begun then.
+pub spec fn comes_after_compliment(reading: Reading, at: Int) -> Bool {
+  require 0 <= at < reading.remarks.size
+
+  has_heard(reading, :compliment, at) or reading.remarks[at].resumes?.follows_compliment == true
+}
+
+// A late clause goes by yesterday's wish, and neither grants nor uses up today's.
+spec fn is_hoped_for(reading: Reading, at: Int) -> Bool {
+  require 0 <= at < reading.remarks.size
+
+  if reading.remarks[at].resumes is some(resumed) { return resumed.was_wished_for }
+  reading.remarks[at].tone == reading.wish and every i in 0..at {
+    reading.remarks[i].tone != reading.wish or reading.remarks[i].resumes is not none
   }
 }
 
@@ -219,17 +312,27 @@ pub spec fn has_heard(reading: Reading, tone: Tone, count: Int) -> Bool {
   any i in 0..count { reading.remarks[i].tone == tone }
 }
 
-// The words as they'd be written down, with a capital letter, and a comma between remarks.
+// The words as they'd be written down, with a capital letter, and a comma between remarks and after
+// "as I was saying".
 pub fn Reading.punctuated(self) -> List<Text> {
   claim result.size == @remarks.flat_map(remark => remark.words).size
 
   var written = List<Text>()
   for remark in @remarks {
     if edit written.last() is some(word) { word.add(",") }
-    written.extend(remark.words)
+    written.extend(remark.punctuated())
   }
 
   if edit written.first() is some(word) { word = capitalized(word) }
+  written
+}
+
+fn Remark.punctuated(self) -> List<Text> {
+  var written = @words
+  if @words.size > as_i_was_saying.size and begins_with(@words, as_i_was_saying) {
+    written[as_i_was_saying.size - 1].add(",")
+  }
+
   written
 }
 

@@ -1,6 +1,6 @@
 // The card that the passenger writes overnight, and the face that she makes. Both are worked out
 // from a reading and nothing else.
-import ./reading { Reading, Remark, capitalized, has_heard, worth }
+import ./reading { Reading, capitalized, comes_after_compliment, has_heard, worth, worth_unmended }
 
 pub data Card { message: Text, postscript: Text? = none }
 
@@ -78,33 +78,42 @@ spec fn moved_her_most(reading: Reading, count: Int, at: Int) -> Bool {
 // Of two that weigh the same, she remembers the later.
 fn weightiest_whole_remark(reading: Reading) -> Int? {
   whole = List.filled_by(reading.remarks.count(remark => remark.is_whole), at => at)
-  whole.max_by(at => (reading.effect(at).warmth.abs(), at))
+  whole.max_by(at => (reading.warmth_of(at).abs(), at))
 }
 
 fn answer(reading: Reading, at: Int) -> Text {
   // She gives the reply that was written for it, unless it was a puzzle or a blunt confession.
+  // If it finished yesterday's clause, she says that she sees, and answers the whole of that.
   spec heard = reading.remarks[at]
-  claim result
-    == if is_blunt(reading, at) {
-      quote(heard, rebuffs)
-    } else {
-      heard.reply else quote(heard, puzzlements)
-    }
+  spec understood = heard.resumes?.whole else heard.words
+  spec expected = if is_blunt(reading, at) {
+    quote(understood, rebuffs)
+  } else {
+    heard.reply else quote(understood, puzzlements)
+  }
+
+  claim if heard.resumes is none { result == expected } else { result == "Oh, I SEE. " + expected }
 
   remark = reading.remarks[at]
-  if reading.effect(at) == :blunt { return quote(remark, rebuffs) }
-  remark.reply else quote(remark, puzzlements)
+  words = remark.resumes?.whole else remark.words
+  usual = if reading.effect(at) == :blunt {
+    quote(words, rebuffs)
+  } else {
+    remark.reply else quote(words, puzzlements)
+  }
+
+  if remark.is_late() { "Oh, I SEE. {usual}" } else { usual }
 }
 
 spec fn is_blunt(reading: Reading, at: Int) -> Bool {
   require 0 <= at < reading.remarks.size
 
-  reading.remarks[at].tone == :confession and not has_heard(reading, :compliment, at)
+  reading.remarks[at].tone == :confession and not comes_after_compliment(reading, at)
 }
 
 // The length of the words picks the line, so that she doesn't often repeat herself.
-fn quote(remark: Remark, lines: [Text]) -> Text {
-  words = capitalized(remark.words.join(" "))
+fn quote(heard: [Text], lines: [Text]) -> Text {
+  words = capitalized(heard.join(" "))
   lines[words.size % lines.size].replace("#", words)
 }
 
@@ -130,8 +139,8 @@ pub fn mood_of(reading: Reading) -> Mood {
       :pleased
     }
 
-  // She looks upset exactly when some remark has cost the player something.
-  claim (result is :cross | :startled) == any at in 0..count { worth(reading, at) < 0 }
+  // She looks upset exactly when some remark has cost the player something, before any mending.
+  claim (result is :cross | :startled) == any at in 0..count { worth_unmended(reading, at) < 0 }
 
   effects = reading.effects()
   if effects.has(:hurtful) { return :cross }

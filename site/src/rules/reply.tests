@@ -1,4 +1,5 @@
 import ./reading { hear, sample }
+import ./resuming { hear_after }
 
 test "she answers the remark that moved her most" {
   expect reply_to(hear("you smell like rain I love trains are you well"))
@@ -40,4 +41,16 @@ test "each of her puzzled and startled lines quotes the words that she heard" {
   expect Set.of(messages).size == puzzlements.size
   for extra, message in messages { expect message.contains("“Mango{"o".repeat(extra)}") }
   expect (puzzlements + rebuffs).all(line => line.contains("“#"))
+}
+
+test "a late clause is weighed with its mending, and answered as the whole clause" {
+  expect reply_to(hear_after("you smell", "as I was saying like rain are you well you smell"))
+    == Card { message: "Oh, I SEE. It's the roof.", postscript: "So do your mangoes." }
+  expect reply_to(hear_after("you smell like", "as I was saying rain are you well")).message
+    == "Quite well."
+
+  blunt = hear_after("I love", "as I was saying trains")
+  expect reply_to(blunt).message
+    == "Oh, I SEE. “I love trains”, with no warning. I swallowed a cough drop whole."
+  expect mood_of(blunt) == :startled
 }
