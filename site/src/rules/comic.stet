@@ -1,8 +1,9 @@
 // What goes in each panel of the strip.
 import ../story/day { Day }
 import ../story/story { days }
-import ./diary { Diary }
-import ./reply { Card, Mood, mood_of }
+import ./diary { Diary, phrases_on }
+import ./reading { Phrasebook }
+import ./reply { Card, Mood, mood_of, reply_to }
 import ./speech { Passing }
 
 pub data Panel {
@@ -20,7 +21,7 @@ pub fn panels(diary: Diary) -> List<Panel> {
   // Each passing has its panel, and only the gutter can know of the unheard words.
   claim result.size == diary.passings.size
   claim every at, panel in result {
-    heard = days[at].phrases.read(diary.passings[at].heard)
+    heard = diary.morning(at).phrases.read(diary.passings[at].heard)
     panel.number == at + 1
       and panel.day == days[at]
       and panel.card == diary.card(at)
@@ -28,19 +29,20 @@ pub fn panels(diary: Diary) -> List<Panel> {
       and panel.mood == mood_of(heard)
   }
 
+  readings = diary.readings()
   List.filled_by(diary.passings.size, at => Panel {
     number: at + 1,
     day: days[at],
-    card: diary.card(at),
-    balloon: diary.reading(at).sentence(),
-    mood: diary.mood(at),
-    gutter: remainder(days[at], diary.passings[at]),
+    card: if at > 0 { reply_to(readings[at - 1]) } else { none },
+    balloon: readings[at].sentence(),
+    mood: mood_of(readings[at]),
+    gutter: remainder(phrases_on(at, readings), diary.passings[at]),
   })
 }
 
 // The unheard words, with the commas that they had in the whole sentence.
-pub fn remainder(day: Day, passing: Passing) -> Text {
-  day.phrases.read(passing.heard + passing.unheard).punctuated()[passing.heard.size..].join(" ")
+pub fn remainder(book: Phrasebook, passing: Passing) -> Text {
+  book.read(passing.heard + passing.unheard).punctuated()[passing.heard.size..].join(" ")
 }
 
 // The panel in words, for someone who can't see it.

@@ -1,9 +1,11 @@
 // The record of a friendship. It keeps the unheard words for the player's sake, and the proofs here
 // show that they never reach the passenger. Days are counted from 0.
 import json { Json }
+import ../story/day { Day }
 import ../story/story { day_count, days }
-import ./reading { Reading }
+import ./reading { Phrase, Phrasebook, Reading, as_i_was_saying, begins_with }
 import ./reply { Card, Mood, mood_of, reply_to }
+import ./resuming { ways_to_finish }
 import ./speech { Passing }
 
 pub type Diary { pub readonly passings: List<Passing> }
@@ -25,17 +27,60 @@ pub fn Diary.record(edit self, day: Int, passing: Passing) -> Bool {
   true
 }
 
+// What she can understand on a day: its own phrases, and the ways to finish yesterday's clause.
+pub fn phrases_on(day: Int, readings: [Reading]) -> Phrasebook {
+  require 0 <= day < day_count
+
+  var book = days[day].phrases
+  if 1 <= day <= readings.size {
+    book.clauses.append(ways_to_finish(days[day - 1].phrases, readings[day - 1]))
+  }
+
+  book
+}
+
+// What she made of each day. Each reading leads into the next, so they're worked out together.
+pub fn Diary.readings(self) -> List<Reading> {
+  read_in_turn(@passings.map(passing => passing.heard))
+}
+
+fn read_in_turn(heard: [List<Text>]) -> List<Reading> {
+  require heard.size <= day_count
+  claim result.size == heard.size
+  claim every day, reading in result { reading == phrases_on(day, result).read(heard[day]) }
+
+  var readings = List<Reading>()
+  for day, words in heard { readings.push(phrases_on(day, readings).read(words)) }
+  readings
+}
+
 pub fn Diary.reading(self, day: Int) -> Reading {
   require 0 <= day < @passings.size
+  claim result == @morning(day).phrases.read(@passings[day].heard)
 
-  days[day].phrases.read(@passings[day].heard)
+  @readings()[day]
+}
+
+// A day of the story, with all that she can understand on it after the days before.
+pub fn Diary.morning(self, day: Int) -> Day {
+  require 0 <= day < day_count
+
+  Day { ..days[day], phrases: phrases_on(day, @readings()) }
+}
+
+// The fifth choice. Of the ways to finish yesterday's clause, it's the one that the player meant.
+pub fn Diary.offer(self, day: Int) -> Phrase? {
+  if not 1 <= day <= @passings.size or day == day_count { return none }
+  meant = as_i_was_saying + @passings[day - 1].unheard
+  ways_to_finish(days[day - 1].phrases, @reading(day - 1))
+    .first_where(way => begins_with(meant, way.words))
 }
 
 pub fn Diary.mood(self, day: Int) -> Mood {
   require 0 <= day < @passings.size
   claim never panics
   claim terminates
-  claim result == mood_of(days[day].phrases.read(@passings[day].heard))
+  claim result == mood_of(@morning(day).phrases.read(@passings[day].heard))
 
   mood_of(@reading(day))
 }
@@ -45,7 +90,7 @@ pub fn Diary.card(self, day: Int) -> Card? {
   claim never panics
   claim terminates
   claim if 1 <= day <= @passings.size {
-    result == reply_to(days[day - 1].phrases.read(@passings[day - 1].heard))
+    result == reply_to(@morning(day - 1).phrases.read(@passings[day - 1].heard))
   } else {
     result is none
   }
@@ -58,23 +103,20 @@ pub fn Diary.closeness(self) -> Int {
   claim terminates
   claim result == range_list(0, @passings.size).sum(day => @reading(day).warmth())
 
-  total_warmth(@passings.map(passing => passing.heard))
+  @readings().sum(reading => reading.warmth())
 }
 
-fn total_warmth(heard: [List<Text>]) -> Int {
-  claim result == range_list(0, heard.size).sum(day => days[day].phrases.read(heard[day]).warmth())
-
-  var total = 0
-  for day, words in heard { total += days[day].phrases.read(words).warmth() }
-  total
-}
-
-// If she heard the same on a day, then her face and her reply are the same, whatever went unheard.
+// If she heard the same up to a day, then its worth, her face and her reply are the same, whatever
+// went unheard and whatever was said on later days.
 pub proof fn reply_ignores_the_unheard(one: Diary, other: Diary, day: Int) {
   require 0 <= day < min(one.passings.size, other.passings.size)
-  require one.passings[day].heard == other.passings[day].heard
+  require every at in 0..=day { one.passings[at].heard == other.passings[at].heard }
+  claim one.reading(day) == other.reading(day)
+  claim one.reading(day).warmth() == other.reading(day).warmth()
   claim one.card(day + 1) == other.card(day + 1)
   claim one.mood(day) == other.mood(day)
+
+  if day > 0 { reply_ignores_the_unheard(one, other, day - 1) }
 }
 
 // The same goes for the whole friendship, and so for how it ends.

@@ -13,6 +13,11 @@ pub fn diary_of(passings: [Passing]) -> Diary {
   diary
 }
 
+// A diary that's silent until a day, counted from 1, and then has these passings.
+pub fn diary_from(day: Int, passings: [Passing]) -> Diary {
+  diary_of(List.filled(day - 1, passing("")) + passings)
+}
+
 // Plays every day with the sentence that turns out best at this whim, and never bites its tongue.
 pub fn best_play(whim: Whim) -> Diary { diary_of(days.map(day => best_passing(day, whim))) }
 
@@ -48,4 +53,102 @@ expect [-9, 24, 25, 59, 60, 99, 100].map(bond_at)
 test "the dearest bond can be reached with the worst luck, and saying nothing leaves you strangers" {
   expect best_play(fastest_whim).bond() == :dear
   expect diary_of(List.filled(30, passing(""))).closeness() == 0
+}
+
+// The last day's worth, her face as it ends, and the card that answers it.
+fn last_day(diary: Diary) -> (Int, Mood, Text) {
+  day = diary.passings.size - 1
+  (diary.reading(day).warmth(), diary.mood(day), diary.card(day + 1)?.text() else "")
+}
+
+fn next_offer(diary: Diary) -> Text? { diary.offer(diary.passings.size)?.text() }
+
+pub const slighted_hat = passing("your hat is ridiculous", unheard: "in the best way")
+
+test "a compliment that was cut into a slight is mended the next day, and softens a confession" {
+  expect next_offer(diary_of([slighted_hat])) == "as I was saying in the best way"
+  asked = diary_of([slighted_hat, passing("as I was saying in the best way is that book any good")])
+  expect last_day(asked)
+    == (
+      8,
+      :pleased,
+      "Oh, I SEE. Thank you. The hat has been told, and is being unbearable about it.",
+    )
+  expect asked.closeness() == 6
+
+  confessed = passing("as I was saying in the best way I cannot read people at all")
+  expect last_day(diary_of([slighted_hat, confessed])) is (8, :smitten, _)
+}
+
+test "cut off again, the slight stands, she quotes only today's words, and there's no third try" {
+  diary = diary_of([slighted_hat, passing("as I was saying in the", unheard: "best way")])
+  expect last_day(diary)
+    == (
+      0,
+      :puzzled,
+      "“As I was saying in the…” I leaned out for the rest, and got a face full of awning.",
+    )
+  expect diary.closeness() == -2 and next_offer(diary) is none
+}
+
+test "a confession that's finished late needs a compliment, yesterday or earlier today" {
+  cut = passing("I hate it", unheard: "when the train leaves")
+  rest = "as I was saying when the train leaves"
+  expect last_day(diary_from(3, [cut, passing(rest)]))
+    == (
+      0,
+      :startled,
+      "Oh, I SEE. “I hate it when the train leaves”, with no warning. I swallowed a cough drop whole.",
+    )
+
+  // It's worth 5, and today's compliment is worth 1 more.
+  card = "Oh, I SEE. So does the train. You can hear it complaining."
+  expect last_day(diary_from(3, [cut, passing("you look tired and it suits you {rest}")]))
+    == (6, :smitten, card)
+  complimented =
+    passing("you have some nerve using a pen I hate it", unheard: "when the train leaves")
+  expect last_day(diary_from(3, [complimented, passing(rest)])) == (5, :smitten, card)
+}
+
+test "yesterday's joke leaves today's wish for one to be granted, and the later wins the tie" {
+  diary = diary_from(2, [
+    passing("the butler did it", unheard: "with a durian"),
+    passing("as I was saying with a durian seven across is always mango"),
+  ])
+  expect diary.reading(2).effects() == [:welcome, :wished_for]
+  expect last_day(diary) == (6, :pleased, "It was “Portugal”, but I made it fit.")
+}
+
+test "the offer goes by what was meant, and all that she makes of it by what she heard" {
+  (cactus, water) = ("killed a cactus once", "can water it as you pass")
+  meant = each(cactus, water)
+  cut = passing("you would make a lovely shrub I", unheard: meant)
+  expect next_offer(diary_from(7, [cut])) == "as I was saying {meant}"
+  expect diary_from(7, [cut, passing("as I was saying {cactus}")]).closeness() == 3 + 3
+  expect diary_from(7, [cut, passing("as I was saying {water}")]).closeness() == 3 + 1
+  expect last_day(diary_from(7, [cut, passing("as I was saying", unheard: meant)]))
+    == (0, :puzzled, "I have put “As I was saying” in my diary, and left the page blank after it.")
+}
+
+test "nothing is offered after a whole clause, a beginning that she liked, silence or day 30" {
+  (day, heard, unheard) = each(
+    (1, "take a mango", "for the road"),
+    (1, "take a mango for the road", "your hat is ridiculous in the best way"),
+    (6, "I like you", "better than the last passenger"),
+    (22, "you made a mess into a marvel I love you", "being here"),
+    (22, "I love you", "being here"),
+    (1, "", "take a mango for the road"),
+    (30, "goodbye", "is too long to fit in"),
+  )
+  expect next_offer(diary_from(day, [passing(heard, unheard: unheard)])) is none
+}
+
+test "an offer lasts one morning, and a day that takes it up can leave another" {
+  expect next_offer(diary_of([slighted_hat, passing("is that book any good")])) is none
+
+  // The compliment counts as heard on day 2, so it softens the confession that was begun then.
+  second = passing("as I was saying in the best way I cannot read", unheard: "people at all")
+  expect next_offer(diary_of([slighted_hat, second])) == "as I was saying people at all"
+  expect last_day(diary_of([slighted_hat, second, passing("as I was saying people at all")]))
+    is (3, :smitten, _)
 }

@@ -14,7 +14,7 @@ pub view WhatWasHeard() {
       }
     </p>
     if game.run?.passing() is some(passing) and not passing.unheard.is_empty() {
-      <p class="unheard">"She'll never know about “{remainder(game.day, passing)}”."</p>
+      <p class="unheard">"She'll never know about “{remainder(game.day.phrases, passing)}”."</p>
     }
   </div>
 }
