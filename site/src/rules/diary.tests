@@ -152,3 +152,11 @@ test "an offer lasts one morning, and a day that takes it up can leave another" 
   expect last_day(diary_of([slighted_hat, second, passing("as I was saying people at all")]))
     is (3, :smitten, _)
 }
+
+test "a reply that would be untrue a day late has a late wording, and is unchanged on its own day" {
+  cut = passing("is it over", unheard: "or is it just a bad day")
+  expect last_day(diary_from(16, [cut, passing("as I was saying or is it just a bad day")]))
+    == (3, :pleased, "Oh, I SEE. It was just a bad day. They've operated, and he's through it.")
+  expect last_day(diary_from(16, [passing("is it over or is it just a bad day")]))
+    == (1, :pleased, "Just a bad day. They operate this morning.")
+}

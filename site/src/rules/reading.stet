@@ -27,8 +27,15 @@ pub data Resumption {
   follows_compliment: Bool,
 }
 
-// Some words that mean something to her, and what she'd write back.
-pub data Phrase { words: Words, tone: Tone, reply: Text, resumes: Resumption? = none }
+// Some words that mean something to her, and what she'd write back. A clause has a late reply if
+// its usual one would be untrue a day later.
+pub data Phrase {
+  words: Words,
+  tone: Tone,
+  reply: Text,
+  late_reply: Text? = none,
+  resumes: Resumption? = none,
+}
 
 pub fn Phrase.text(self) -> Text { @words.join(" ") }
 
@@ -357,8 +364,8 @@ pub fn capitalized(text: Str) -> Text {
   first.upper_ascii() + text[first.size..]
 }
 
-pub fn phrase(tone: Tone, text: Str, reply: Str) -> Phrase {
-  Phrase { words: words_of(text), tone, reply }
+pub fn phrase(tone: Tone, text: Str, reply: Str, late: Text? = none) -> Phrase {
+  Phrase { words: words_of(text), tone, reply, late_reply: late }
 }
 
 pub fn words_of(text: Str) -> List<Text> { text.words().list().map(word => Text(word)) }

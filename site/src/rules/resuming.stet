@@ -17,7 +17,7 @@ pub fn ways_to_finish(book: Phrasebook, reading: Reading) -> List<Phrase> {
     ways.push(Phrase {
       words: as_i_was_saying + clause.words[last.words.size..],
       tone: clause.tone,
-      reply: clause.reply,
+      reply: clause.late_reply else clause.reply,
       resumes: Resumption {
         beginning: last.words,
         whole: clause.words,

@@ -167,7 +167,12 @@ pub const days: List<Day> = [
       clauses: [
         phrase(:question, "will you write to me", "What do you think I've been doing?"),
         phrase(:compliment, "you are my best hour", "It's four seconds. But I know what you mean."),
-        phrase(:confession, "I am not ready", "Nor me. I've asked the driver to get lost."),
+        phrase(
+          :confession,
+          "I am not ready",
+          "Nor me. I've asked the driver to get lost.",
+          late: "Nor was I. I asked the driver to get lost, but he's on rails.",
+        ),
         phrase(:joke, "I blame the timetable", "I've written to it in the strongest terms."),
       ],
       beginnings: [
