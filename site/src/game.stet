@@ -7,7 +7,7 @@ import ./rules/reading { Phrase }
 import ./rules/rehearsal { words_in }
 import ./rules/run { Run }
 import ./rules/speech { Passing }
-import ./story/story { day_count, days }
+import ./story/story { day_count }
 
 // Only the area `:unsent` outlasts a browser that's killed. A diary that an earlier version of the
 // page left in `:local` stands in until the first save.
@@ -37,7 +37,10 @@ pub var run: Run? = none
 var run_day = 0
 
 pub live day_index = if @run is none { @diary.passings.size } else { @run_day }
-pub live day = days[min(@day_index, day_count - 1)]
+pub live day = @diary.morning(min(@day_index, day_count - 1))
+
+// The choice that finishes yesterday's clause.
+pub live offer = @diary.offer(@day_index)
 
 // What she has made of today's words so far.
 pub live reading = @day.phrases.read(@run?.heard_so_far() else [])

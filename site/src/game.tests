@@ -3,7 +3,7 @@ import test_tabs {
   BrowserTab, TabStorageArea, becomes_true, css, open_blank_tab, open_tab, role, wait,
 }
 import ./helpers { choose, open_on_day, open_with, say, wait_for_parting }
-import ./rules/diary { diary_of, passing }
+import ./rules/diary { diary_of, passing, slighted_hat }
 import ./story/story { days }
 
 with test_tabs
@@ -287,4 +287,41 @@ test "however and wherever a diary is damaged, that's reported until a new day i
   say(tab, ["take a mango"])
   expect tab.count(role(:alert)) == 0
   expect tab.stored_keys(area).any(key => tab.stored(area, key) == damaged)
+}
+
+test "yesterday's clause is finished, mends the slight, and is answered the next morning" {
+  set_time_limit(120s)
+  tab = open_with(diary_of([slighted_hat]))
+  say(tab, ["as I was saying", "is that book"])
+  expect tab.texts(css(".score, .heard"))
+    == ["Closeness 6", "“As I was saying, in the best way, is that book any good?”"]
+  expect tab.texts(css(".remarks strong, .total")) == ["+8", "+5", "+3"]
+  expect tab.texts(css(".remarks small")) == [
+    "a compliment, just as she hoped yesterday, and the slight is mended",
+    "a question, just as she hoped",
+  ]
+
+  tab.click("Next morning")
+  wait(2s)
+  expect tab.texts(css(".reply p"))
+    == ["Oh, I SEE. Thank you. The hat has been told, and is being unbearable about it."]
+  expect tab.name_of(css(".stage canvas")).ends_with("The passenger looks pleased.")
+  expect tab.count(css(".choice")) == 4
+}
+
+test "a game that was saved before there were offers gets one, before and after a reload" {
+  set_time_limit(120s)
+  tab = open_on_day(1)
+  silences = `{"heard":[],"unheard":[]},`.repeat(15)
+  cut = `{"heard":["is","it","over"],"unheard":["or","is","it","just","a","bad","day"]}`
+  tab.store(:unsent, "diary", "\{\"passings\":[{silences}{cut}]}")
+  for _ in 0..2 {
+    wait(2s)
+    expect tab.texts(css(".score, .reply p, .late .clause")) == [
+      "Closeness −2",
+      "No. Please don't ask me that.",
+      "as I was saying or is it just a bad day",
+    ]
+    tab.reload()
+  }
 }

@@ -1,3 +1,4 @@
+import ../rules/diary { diary_of, slighted_hat }
 import ../rules/earshot { Whim }
 import ../rules/reading { words_of }
 import ../story/story { days }
@@ -47,4 +48,16 @@ test "once she has gone, her face is that of the words she heard, however the se
   run.advance(u16(lead_in + each(6493, 7000, 9000)))
   scene = passing_scene(days[0], run, 0.0)
   expect scene.passenger?.mood == :cross and scene.player.mood == :startled
+}
+
+test "she's pleased by yesterday's clause only once she has heard its last word" {
+  day = diary_of([slighted_hat]).morning(1)
+
+  // "way" ends at 2680 ms.
+  (now, mood) = each((2679, Mood.calm), (2680, Mood.pleased))
+  var run = Run(day.conditions, words_of("as I was saying in the best way"), 100)
+  run.advance(u16(lead_in + now))
+  scene = passing_scene(day, run, 0.0)
+  expect scene.passenger?.mood == mood
+  expect scene.speech.map(word => word.text).join(" ") == "As I was saying, in the best way"
 }

@@ -1,16 +1,17 @@
 // What would come of a sentence at each place where it could be cut off.
 import ../story/day { Day }
 import ./earshot { Chance, Whim }
-import ./reading { Effect, Phrase, Reading, Tone }
+import ./reading { Effect, Phrase, Reading, Remark }
 
-// The end of one word. The tone and the effect are those of the remark that she'd be left with.
+// The end of one word. The effect and the warmth are those of the remark that she'd be left with.
 pub data Stop {
   word: Text,
   chance: Chance,
   waits_for_cry: Bool,
   reading: Reading,
-  tone: Tone,
+  remark: Remark,
   effect: Effect,
+  warmth: Int,
 }
 
 pub data Line { clause: Phrase, first_word: Int, stops: List<Stop> }
@@ -42,8 +43,9 @@ fn stops_in(day: Day, words: [Text]) -> List<Stop> {
     last = stop.reading.remarks.size - 1
     stop.word == words[at]
       and last >= 0
-      and stop.tone == stop.reading.remarks[last].tone
+      and stop.remark == stop.reading.remarks[last]
       and stop.effect == stop.reading.effect(last)
+      and stop.warmth == stop.reading.warmth_of(last)
   }
 
   spans = day.conditions.schedule(words)
@@ -54,8 +56,9 @@ fn stops_in(day: Day, words: [Text]) -> List<Stop> {
       word: words[at],
       chance: day.conditions.chance(spans[at]),
       waits_for_cry: spans[at].from > (if at == 0 { 0 } else { spans[at - 1].to }),
-      tone: reading.remarks[last].tone,
+      remark: reading.remarks[last],
       effect: reading.effect(last),
+      warmth: reading.warmth_of(last),
       reading,
     }
   })

@@ -24,9 +24,21 @@ h2 { display: flex; align-items: baseline; justify-content: space-between; gap: 
 
 .place { display: grid; place-items: center; flex: none; width: 24px; height: 24px; border-radius: 50%; font-weight: 700; }
 [aria-pressed="true"] .place { background: var(--ink); color: var(--paper); }
-.clause { flex: 1; font-size: 0.98rem; font-weight: 600; }
+.wording { display: grid; flex: 1; }
+.clause { font-size: 0.98rem; font-weight: 600; }
 .tone { padding: 2px 7px; border-radius: 99px; font-size: 0.75rem; color: var(--faded); }
 .tone.wished { background: var(--rust); color: #fff; font-weight: 600; }
+
+/* Yesterday's clause is in the blue of her pen. */
+.late { border: 2px dashed var(--pen); background: #e9effc; box-shadow: 0 2px 0 var(--pen); }
+.late .wording { color: var(--pen); }
+.late small { font-size: 0.78rem; font-weight: 400; color: inherit; }
+
+/* Beside the sentence, five choices take the room that four did. */
+@media (min-width: 861px) and (min-height: 501px) {
+  .crowded { gap: 5px; }
+  .crowded .choice { min-height: 34px; padding-block: 2px; }
+}
 
 .draft { display: flex; flex-direction: column; gap: 7px; }
 

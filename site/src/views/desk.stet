@@ -39,22 +39,29 @@ pub view Desk() {
 
 view Hand() {
   // The story lists its best ideas first, so the order here is alphabetical.
-  live clauses = game.day.phrases.clauses.sorted_by(clause => clause.text().lower_ascii())
+  live clauses = game.day.phrases.clauses
+    .filter(clause => clause.resumes is none)
+    .sorted_by(clause => clause.text().lower_ascii())
 
-  <section class="hand" aria-labelledby="hand-title">
+  <section class="hand" class.crowded={game.offer is not none} aria-labelledby="hand-title">
     <h2 id="hand-title">
       "On your mind" <small class="wish">"She's hoping for {a_tone(game.day.phrases.wish)}"</small>
     </h2>
     for clause in @clauses key clause.text() { <Choice clause={clause}/> }
+    if game.offer is some(offer) { <Choice clause={offer}/> }
   </section>
 }
 
 view Choice(clause: Phrase) {
   live place = game.sentence.find(clause)
+  live reminder =
+    clause.resumes.map(resumed => "Yesterday she heard “{resumed.beginning.join(" ")}—”")
 
   <button
     class="plain choice"
+    class.late={@reminder is not none}
     aria-label="{clause.text()} ({clause.tone.label})"
+    aria-describedby={if @reminder is not none { "reminder" } else { none }}
     aria-pressed={@place is not none}
     disabled={game.phase != :arranging}
     on.click={game.toggle(clause)}
@@ -62,8 +69,14 @@ view Choice(clause: Phrase) {
     <span class="place">
       if @place is some(at) { "{at + 1}" } else { <Icon name={icons.plus}/> }
     </span>
-    <span class="clause">{clause.text()}</span>
-    <span class="tone" class.wished={clause.tone == game.day.phrases.wish}>
+    <span class="wording">
+      if @reminder is some(reminder) { <small id="reminder">{reminder}</small> }
+      <span class="clause">{clause.text()}</span>
+    </span>
+    <span
+      class="tone"
+      class.wished={clause.resumes is none and clause.tone == game.day.phrases.wish}
+    >
       {clause.tone.label}
     </span>
   </button>

@@ -30,9 +30,9 @@ pub view Remarks() {
         effect = game.reading.effect(at)
         <li>
           <div>
-            <q>{remark.words.join(" ")}</q> " " <small>{verdict(remark.tone, effect)}</small>
+            <q>{remark.words.join(" ")}</q> " " <small>{verdict(remark, effect)}</small>
           </div>
-          <strong class={effect.name}>{signed(effect.warmth)}</strong>
+          <strong class={effect.name}>{signed(game.reading.warmth_of(at))}</strong>
         </li>
       }
     </ul>

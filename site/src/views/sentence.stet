@@ -87,15 +87,15 @@ view Words(line: Line, begun: Int = 0, tried: Int? = none, on.point: Int) {
         class.said={line.first_word + at < begun}
         class.tried={tried == at}
         role="img"
-        aria-label="{stop.word}: {chance_label(stop.chance)}, {verdict(stop.tone, stop.effect)}"
+        aria-label="{stop.word}: {chance_label(stop.chance)}, {verdict(stop.remark, stop.effect)}"
         on.pointerenter={on.point(at)}
       >
         <span class="spoken">{stop.word}</span>
         <span class="mark {stop.effect.name}">
-          match stop.tone {
+          match stop.remark.tone {
             :puzzle => "?"
             :mix_up => "?!"
-            else => "{signed(stop.effect.warmth)}"
+            else => "{signed(stop.warmth)}"
           }
         </span>
       </span>
@@ -106,7 +106,7 @@ view Words(line: Line, begun: Int = 0, tried: Int? = none, on.point: Int) {
 pub view Consequence(stop: Stop) {
   <p class="consequence">
     "Cut off after “{stop.word}”, she's left with "
-    <strong>{verdict(stop.tone, stop.effect)}</strong>
+    <strong>{verdict(stop.remark, stop.effect)}</strong>
     ". That's {signed(stop.reading.warmth())} for the day."
   </p>
 }
