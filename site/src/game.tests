@@ -43,8 +43,8 @@ test "a bitten tongue leaves her with the beginning, and she answers that" {
   tab.press("space")
   expect tab.is_visible("Tongue bitten")
   wait_for_parting(tab)
-  expect tab.texts(css(".heard, .unheard"))
-    == ["“Your hat is ridiculous—”", "She'll never know about “in the best way”."]
+  expect tab.texts(css(".heard, .resumable, .unheard"))
+    == ["“Your hat is ridiculous—”", "Tomorrow you can finish with “in the best way”."]
   expect tab.texts(css(".remarks small, .total")) == ["−2", "a slight"]
   tab.click("Next morning")
   wait(2s)
@@ -66,7 +66,8 @@ test "a long sentence is cut off where the time that's shown ran out" {
   ]
   heard = tab.texts(css(".heard"))[0].words().list().size
   expect ends.count(end => end <= shown - 0.05) <= heard <= ends.count(end => end <= shown + 0.05)
-  expect heard + tab.texts(css(".unheard"))[0].words().list().size - 4 == 17
+  quoted = tab.texts(css(".resumable, .unheard")).map(line => Text(line.cut_text("“").1 else ""))
+  expect heard + quoted.join(" ").words().list().size == 17
 }
 
 test "the driver is sometimes faster than the day's pace and sometimes slower, within the forecast" {
@@ -324,4 +325,46 @@ test "a game that was saved before there were offers gets one, before and after 
     ]
     tab.reload()
   }
+}
+
+// The train takes 2400 ms to come, and the bite is this long after that.
+fn say_and_bite(tab: BrowserTab, clauses: [Text], bitten_at: Duration) {
+  choose(tab, clauses)
+  tab.click("Fold the awnings")
+  wait(2400ms + bitten_at)
+  tab.click("Bite your tongue")
+  wait_for_parting(tab)
+}
+
+test "only the clause that was cut off is kept for tomorrow, and not the ones after it" {
+  set_time_limit(120s)
+  tab = open_on_day(1)
+  say_and_bite(tab, ["your hat", "take a mango", "are you lost"], 1400ms)
+  expect tab.texts(css(".resumable, .unheard")) == [
+    "Tomorrow you can finish with “in the best way”.",
+    "She'll never know about “take a mango for the road, are you lost or just going far”.",
+  ]
+  tab.click("Next morning")
+  expect tab.texts(css(".late .clause")) == ["as I was saying in the best way"]
+}
+
+test "yesterday's clause can be bitten off too, and then it's gone for good" {
+  set_time_limit(120s)
+  tab = open_with(diary_of([slighted_hat]))
+
+  // "the" is said from 1630 to 1965 ms.
+  say_and_bite(tab, ["as I was saying"], 1900ms)
+  expect tab.texts(css(".score, .heard, .resumable, .unheard"))
+    == ["Closeness −2", "“As I was saying, in the—”", "She'll never know about “best way”."]
+  expect tab.texts(css(".remarks small, .total")) == ["0", "a puzzle"]
+  tab.click("Next morning")
+  expect tab.count(css(".choice")) == 4
+}
+
+test "there's no tomorrow to finish day 30 in" {
+  set_time_limit(120s)
+  tab = open_on_day(30)
+  say_and_bite(tab, ["goodbye"], 400ms)
+  expect tab.texts(css(".heard, .resumable, .unheard"))
+    == ["“Goodbye—”", "She'll never know about “is too long to fit in”."]
 }

@@ -40,9 +40,9 @@ pub fn panels(diary: Diary) -> List<Panel> {
   })
 }
 
-// The unheard words, with the commas that they had in the whole sentence.
-pub fn remainder(book: Phrasebook, passing: Passing) -> Text {
-  book.read(passing.heard + passing.unheard).punctuated()[passing.heard.size..].join(" ")
+// The unheard words after any that are skipped, with the commas that they had in the whole sentence.
+pub fn remainder(book: Phrasebook, passing: Passing, skipped: Int = 0) -> Text {
+  book.read(passing.heard + passing.unheard).punctuated()[passing.heard.size + skipped..].join(" ")
 }
 
 // The panel in words, for someone who can't see it.

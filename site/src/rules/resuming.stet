@@ -30,3 +30,6 @@ pub fn ways_to_finish(book: Phrasebook, reading: Reading) -> List<Phrase> {
 
   ways
 }
+
+// The words of yesterday's clause that this way to finish it would give her.
+pub fn missed_words(way: Phrase) -> List<Text> { way.words[as_i_was_saying.size..] }

@@ -1,9 +1,12 @@
 // What came of today, once the train has gone.
 import ../game
 import ../rules/comic { remainder }
+import ../rules/resuming { missed_words }
 import ./wording { seconds, signed, verdict }
 
 pub view WhatWasHeard() {
+  live kept_for_tomorrow = game.diary.offer(game.day_index + 1).map(missed_words) else []
+
   <div class="outcome">
     <p>"In {seconds(game.run?.earshot() else 0)} seconds, she heard"</p>
     <p class="heard">
@@ -13,8 +16,12 @@ pub view WhatWasHeard() {
         "“{game.reading.sentence()}”"
       }
     </p>
-    if game.run?.passing() is some(passing) and not passing.unheard.is_empty() {
-      <p class="unheard">"She'll never know about “{remainder(game.day.phrases, passing)}”."</p>
+    if not @kept_for_tomorrow.is_empty() {
+      <p class="resumable">"Tomorrow you can finish with “{@kept_for_tomorrow.join(" ")}”."</p>
+    }
+    if game.run?.passing() is some(passing) and passing.unheard.size > @kept_for_tomorrow.size {
+      lost = remainder(game.day.phrases, passing, skipped: @kept_for_tomorrow.size)
+      <p class="unheard">"She'll never know about “{lost}”."</p>
     }
   </div>
 }
