@@ -40,7 +40,8 @@ pub fn panels(diary: Diary) -> List<Panel> {
   })
 }
 
-// The unheard words after any that are skipped, with the commas that they had in the whole sentence.
+// The unheard words after any that are skipped, with the commas that they had in the whole
+// sentence.
 pub fn remainder(book: Phrasebook, passing: Passing, skipped: Int = 0) -> Text {
   book.read(passing.heard + passing.unheard).punctuated()[passing.heard.size + skipped..].join(" ")
 }

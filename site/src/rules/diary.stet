@@ -5,7 +5,7 @@ import ../story/day { Day }
 import ../story/story { day_count, days }
 import ./reading { Phrase, Phrasebook, Reading, as_i_was_saying, begins_with }
 import ./reply { Card, Mood, mood_of, reply_to }
-import ./resuming { ways_to_finish }
+import ./resuming { missed_words, ways_to_finish }
 import ./speech { Passing }
 
 pub type Diary { pub readonly passings: List<Passing> }
@@ -104,6 +104,19 @@ pub fn Diary.closeness(self) -> Int {
   claim result == range_list(0, @passings.size).sum(day => @reading(day).warmth())
 
   @readings().sum(reading => reading.warmth())
+}
+
+// A missed word that went into the next day's sentence belongs to that day, heard or not.
+pub fn Diary.words_never_heard(self) -> Int {
+  var total = 0
+  for day, passing in @passings {
+    total += passing.unheard.size
+    offer = @offer(day) else continue
+    meant = @morning(day).phrases.read(passing.heard + passing.unheard)
+    if meant.remarks.any(remark => remark.is_late()) { total -= missed_words(offer).size }
+  }
+
+  total
 }
 
 // If she heard the same up to a day, then its worth, her face and her reply are the same, whatever

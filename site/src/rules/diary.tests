@@ -160,3 +160,15 @@ test "a reply that would be untrue a day late has a late wording, and is unchang
   expect last_day(diary_from(16, [passing("is it over or is it just a bad day")]))
     == (1, :pleased, "Just a bad day. They operate this morning.")
 }
+
+test "the words that she never hears leave out those that she got late, and count none twice" {
+  (heard, unheard, count) = each(
+    ("as I was saying in the best way is that book any good", "", 0),
+    ("as I was saying in the", "best way", 2),
+    ("as I was saying", "in the best way", 4),
+    ("as I", "was saying in the best way", 2 + 4),
+    ("is that book any", "good as I was saying in the best way", 1 + 4 + 4),
+    ("is that book any", "good", 4 + 1),
+  )
+  expect diary_of([slighted_hat, passing(heard, unheard: unheard)]).words_never_heard() == count
+}

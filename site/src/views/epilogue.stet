@@ -9,7 +9,7 @@ pub view Epilogue() {
     <dl>
       <div><dt>"words she heard"</dt><dd>{@passings.sum(passing => passing.heard.size)}</dd></div>
       <div>
-        <dt>"words she never will"</dt><dd>{@passings.sum(passing => passing.unheard.size)}</dd>
+        <dt>"words she never will"</dt><dd>{game.diary.words_never_heard()}</dd>
       </div>
       <div>
         <dt>"of {day_count} sentences finished"</dt>

@@ -1,6 +1,6 @@
 import test_tabs { css, wait }
 import ../helpers { open_on_day, open_with, say }
-import ../rules/diary { best_play, diary_of, passing }
+import ../rules/diary { best_play, diary_from, diary_of, passing }
 import ../rules/earshot { fastest_whim }
 
 with test_tabs
@@ -23,6 +23,16 @@ test "the thirtieth passing leads to her last card, the ending and the totals" {
   expect tab.count(css(".panels canvas")) == 31 and tab.count(css(".choice")) == 0
   expect tab.name_of(css(".panels canvas:last-of-type"))
     == "Day 31: A Face on a Train. Her card: Then we had better not say it."
+}
+
+test "day 29's clause can be finished on day 30, and its words aren't among those she never will" {
+  set_time_limit(120s)
+  tab = open_with(diary_from(29, [passing("I blame", unheard: "the timetable I am not ready")]))
+  say(tab, ["as I was saying"])
+  tab.click("Next morning")
+  wait(2s)
+  expect tab.texts(css(".reply p")) == ["Oh, I SEE. I've written to it in the strongest terms."]
+  expect tab.texts(css(".epilogue dd")) == ["8", "4", "29"]
 }
 
 test "each bond has its own ending" {
