@@ -53,11 +53,11 @@ CLAUSES = """[...document.querySelectorAll(".clause")].map(clause => clause.text
 
 
 def read(words, scale, left, top):
-    """The card and the balloon of the panel with this corner, which is in the panel's own units."""
-    def between(high, low):
+    """The card, the balloon and the gutter of the panel with this corner, in the panel's units."""
+    def between(high, low, start=4, end=396):
         found = [
             word for word in words
-            if left + 4 < word["left"] / scale and word["right"] / scale < left + 396
+            if left + start < word["left"] / scale and word["right"] / scale < left + end
             and top + high < (word["y"] - word["height"] / 2) / scale
             and (word["y"] + word["height"] / 2) / scale < top + low
         ]
@@ -67,12 +67,15 @@ def read(words, scale, left, top):
             assert is_beside or drop >= 1, f"{other} doesn't come after {one}"
         return " ".join(word["text"] for word in found)
 
-    return between(29, 210), between(210, 416)
+    mark = between(420, 470, end=72)
+    is_marked = mark == "finished next day"
+    gutter = f"{between(420, 470, start=72)} ({mark})" if is_marked else between(420, 470)
+    return between(29, 210), between(210, 416), gutter
 
 
-def expect_all_lettered(browser, heard):
+def expect_all_lettered(browser, heard, unheard=()):
     """Returns each panel's card and balloon, once they're found to be whole in both places."""
-    browser.open_after(heard)
+    browser.open_after(heard, unheard)
     browser.click(".strip header button")
     browser.wait_for("window.savedWords != null")
     saved, panels = browser.run("savedWords"), browser.run(PANELS)
@@ -80,13 +83,15 @@ def expect_all_lettered(browser, heard):
 
     lettered = []
     for number, (label, scale, words) in enumerate(panels, 1):
-        card, balloon = read(words, scale, 0, 0)
+        card, balloon, gutter = read(words, scale, 0, 0)
         in_picture = read(saved, 1.5, 30 + 416 * (number % 4), 30 + 470 * (number // 4))
-        assert in_picture == (card, balloon), f"panel {number} is saved as {in_picture}"
+        assert in_picture == (card, balloon, gutter), f"panel {number} is saved as {in_picture}"
 
         # The label is what a screen reader is given, and the page tests read that.
         meant = re.search(r"Her card: (.*?)(?: You: |$)", label)
         assert card == (meant[1] if meant else ""), f"“{card}” is the card of: {label}"
+        missed = re.search(r"Unheard: (.*)", label)
+        assert gutter == (f"…{missed[1]}" if missed else ""), f"“{gutter}” is the gutter of: {label}"
         if number <= 30:
             bare = re.sub("[,.?—…]", "", balloon)
             assert bare.lower() == heard[number - 1].lower(), f"“{balloon}” is said in: {label}"
@@ -98,6 +103,17 @@ def expect_all_lettered(browser, heard):
 def cut_off(clauses, rng):
     words = " ".join(rng.sample(clauses, len(clauses))).split()
     return " ".join(words[:rng.randint(0, len(words))])
+
+
+def finished_late(story):
+    """What she hears and misses if every other day is cut off, and the next begins by finishing it."""
+    heard, unheard = [], []
+    for first, second in zip(story[::2], story[1::2]):
+        beginning, rest = first[0].split(" ", 1)
+        today = " ".join([f"as I was saying {rest}", *second]).rsplit(" ", 1)
+        heard += [beginning, today[0]]
+        unheard += [" ".join([rest, *first[1:]]), today[1]]
+    return heard, unheard
 
 
 address = serve_site()
@@ -123,3 +139,8 @@ with tempfile.TemporaryDirectory(ignore_cleanup_errors=True) as profile:
         for seed in range(2):
             rng = random.Random(seed)
             expect_all_lettered(browser, [cut_off(clauses, rng) for clauses in story])
+
+        # These have the fullest balloons, and the fullest gutters that are marked.
+        expect_all_lettered(browser, *finished_late(story))
+        marked = [label.endswith("(finished next day)") for label, *_ in browser.run(PANELS)]
+        assert marked == [True, False] * 15 + [False], marked

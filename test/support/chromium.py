@@ -2,6 +2,7 @@
 import fcntl
 import functools
 import http.server
+import itertools
 import json
 import os
 import shutil
@@ -75,9 +76,12 @@ class Browser:
         self.call("Emulation.setDeviceMetricsOverride", width=width, height=height,
                   deviceScaleFactor=1, mobile=False)
 
-    def open_after(self, heard):
-        """Opens a game in which she has heard these words, a text for each day so far."""
-        diary = json.dumps({"passings": [{"heard": day.split(), "unheard": []} for day in heard]})
+    def open_after(self, heard, unheard=()):
+        """Opens a game in which she has heard and missed these words, a text for each day so far."""
+        diary = json.dumps({"passings": [
+            {"heard": got.split(), "unheard": missed.split()}
+            for got, missed in itertools.zip_longest(heard, unheard, fillvalue="")
+        ]})
         self.wait_for("document.querySelector('.panels') != null")
 
         # A diary in localStorage counts until a day has been played.

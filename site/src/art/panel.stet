@@ -1,6 +1,6 @@
 // One panel of the comic strip.
 import browser
-import ../rules/comic { Panel }
+import ../rules/comic { Panel, finished_mark }
 import ../rules/diary { Bond }
 import ../rules/reply { Card, Mood }
 import ../story/endings { ending_for }
@@ -17,6 +17,7 @@ pub const panel_height = 470.0
 
 // The gutter is below the frame.
 pub const frame_height = 420.0
+const gutter_y = frame_height + 24.0
 
 pub const pen_blue = "#23408e"
 
@@ -32,6 +33,7 @@ pub fn draw_panel(brush: Brush, panel: Panel) {
   claim if panel.card is not none { draw_card called }
   claim before draw_card(_, card) { panel.card == card }
   claim before draw_passenger(_, face) { face.mood == panel.mood }
+  claim if panel.was_finished { draw_finished_mark called } else { draw_finished_mark never called }
 
   draw_frame(brush, "{panel.number}. {panel.day.title}", () => {
     brush.at(-scatter(panel.number) * 800.0, 0, () => draw_sky(brush, panel.day.sky, 0.0))
@@ -50,11 +52,23 @@ pub fn draw_panel(brush: Brush, panel: Panel) {
     draw_balloon(brush, block, x, 358, "M266 346 L314 340 L266 368z")
   })
 
+  if panel.was_finished { draw_finished_mark(brush) }
   if not panel.gutter.is_empty() {
+    indent = if panel.was_finished { mark_width + 4.0 } else { 0.0 }
     words = lettered("…{panel.gutter}", color: "#7d7078")
-    fit(brush, words, Hand { style: "italic", family: book_font, size: 18 }, 390, 44)
-      .draw(brush, 200, frame_height + 24.0)
+    fit(brush, words, Hand { style: "italic", family: book_font, size: 18 }, 390.0 - indent, 44)
+      .draw(brush, 200.0 + indent / 2.0, gutter_y)
   }
+}
+
+const mark_width = 70.0
+
+// A stamp at the start of the gutter, beside the words that she got in the end.
+fn draw_finished_mark(brush: Brush) {
+  hand = Hand { style: "700", family: comic_font, size: 14 }
+  block = fit(brush, lettered(finished_mark, color: pen_blue), hand, mark_width - 8.0, 34)
+  brush.box(2, gutter_y - 19.0, mark_width, 38, "#e9effc", radius: 6)
+  block.draw(brush, 2.0 + mark_width / 2.0, gutter_y)
 }
 
 // The thirty-first morning has her answer to the thirtieth.

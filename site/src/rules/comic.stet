@@ -13,9 +13,13 @@ pub data Panel {
   card: Card?,
   balloon: Text,
   mood: Mood,
-  // What she never heard, which is printed outside the frame.
+  // What she missed that day, which is printed outside the frame.
   gutter: Text,
+  // She heard the end of the clause the next morning.
+  was_finished: Bool,
 }
+
+pub const finished_mark = "finished next day"
 
 pub fn panels(diary: Diary) -> List<Panel> {
   // Each passing has its panel, and only the gutter can know of the unheard words.
@@ -29,6 +33,12 @@ pub fn panels(diary: Diary) -> List<Panel> {
       and panel.mood == mood_of(heard)
   }
 
+  // The gutter is marked exactly when the next day finished its clause.
+  claim every at, panel in result {
+    panel.was_finished
+      == (at + 1 < result.size and any remark in diary.reading(at + 1).remarks { remark.is_late() })
+  }
+
   readings = diary.readings()
   List.filled_by(diary.passings.size, at => Panel {
     number: at + 1,
@@ -37,6 +47,8 @@ pub fn panels(diary: Diary) -> List<Panel> {
     balloon: readings[at].sentence(),
     mood: mood_of(readings[at]),
     gutter: remainder(phrases_on(at, readings), diary.passings[at]),
+    was_finished: at + 1 < readings.size
+      and readings[at + 1].remarks.any(remark => remark.is_late()),
   })
 }
 
@@ -53,5 +65,6 @@ pub fn Panel.description(self) -> Text {
   parts.push("You: {@balloon}")
   parts.push("She looks {@mood.name}.")
   if not @gutter.is_empty() { parts.push("Unheard: {@gutter}") }
+  if @was_finished { parts.push("({finished_mark})") }
   parts.join(" ")
 }

@@ -19,7 +19,7 @@ pub view Strip() {
       <h2 id="strip-title">
         if game.phase == :ended { "Your strip" } else { "The strip so far" }
       </h2>
-      <p>"{@drawn.size} of {day_count} passings. What she never heard is left in the gutter."</p>
+      <p>"{@drawn.size} of {day_count} passings. What she missed is left in the gutter."</p>
       <button disabled={@drawn.is_empty()} on.click={@has_failed = not await download()}>
         <Icon name={icons.download}/>"Save as a picture"
       </button>

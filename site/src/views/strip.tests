@@ -1,6 +1,6 @@
 import test_tabs { BrowserTab, TestColor, becomes_true, css }
 import ../helpers { open_on_day, open_with, say }
-import ../rules/diary { diary_of, passing }
+import ../rules/diary { diary_of, passing, slighted_hat }
 
 with test_tabs
 
@@ -57,6 +57,31 @@ test "a passing adds its panel" {
   expect tab.name_of(panel(1))
     == "Day 1: A Yellow Hat. You: Take a mango for the road. She looks pleased."
   expect tab.has_text(css(".strip header"), "1 of 30 passings")
+}
+
+test "finishing a clause marks yesterday's gutter at once, and leaves its frame alone" {
+  set_time_limit(120s)
+  tab = open_with(diary_of([slighted_hat]))
+  label = tab.name_of(panel(1))
+  frame = diagonal(tab)
+  expect panel_color(tab, 1, 6.0, 444.0).a == 0
+
+  say(tab, ["as I was saying", "is that book"])
+  expect tab.name_of(panel(1)) == "{label} (finished next day)"
+  expect panel_color(tab, 1, 6.0, 444.0).a == 255 and diagonal(tab) == frame
+  expect tab.name_of(panel(2))
+    == "Day 2: The Book. Her card: It was my mother's hat. She also had views on fruit sellers. You: As I was saying, in the best way, is that book any good? She looks pleased."
+}
+
+fn diagonal(tab: BrowserTab) -> List<TestColor> {
+  List.filled_by(20, at => panel_color(tab, 1, 20.0 * F64(at), 21.0 * F64(at)))
+}
+
+test "a clause that's cut off again leaves yesterday's gutter unmarked" {
+  tab = open_with(diary_of([slighted_hat, passing("as I was saying in the", unheard: "best way")]))
+  expect tab.name_of(panel(1)).ends_with("She looks cross. Unheard: in the best way")
+  expect tab.name_of(panel(2))
+    .ends_with("You: As I was saying, in the— She looks puzzled. Unheard: best way")
 }
 
 test "the strip is saved as one picture, with a cell for the title and each panel" {
