@@ -54,15 +54,19 @@ function look() {
 # Day 16 has the most to say, and the others have each vendor's cry. None has her white flowers.
 PASSINGS = [(16, 1280, 800), (16, 320, 568), (3, 390, 800), (6, 1024, 768), (9, 568, 320)]
 
+# Day 16 has more still if this was cut off the day before, which gives it a fifth choice.
+CUT_OFF, SILENCE = ("those", "flowers look worse than any patient"), ("", "")
+GAMES = [(SILENCE, *passing) for passing in PASSINGS] + [(CUT_OFF, 16, 320, 568)]
+
 address = serve_site()
 with tempfile.TemporaryDirectory(ignore_cleanup_errors=True) as profile:
     with Browser(address, profile) as browser:
         browser.preload(WATCH)
-        for day, *screen in PASSINGS:
+        for (heard, unheard), day, *screen in GAMES:
             browser.call("Storage.clearDataForOrigin", origin=address, storageTypes="all")
             browser.resize(*screen)
-            browser.open_after([""] * (day - 1))
-            for place in range(1, 5):
+            browser.open_after([""] * (day - 2) + [heard], [""] * (day - 2) + [unheard])
+            for place in range(1, 6 if heard else 5):
                 browser.click(f".choice:nth-of-type({place})")
             browser.click(".arranging .main-button[aria-disabled=false]")
             browser.wait_for("document.querySelector('.parted') != null")

@@ -1,8 +1,8 @@
 import random
 import test_tabs { BoundingBox, BrowserTab, TestColor, css, open_tab, role, wait }
-import ./helpers { choose, open_on_day, open_with, say, wait_for_parting }
-import ./rules/diary { diary_of, passing }
-import ./rules/reading { Phrase }
+import ./helpers { choose, open_on_day, open_with, open_with_fifty_words, say, wait_for_parting }
+import ./rules/diary { diary_from, diary_of, passing, slighted_hat }
+import ./rules/reading { Phrase, phrase }
 import ./story/story { days }
 
 with test_tabs
@@ -83,6 +83,7 @@ test "the first morning says what's going on, and the help gives the scores" {
   tab.click("How to play")
   expect tab.texts(css("dialog dt")) == ["+1", "+3", "+3", "−2", "−2", "0"]
   expect tab.has_text(role(:dialog), "Window friends: 60")
+  expect tab.has_text(role(:dialog), "As I was saying") and tab.has_text(role(:dialog), "adds 2.")
   tab.click("Back to the stall")
   expect tab.count(role(:dialog)) == 0
 }
@@ -187,6 +188,50 @@ test "any day's clauses are in view in any order, on any screen of 320 by 568 or
   (short, long) = (320 + rng.below(500), 568 + rng.below(1000))
   (width, height) = if rng.below(3) == 0 { (short, long) } else { (long, short) }
   expect_passing_in_view(open_on_day(day + 1), clauses, width, height)
+}
+
+test "five clauses of fifty words are in view, on small screens and each side of where styles change" {
+  set_time_limit(10m)
+  (width, height) = each(
+    (320, 568),
+    (568, 320),
+    (667, 375),
+    (320, 721),
+    (700, 501),
+    (767, 721),
+    (768, 721),
+    (861, 501),
+    (861, 721),
+    (1024, 768),
+  )
+  tab = open_with_fifty_words()
+  fifth = phrase(:joke, "as I was saying flowers look worse than any patient", "")
+  expect_passing_in_view(tab, [fifth] + days[15].phrases.clauses, width, height)
+  expect tab.count(css(".word")) == 50
+}
+
+test "any day's five clauses are in view in any order, on the smallest screen held either way" {
+  set_time_limit(10m)
+  seed = each(0..8)
+  var rng = random.new(seed)
+  day = 1 + rng.below(days.size - 1)
+  cut = days[day - 1].phrases.clauses.max_by(clause => clause.text().size)?.words else []
+  diary = diary_from(day, [passing(cut[0], unheard: cut[1..].join(" "))])
+  var clauses = days[day].phrases.clauses + [diary.offer(day) else panic("there's no offer")]
+  rng.shuffle(edit clauses)
+  (width, height) = if seed % 2 == 0 { (320, 568) } else { (568, 320) }
+  expect_passing_in_view(open_with(diary), clauses, width, height)
+}
+
+test "on a laptop, the stage, five choices and the button are in view while arranging" {
+  set_time_limit(120s)
+  tab = open_with(diary_of([slighted_hat]))
+  tab.resize(1280, 800)
+  for clause in tab.texts(css(".clause")) {
+    choose(tab, [clause])
+    boxes = tab.bounding_boxes(css(".stage, .choice, .main-button"))
+    expect boxes.size == 7 and boxes.all(box => is_on_screen(box, 1280, 800))
+  }
 }
 
 test "a day that couldn't be saved is reported, and the report doesn't hide the next day's button" {

@@ -1,6 +1,6 @@
 import random
 import test_tabs { BrowserTab, css, wait }
-import ../helpers { choose, open_on_day, open_with }
+import ../helpers { choose, open_on_day, open_with, open_with_fifty_words }
 import ../rules/diary { diary_from, diary_of, passing, slighted_hat }
 import ../story/story { days }
 
@@ -180,4 +180,16 @@ test "on any screen of 1024 by 768 or more, each word of any sentence stays on i
   tab.click("Fold the awnings")
   wait(4s)
   expect tab.count(css(".said")) > 0 and rows(tab) == arranged
+}
+
+test "each of fifty words stays on its row at 1024 by 768" {
+  set_time_limit(5m)
+  tab = open_with_fifty_words(has_touch_screen: each(false, true))
+  tab.resize(1024, 768)
+  choose(tab, tab.texts(css(".clause")))
+  arranged = rows(tab)
+  tab.set_frame_rate(4)
+  tab.click("Fold the awnings")
+  wait(4s)
+  expect tab.count(css(".word")) == 50 and tab.count(css(".said")) > 0 and rows(tab) == arranged
 }

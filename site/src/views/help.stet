@@ -1,7 +1,7 @@
 // How to play. The numbers come from the rules, so that they can't go out of date.
 import widgets/dialog
 import ../rules/diary { Bond }
-import ../rules/reading { Effect }
+import ../rules/reading { Effect, mending }
 import ./wording { signed }
 
 table explanation(effect: Effect) -> Str {
@@ -39,6 +39,10 @@ pub view Help(on.close) {
           <div><dt>{signed(effect.warmth)}</dt><dd>{explanation(effect)}</dd></div>
         }
       </dl>
+      <p>
+        <strong>"As I was saying. "</strong>
+        "If one of the day's four clauses is cut off as a puzzle, a mix-up or a slight, a fifth choice lets you finish it, on the next morning only. Heard to the end, it's worth what the whole clause is, going by what she hoped for yesterday, and a compliment on either day softens it if it's a confession. Mending a slight adds {mending}. Cut off again, it's a puzzle, and there's no third try."
+      </p>
       <p>
         "Closeness is shown by the heart. After thirty passings, it decides what happens on the thirty-first morning."
       </p>

@@ -1,6 +1,7 @@
 import random
 import test_tabs { BoundingBox, BrowserTab, TestColor, css, wait }
-import ../helpers { choose, open_after, open_on_day }
+import ../helpers { choose, open_after, open_on_day, open_with }
+import ../rules/diary { diary_from, passing }
 import ../rules/earshot { slowest_whim }
 import ../rules/rehearsal { words_in }
 import ../rules/reply { reply_to }
@@ -105,6 +106,23 @@ test "on any morning and any screen, the longest card and the caption cover noth
   var rng = random.new(days_played)
   drawn = List.filled_by(3, _ => (320 + rng.below(1300), 568 + rng.below(500)))
   for (width, height) in drawn + [(861, 501), (320, 568)] {
+    tab.resize(width, height)
+    expect_notes_whole_and_only_over_the_sky(tab)
+  }
+}
+
+test "the card that rebuffs the longest clause a day late covers nothing but sky" {
+  set_time_limit(120s)
+  tab = open_with(diary_from(16, [
+    passing("I do not care about mangoes when you look like", unheard: "that"),
+    passing("as I was saying that you are tough"),
+  ]))
+  wait(2s)
+  expect tab.texts(css(".reply p")) == [
+    "Oh, I SEE. “I do not care about mangoes when you look like that.” Just like that? You might have said something nice first.",
+    "P.S. I had to be until four o'clock. Then they said he'd do.",
+  ]
+  for (width, height) in [(320, 568), (861, 501), (1024, 768), (1280, 800)] {
     tab.resize(width, height)
     expect_notes_whole_and_only_over_the_sky(tab)
   }

@@ -41,3 +41,10 @@
   .prompter .spoken { padding: 0 2px; font-size: 0.9rem; }
   .prompter .mark { line-height: 1.15; }
 }
+
+/* A morning with five clauses needs them packed on any phone, and four rows on one held sideways. */
+@media (max-width: 560px), (max-height: 500px) {
+  .crowded .lines { gap: 0 14px; padding-inline: 0; }
+  .crowded .spoken { padding: 0 2px; font-size: 0.9rem; line-height: 1.2; }
+  .crowded .mark { line-height: 1.15; }
+}
