@@ -163,6 +163,8 @@ test "the longest sentence is in view on the smallest screens, and each side of 
   (width, height) = each(
     (320, 568),
     (568, 320),
+    (320, 721),
+    (360, 721),
     (700, 701),
     (700, 501),
     (767, 721),

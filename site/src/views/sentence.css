@@ -36,7 +36,7 @@
   .prompter .spoken { font-size: 1.1rem; }
 }
 
-@media (max-width: 860px) and (max-height: 720px), (max-height: 500px) {
+@media (max-width: 860px) and (max-height: 720px), (max-height: 500px), (max-width: 359px) {
   .prompter .lines { gap: 0 14px; padding-inline: 0; }
   .prompter .spoken { padding: 0 2px; font-size: 0.9rem; }
   .prompter .mark { line-height: 1.15; }
