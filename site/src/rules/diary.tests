@@ -1,7 +1,8 @@
+import random
 import ../story/day { Day }
 import ../story/story { arrangements }
 import ./earshot { Whim, fastest_whim }
-import ./reading { words_of }
+import ./reading { Tone, words_of }
 
 pub fn passing(heard: Str, unheard: Str = "") -> Passing {
   Passing { heard: words_of(heard), unheard: words_of(unheard) }
@@ -171,4 +172,80 @@ test "the words that she never hears leave out those that she got late, and coun
     ("is that book any", "good", 4 + 1),
   )
   expect diary_of([slighted_hat, passing(heard, unheard: unheard)]).words_never_heard() == count
+}
+
+// A clause as the player knows it. If it's yesterday's, `taken_for` is how she took its beginning.
+data Meant { words: List<Text>, tone: Tone, taken_for: Tone? = none }
+
+data Tally { worth: Int = 0, has_compliment: Bool = false, offer: Meant? = none }
+
+// A plain model of a day on which she hears `count` words. It keeps score from the player's side,
+// where it's known which clause each word belongs to.
+fn tally_of(day: Int, sentence: [Meant], count: Int, had_compliment: Bool) -> Tally {
+  book = days[day].phrases
+  var tally = Tally {}, left = count, is_wish_open = true
+  for clause in sentence {
+    (is_cut, is_late) = (left < clause.words.size, clause.taken_for is not none)
+    if left <= 0 or (is_cut and is_late) { break }
+    var tone = clause.tone
+    if is_cut {
+      tone =
+        book.beginnings.first_where(known => known.words == clause.words[..left])?.tone else :puzzle
+      if day < 29 and tone is :puzzle | :mix_up | :slight {
+        words = words_of("as I was saying") + clause.words[left..]
+        tally.offer = Meant { words, tone: clause.tone, taken_for: tone }
+      }
+    }
+
+    is_wish = if is_late {
+      tone == days[day - 1].phrases.wish
+    } else {
+      tone == book.wish and is_wish_open
+    }
+
+    tally.worth += match tone {
+      :puzzle | :mix_up => 0
+      :slight => -2
+      :confession => if tally.has_compliment or (is_late and had_compliment) { 3 } else { -2 }
+      else => if is_wish { 3 } else { 1 }
+    }
+
+    if clause.taken_for == :slight { tally.worth += 2 }
+    if tone == :compliment { tally.has_compliment = true }
+    if is_wish and not is_late { is_wish_open = false }
+    left -= clause.words.size
+  }
+
+  tally
+}
+
+test "whole games are offered and scored as README.md says, whether or not offers are taken up" {
+  set_time_limit(120s)
+  seed = each(0..60)
+  takes_offers = seed % 4 != 0
+  var rng = random.new(seed), diary = Diary(), closeness = 0, never_heard = 0
+  var tally = Tally {}
+  for at, day in days {
+    var sentence =
+      day.phrases.clauses.map(clause => Meant { words: clause.words, tone: clause.tone })
+    if tally.offer is some(fifth) and takes_offers {
+      never_heard -= fifth.words.size - 4
+      sentence.push(fifth)
+    }
+
+    rng.shuffle(edit sentence)
+    words = sentence.flat_map(clause => clause.words)
+    count = rng.below(words.size + 1)
+    expect diary.record(at, Passing { heard: words[..count], unheard: words[count..] })
+    tally = tally_of(at, sentence, count, tally.has_compliment)
+    closeness += tally.worth
+    never_heard += words.size - count
+    expect diary.offer(at + 1)?.words == tally.offer?.words
+    expect diary.closeness() == closeness
+    if not takes_offers {
+      expect diary.reading(at) == day.phrases.read(diary.passings[at].heard)
+    }
+  }
+
+  expect diary.words_never_heard() == never_heard
 }
