@@ -3,9 +3,9 @@
 import json { Json }
 import ../story/day { Day }
 import ../story/story { day_count, days }
-import ./reading { Phrase, Phrasebook, Reading, as_i_was_saying, begins_with }
+import ./reading { Phrase, Phrasebook, Reading, as_i_was_saying, begins_with, is_taken_as, opens }
 import ./reply { Card, Mood, mood_of, reply_to }
-import ./resuming { missed_words, ways_to_finish }
+import ./resuming { can_be_finished, finishes, missed_words, ways_to_finish }
 import ./speech { Passing }
 
 pub type Diary { pub readonly passings: List<Passing> }
@@ -31,9 +31,25 @@ pub fn Diary.record(edit self, day: Int, passing: Passing) -> Bool {
 pub fn phrases_on(day: Int, readings: [Reading]) -> Phrasebook {
   require 0 <= day < day_count
 
+  // She can still tell the clauses apart, so `finished_clauses_are_recognized` holds of five.
+  claim result.is_unambiguous()
+
   var book = days[day].phrases
   if 1 <= day <= readings.size {
-    book.clauses.append(ways_to_finish(days[day - 1].phrases, readings[day - 1]))
+    ways = ways_to_finish(days[day - 1].phrases, readings[day - 1])
+    prove days[day - 1].phrases.is_unambiguous()
+    prove book.is_unambiguous() and book.is_all_new()
+
+    // The first word tells the day's own clauses from yesterday's.
+    prove every way in ways {
+      every own in book.clauses {
+        way.words[0] != own.words[0]
+          and not opens(way.words, own.words)
+          and not opens(own.words, way.words)
+      }
+    }
+
+    book.clauses.append(ways)
   }
 
   book
@@ -70,6 +86,22 @@ pub fn Diary.morning(self, day: Int) -> Day {
 
 // The fifth choice. Of the ways to finish yesterday's clause, it's the one that the player meant.
 pub fn Diary.offer(self, day: Int) -> Phrase? {
+  // She's ready for it, and it has only words that she missed yesterday.
+  claim if result is some(way) {
+    1 <= day < 30
+      and day <= @passings.size
+      and @morning(day).phrases.clauses.has(way)
+      and any clause in days[day - 1].phrases.clauses {
+        @was_cut_off(day - 1, clause) and finishes(way, clause, @reading(day - 1))
+      }
+  }
+
+  claim if 1 <= day < 30 and day <= @passings.size {
+    every clause in days[day - 1].phrases.clauses {
+      if @was_cut_off(day - 1, clause) { result is not none }
+    }
+  }
+
   if not 1 <= day <= @passings.size or day == day_count { return none }
   meant = as_i_was_saying + @passings[day - 1].unheard
   ways_to_finish(days[day - 1].phrases, @reading(day - 1))
@@ -106,6 +138,15 @@ pub fn Diary.closeness(self) -> Int {
   @readings().sum(reading => reading.warmth())
 }
 
+// She was left with a beginning of the clause that can be finished, and missed the rest of it.
+spec fn Diary.was_cut_off(self, day: Int, clause: Phrase) -> Bool {
+  require 0 <= day < @passings.size
+
+  last = @reading(day).remarks.last() else return false
+  can_be_finished(clause, @reading(day))
+    and opens(clause.words[last.words.size..], @passings[day].unheard)
+}
+
 // A missed word that went into the next day's sentence belongs to that day, heard or not.
 pub fn Diary.words_never_heard(self) -> Int {
   var total = 0
@@ -117,6 +158,31 @@ pub fn Diary.words_never_heard(self) -> Int {
   }
 
   total
+}
+
+// She takes words for the end of a clause only if they're all that she lacked of one of yesterday's
+// own four, so there's no third try. Its beginning had earned nothing, and it's finished only once.
+pub proof fn late_clauses_count_once(diary: Diary, day: Int, at: Int) {
+  require 0 <= day < diary.passings.size and 0 <= at < diary.reading(day).remarks.size
+  require diary.reading(day).remarks[at].is_late()
+  claim day > 0
+  claim if day > 0 {
+    yesterday = diary.reading(day - 1)
+    any clause in days[day - 1].phrases.clauses {
+      can_be_finished(clause, yesterday) and any way in diary.morning(day).phrases.clauses {
+        finishes(way, clause, yesterday) and is_taken_as(diary.reading(day).remarks[at], way)
+      }
+    }
+  }
+
+  claim if day > 0 {
+    yesterday = diary.reading(day - 1)
+    yesterday.wish == days[day - 1].phrases.wish
+      and yesterday.remarks.size > 0
+      and yesterday.warmth_of(yesterday.remarks.size - 1) <= 0
+  }
+
+  claim every other, remark in diary.reading(day).remarks { other == at or not remark.is_late() }
 }
 
 // If she heard the same up to a day, then its worth, her face and her reply are the same, whatever

@@ -110,14 +110,14 @@ pub fn Phrasebook.read(self, heard: [Text]) -> Reading {
   Reading { remarks, wish: @wish }
 }
 
-spec fn is_taken_as(remark: Remark, phrase: Phrase) -> Bool {
+pub spec fn is_taken_as(remark: Remark, phrase: Phrase) -> Bool {
   remark.words == phrase.words
     and remark.tone == phrase.tone
     and remark.reply == phrase.reply
     and if remark.is_whole { remark.resumes == phrase.resumes }
 }
 
-spec fn opens(start: [Text], words: [Text]) -> Bool {
+pub spec fn opens(start: [Text], words: [Text]) -> Bool {
   start.size <= words.size and every i, word in start { words[i] == word }
 }
 
@@ -128,6 +128,11 @@ pub spec fn Phrasebook.is_unambiguous(self) -> Bool {
       if opens(one.words, other.words) { one == other }
     }
   }
+}
+
+// No clause finishes yesterday's, or begins as if it did.
+pub spec fn Phrasebook.is_all_new(self) -> Bool {
+  every clause in @clauses { clause.resumes is none and clause.words[0] != "as" }
 }
 
 // Whichever clauses the player has finished, and whatever she hears after them, she takes each of

@@ -14,3 +14,6 @@ expect days.size == day_count
 
 // She can tell each day's clauses apart, so `finished_clauses_are_recognized` holds of the story.
 claim every day in days { day.phrases.is_unambiguous() }
+
+// None of a day's own clauses can be taken for the end of yesterday's.
+claim every day in days { day.phrases.is_all_new() }
