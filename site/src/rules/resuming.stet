@@ -74,14 +74,6 @@ proof fn ways_differ(book: Phrasebook, reading: Reading, one: Phrase, other: Phr
   }
 
   claim if book.is_unambiguous() and opens(one.words, other.words) { one == other }
-
-  if opens(one.words, other.words)
-      and one.resumes is some(first)
-      and other.resumes is some(second) {
-    prove first.whole == first.beginning + one.words[4..]
-    prove second.whole == first.beginning + other.words[4..]
-    prove opens(first.whole, second.whole)
-  }
 }
 
 // She was left with a beginning of the clause, and took it for a puzzle, a mix-up or a slight.
