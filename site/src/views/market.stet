@@ -9,6 +9,9 @@ import ../story/endings { ending_for }
 
 live mood: Mood = if game.day_index == 0 { :calm } else { game.diary.mood(game.day_index - 1) }
 
+// This reads the whole diary, which is too much to do for each frame.
+live bond = game.diary.bond()
+
 // A browser that loses its graphics wipes every canvas. The stage notices on its next frame, and
 // whatever has this as its key is then painted afresh.
 pub var wipes = 0
@@ -34,7 +37,7 @@ pub view Market() {
         if game.diary.card(game.day_index) is some(card) { <Reply card={card}/> }
         <section class="caption" aria-label="Today">
           if game.phase == :ended {
-            ending = ending_for(game.diary.bond())
+            ending = ending_for(@bond)
             <h2>"Day {game.day_index + 1}: {ending.title}"</h2>
             <p>{ending.story}</p>
           } else {
@@ -88,7 +91,7 @@ fn animate(canvas: HTMLCanvasElement) {
 }
 
 fn scene_at(time: F64) -> Scene {
-  if game.phase == :ended { return final_scene(game.day, game.diary.bond(), time) }
+  if game.phase == :ended { return final_scene(game.day, @bond, time) }
   run = game.run else return waiting_scene(game.day, @mood, time)
   passing_scene(game.day, run, time)
 }
