@@ -42,9 +42,11 @@ function look() {
   const lane = band(157, 296)
   const isClear = !lane.includes(white) && !lane.includes(yellow)
 
+  // On a small stage, one row of his face has so few pixels that a raindrop moves their middle.
+  const face = [...band(400, 430)].flatMap((color, at) => isSkin(color) ? at % width : [])
+  const seller = face.sort((one, other) => one - other)[face.length >> 1]
+
   // A tail has to come close to his face, somewhere between his hair and his chin.
-  const brow = [...band(400, 401).subarray(0, width)].flatMap((color, x) => isSkin(color) ? x : [])
-  const seller = brow[brow.length >> 1]
   const pointsAtSeller = band(350, 439).some((color, at) =>
     color == white && Math.abs(at % width - seller) < 50 * scale)
   return { isClear, pointsAtSeller, hasCry: pixels.includes(yellow) }
