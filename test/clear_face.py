@@ -44,7 +44,7 @@ function look() {
 
   // On a small stage, one row of his face has so few pixels that a raindrop moves their middle.
   const face = [...band(400, 430)].flatMap((color, at) => isSkin(color) ? at % width : [])
-  const seller = face.sort((one, other) => one - other)[face.length >> 1]
+  const seller = face.reduce((sum, x) => sum + x, 0) / face.length
 
   // A tail has to come close to his face, somewhere between his hair and his chin.
   const pointsAtSeller = band(350, 439).some((color, at) =>
