@@ -92,6 +92,12 @@ test "cut off again, the slight stands, she quotes only today's words, and there
   expect diary.closeness() == -2 and next_offer(diary) is none
 }
 
+test "she doesn't ask for a third try" {
+  cut = passing("your hat is ridiculous in the", unheard: "best way")
+  diary = diary_of([cut, passing("as I was saying best", unheard: "way")])
+  expect diary.card(2)?.text() == "“As I was saying best…” and then a wall."
+}
+
 test "a confession that's finished late needs a compliment, yesterday or earlier today" {
   cut = passing("I hate it", unheard: "when the train leaves")
   rest = "as I was saying when the train leaves"

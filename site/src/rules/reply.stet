@@ -20,7 +20,7 @@ const puzzlements: List<Text> = [
   "“#…” I asked the conductor, and he doesn't know either.",
   "“#…” I have thought of eleven endings. Two are rude.",
   "I got as far as “#”, and then it was all durians.",
-  "“#…” and then a wall. Do go on.",
+  "“#…” and then a wall.",
   "“#…” The monk says that it's complete as it is.",
   "“#…” I leaned out for the rest, and got a face full of awning.",
   "I have put “#” in my diary, and left the page blank after it.",
