@@ -42,13 +42,14 @@ pub fn Phrase.text(self) -> Text { @words.join(" ") }
 // What can be understood on one day. A beginning is a clause cut short that means something else.
 pub data Phrasebook { clauses: List<Phrase>, beginnings: List<Phrase>, wish: Tone }
 
-// One part of what she heard. A puzzle has no reply ready.
+// One part of what she heard. A puzzle has no reply ready, but she may guess what it was to be.
 pub data Remark {
   words: List<Text>,
   tone: Tone,
   reply: Text?,
   is_whole: Bool,
   resumes: Resumption? = none,
+  guess: Tone? = none,
 }
 
 // Whether it finishes yesterday's clause.
@@ -102,7 +103,7 @@ pub fn Phrasebook.read(self, heard: [Text]) -> Reading {
   while at < heard.size {
     decreases heard.size - at
 
-    remark = @first_remark(heard[at..], not remarks.any(earlier => earlier.is_late()))
+    remark = @first_remark(heard[at..], remarks)
     at += remark.words.size
     remarks.push(remark)
   }
@@ -188,7 +189,8 @@ proof fn remarks_line_up(
   }
 }
 
-fn Phrasebook.first_remark(self, rest: [Text], can_resume: Bool) -> Remark {
+fn Phrasebook.first_remark(self, rest: [Text], earlier: [Remark]) -> Remark {
+  can_resume = not earlier.any(remark => remark.is_late())
   finished: read Phrase? = @clauses.first_where(
     clause => begins_with(rest, clause.words) and (can_resume or clause.resumes is none)
   )
@@ -206,7 +208,19 @@ fn Phrasebook.first_remark(self, rest: [Text], can_resume: Bool) -> Remark {
     return Remark { words: rest, tone: beginning.tone, reply: beginning.reply, is_whole: false }
   }
 
-  Remark { words: rest, tone: :puzzle, reply: none, is_whole: false }
+  Remark { words: rest, tone: :puzzle, reply: none, is_whole: false, guess: @guess(rest, earlier) }
+}
+
+// Nobody says a clause twice. If two others begin alike, she can't know which was meant, and takes
+// the first.
+fn Phrasebook.guess(self, beginning: [Text], earlier: [Remark]) -> Tone? {
+  coming: read Phrase? = @clauses.first_where(clause => {
+    clause.resumes is none
+      and begins_with(clause.words, beginning)
+      and not earlier.any(remark => remark.words == clause.words)
+  })
+
+  coming?.tone
 }
 
 pub fn begins_with(words: [Text], start: [Text]) -> Bool {

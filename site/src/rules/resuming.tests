@@ -47,6 +47,14 @@ test "cut off again, it's a puzzle, even where the two days' words would spell s
   }
 }
 
+test "she makes no guess at yesterday's clause, but still does at today's after it" {
+  for today in ["as", "as I was saying", "as I was saying smell like"] {
+    expect hear_after("you", today).remarks.map(remark => remark.guess) == [none]
+  }
+
+  expect hear_after("you", "as I was saying smell like rain are").remarks[1].guess == :question
+}
+
 test "there's a comma after “saying” only if more follows" {
   sentences = ["as I was saying", "as I was saying you", "I love trains as I was saying you well"]
   expect sentences.map(today => hear_after("are", today).sentence())

@@ -66,6 +66,13 @@ test "every stopping point of every sentence is read as the clauses that were fi
         == finished.map(clause => clause.tone) + [meant?.tone else :puzzle]
       expect not reply_to(reading).message.is_blank()
 
+      // She guesses at every puzzle, and can be wrong only if another unsaid clause begins alike.
+      guess = reading.remarks[finished.size].guess
+      heard = Phrase { ..last, words: tail }
+      alike = phrases.clauses.filter(clause => starts(clause, heard) and not finished.has(clause))
+      expect guess == if meant is none { some(alike[0].tone) } else { none }
+      expect meant is not none or guess == last.tone or alike.size > 1
+
       // Written out, it's the words that she heard, with nothing added but commas and a capital.
       expect reading.punctuated().map(word => word.replace(",", "").lower_ascii())
         == (finished.flat_map(clause => clause.words) + tail).map(word => word.lower_ascii())
