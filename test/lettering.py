@@ -132,7 +132,8 @@ with tempfile.TemporaryDirectory(ignore_cleanup_errors=True) as profile:
                            "you are not doing enough boasting for someone so—"), balloon
         assert card == ("“I do not care about mangoes when you look like that.” Just like that? "
                         "You might have said something nice first. P.S. “You are not doing enough "
-                        "boasting for someone so” WHAT? I didn't sleep."), card
+                        "boasting for someone so…” I suspect a compliment, and have blushed on "
+                        "account."), card
 
         # All but the last word is more than she ever has time to hear, and gets a postscript.
         expect_all_lettered(browser, [" ".join(clauses).rsplit(" ", 1)[0] for clauses in story])

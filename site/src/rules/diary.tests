@@ -180,6 +180,75 @@ test "the words that she never hears leave out those that she got late, and coun
   expect diary_of([slighted_hat, passing(heard, unheard: unheard)]).words_never_heard() == count
 }
 
+test "she guesses the kind of a clause that leaves her puzzled, and it's worth nothing" {
+  (day, heard, unheard, worth, card) = each(
+    (
+      1,
+      "take a",
+      "mango for the road",
+      0,
+      "“Take a…” That had the makings of an offer. I've cleared a space.",
+    ),
+    (
+      2,
+      "is that book any good the butler",
+      "did it with a durian",
+      3,
+      "Nobody has died yet, but I remain hopeful. P.S. “The butler…” That had the look of a joke. The awnings got the end.",
+    ),
+    (
+      3,
+      "you have some nerve using a pen I hate",
+      "it when the train leaves",
+      1,
+      "It's only nerve if you get any right. P.S. “I hate…” That sounded like a confession. I held on to my hat.",
+    ),
+    (
+      1,
+      "your hat is ridiculous in the",
+      "best way",
+      0,
+      "“Your hat is ridiculous in the…” That smelled like a compliment. The hat assumes so.",
+    ),
+  )
+  diary = diary_from(day, [passing(heard, unheard: unheard)])
+  expect last_day(diary) == (worth, :puzzled, card)
+  expect next_offer(diary) == "as I was saying {unheard}"
+}
+
+test "a beginning that has its own reply keeps it, and gets no guess" {
+  (heard, unheard, message) = each(
+    (
+      "your hat is ridiculous",
+      "in the best way",
+      "It was my mother's hat. She also had views on fruit sellers.",
+    ),
+    ("are you lost", "or just going far", "I am on rails."),
+    ("take a mango", "for the road", "I tried. Please apologise to the man I took one from."),
+  )
+  expect diary_of([passing(heard, unheard: unheard)]).card(1) == Card { message }
+}
+
+test "she makes no guess at a clause that's cut off for a second time" {
+  diary = diary_of([
+    passing("take a", unheard: "mango for the road"),
+    passing("as I was saying mango", unheard: "for the road"),
+  ])
+  expect diary.card(2)
+    == Card { message: "“As I was saying mango…” The monk says that it's complete as it is." }
+}
+
+test "where two clauses begin alike, her guess goes by what she heard and not by what was meant" {
+  meant = each("killed a cactus once", "can water it as you pass")
+  expect diary_from(7, [passing("I", unheard: meant)]).card(7)?.text()
+    == "“I…” A confession, I think. I shan't tell the conductor."
+}
+
+test "she doesn't guess at a clause that she has already heard to the end" {
+  diary = diary_from(7, [passing("I killed a cactus once I", unheard: "can water it as you pass")])
+  expect diary.card(7)?.postscript == "“I…” An offer, I think. I was brought up to refuse twice."
+}
+
 // A clause as the player knows it. If it's yesterday's, `taken_for` is how she took its beginning.
 data Meant { words: List<Text>, tone: Tone, taken_for: Tone? = none }
 

@@ -1,6 +1,8 @@
 // The card that the passenger writes overnight, and the face that she makes. Both are worked out
 // from a reading and nothing else.
-import ./reading { Reading, capitalized, comes_after_compliment, has_heard, worth, worth_unmended }
+import ./reading {
+  Reading, Tone, capitalized, comes_after_compliment, has_heard, worth, worth_unmended,
+}
 
 pub data Card { message: Text, postscript: Text? = none }
 
@@ -25,6 +27,38 @@ const puzzlements: List<Text> = [
   "“#…” I leaned out for the rest, and got a face full of awning.",
   "I have put “#” in my diary, and left the page blank after it.",
 ]
+
+// A guess may be wrong, and may be her last card, so none of these is sure or asks for the rest.
+fn lines_for(guess: Tone?) -> List<Text> {
+  match guess else :puzzle {
+    :compliment => [
+      "“#…” I suspect a compliment, and have blushed on account.",
+      "“#…” A compliment, I think. I sat up straighter in case.",
+      "“#…” That smelled like a compliment. The hat assumes so.",
+    ]
+    :question => [
+      "“#…” That was turning into a question. I say “possibly”.",
+      "“#…” A question, I think. I tried it on the monk.",
+      "“#…” I suspect a question. I had such a good answer, too.",
+    ]
+    :joke => [
+      "“#…” I expect that was a joke, so I laughed on credit.",
+      "“#…” That had the look of a joke. The awnings got the end.",
+      "“#…” A joke, I think. The conductor very nearly smiled.",
+    ]
+    :offer => [
+      "“#…” That had the makings of an offer. I've cleared a space.",
+      "“#…” An offer, I think. I was brought up to refuse twice.",
+      "“#…” I suspect an offer. I held out my hand for a mile.",
+    ]
+    :confession => [
+      "“#…” That sounded like a confession. I held on to my hat.",
+      "“#…” A confession, I think. I shan't tell the conductor.",
+      "“#…” I suspect a confession. The monk looked away, politely.",
+    ]
+    :slight | :mix_up | :puzzle => puzzlements
+  }
+}
 
 const rebuffs: List<Text> = [
   "“#.” Just like that? You might have said something nice first.",
@@ -83,13 +117,14 @@ fn weightiest_whole_remark(reading: Reading) -> Int? {
 
 fn answer(reading: Reading, at: Int) -> Text {
   // She gives the reply that was written for it, unless it was a puzzle or a blunt confession.
+  // A puzzle gets one of the lines for her guess at it.
   // If it finished yesterday's clause, she says that she sees, and answers the whole of that.
   spec heard = reading.remarks[at]
   spec understood = heard.resumes?.whole else heard.words
   spec expected = if is_blunt(reading, at) {
     quote(understood, rebuffs)
   } else {
-    heard.reply else quote(understood, puzzlements)
+    heard.reply else quote(understood, lines_for(heard.guess))
   }
 
   claim if heard.resumes is none { result == expected } else { result == "Oh, I SEE. " + expected }
@@ -99,7 +134,7 @@ fn answer(reading: Reading, at: Int) -> Text {
   usual = if reading.effect(at) == :blunt {
     quote(words, rebuffs)
   } else {
-    remark.reply else quote(words, puzzlements)
+    remark.reply else quote(words, lines_for(remark.guess))
   }
 
   if remark.is_late() { "Oh, I SEE. {usual}" } else { usual }

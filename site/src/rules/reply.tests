@@ -12,7 +12,7 @@ test "an unfinished remark gets a postscript, or the whole card if it's all that
     == Card { message: "Quite well.", postscript: "So do your mangoes." }
   expect reply_to(hear("you smell")) == Card { message: "So do your mangoes." }
   expect reply_to(hear("I love"))
-    == Card { message: "“I love…” I leaned out for the rest, and got a face full of awning." }
+    == Card { message: "“I love…” That sounded like a confession. I held on to my hat." }
   expect reply_to(hear("")) == Card { message: silence }
 }
 
@@ -41,6 +41,29 @@ test "each of her puzzled and startled lines quotes the words that she heard" {
   expect Set.of(messages).size == puzzlements.size
   for extra, message in messages { expect message.contains("“Mango{"o".repeat(extra)}") }
   expect (puzzlements + rebuffs).all(line => line.contains("“#"))
+}
+
+pub const kinds: List<Tone> = [:compliment, :question, :joke, :offer, :confession]
+
+pub fn kinds_named_in(line: Str) -> List<Tone> {
+  kinds.filter(kind => line.lower_ascii().contains(kind.label))
+}
+
+test "each kind has three lines, which quote the words and name that kind alone" {
+  for kind in kinds {
+    lines = lines_for(kind)
+    expect lines.size == 3 and Set.of(lines).size == 3
+    for line in lines {
+      expect line.starts_with("“#…” ") and kinds_named_in(line) == [kind]
+    }
+  }
+}
+
+test "the eight lines for any other puzzle name no kind, and no line asks you to go on" {
+  expect lines_for(none).size == 8 and lines_for(none).all(line => kinds_named_in(line) == [])
+  for line in lines_for(none) + kinds.flat_map(kind => lines_for(kind)) {
+    expect not line.lower_ascii().contains("go on")
+  }
 }
 
 test "a late clause is weighed with its mending, and answered as the whole clause" {

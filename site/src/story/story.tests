@@ -1,6 +1,6 @@
 import ../rules/earshot { fastest_whim, slowest_whim }
 import ../rules/reading { Phrase }
-import ../rules/reply { reply_to }
+import ../rules/reply { kinds_named_in, reply_to }
 
 fn starts(whole: Phrase, part: Phrase) -> Bool {
   part.words.size <= whole.words.size and whole.words[..part.words.size] == part.words
@@ -72,10 +72,32 @@ test "every stopping point of every sentence is read as the clauses that were fi
       alike = phrases.clauses.filter(clause => starts(clause, heard) and not finished.has(clause))
       expect guess == if meant is none { some(alike[0].tone) } else { none }
       expect meant is not none or guess == last.tone or alike.size > 1
+      if guess is some(kind) {
+        card = reply_to(reading)
+        line = card.postscript else card.message
+        expect (card.postscript is none) == finished.is_empty()
+        expect line.lower_ascii().starts_with("“{tail.join(" ").lower_ascii()}…”")
+        expect kinds_named_in(line) == [kind]
+      }
 
       // Written out, it's the words that she heard, with nothing added but commas and a capital.
       expect reading.punctuated().map(word => word.replace(",", "").lower_ascii())
         == (finished.flat_map(clause => clause.words) + tail).map(word => word.lower_ascii())
     }
   }
+}
+
+test "the story's puzzles reach all fifteen of her guesses" {
+  var lines = Set<Text>()
+  for day in days {
+    for clause in day.phrases.clauses {
+      for count in 1..clause.words.size {
+        reading = day.phrases.read(clause.words[..count])
+        if reading.remarks[0].tone != :puzzle { continue }
+        lines.add(reply_to(reading).message.cut_text("”").1 else "")
+      }
+    }
+  }
+
+  expect lines.size == 15
 }

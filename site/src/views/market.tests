@@ -42,7 +42,7 @@ test "a long card and the caption leave her window and the earshot bar uncovered
   wait(2s)
   expect tab.texts(css(".reply p, .caption h2")) == [
     "“I do not care about mangoes when you look like that.” Just like that? You might have said something nice first.",
-    "P.S. “You are not doing enough boasting for someone so” WHAT? I didn't sleep.",
+    "P.S. “You are not doing enough boasting for someone so…” I suspect a compliment, and have blushed on account.",
     "Day 17: The Storm",
   ]
   expect_window_and_bar_uncovered(tab, 237.0)
@@ -55,7 +55,7 @@ test "an ordinary card leaves all of the earshot bar showing" {
   wait(2s)
   expect tab.texts(css(".reply p")) == [
     "It's all I've ever wanted. Partial shade, and no meetings.",
-    "P.S. “I…” I asked the conductor, and he doesn't know either.",
+    "P.S. “I…” A confession, I think. I shan't tell the conductor.",
   ]
   expect_window_and_bar_uncovered(tab, 338.0)
 }
