@@ -1,4 +1,4 @@
-import ../rules/diary { diary_of, slighted_hat }
+import ../rules/diary { diary_of, passing, slighted_hat }
 import ../rules/earshot { Whim }
 import ../rules/reading { words_of }
 import ../story/story { days }
@@ -60,4 +60,18 @@ test "she's pleased by yesterday's clause only once she has heard its last word"
   scene = passing_scene(day, run, 0.0)
   expect scene.passenger?.mood == mood
   expect scene.speech.map(word => word.text).join(" ") == "As I was saying, in the best way"
+}
+
+test "she leaves puzzled by a clause that she guesses at, and pleased once it's finished" (
+  whim: Whim,
+) {
+  diary = diary_of([passing("your hat is ridiculous in the", unheard: "best way")])
+  (at, heard, mood) = each(
+    (0, "your hat is ridiculous in the", Mood.puzzled),
+    (1, "as I was saying best way", Mood.pleased),
+  )
+  day = diary.morning(at)
+  var run = Run(day.conditions, words_of(heard), whim)
+  run.advance(u16(lead_in + run.earshot()))
+  expect passing_scene(day, run, 0.0).passenger?.mood == mood
 }

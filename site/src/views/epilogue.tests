@@ -35,6 +35,18 @@ test "day 29's clause can be finished on day 30, and its words aren't among thos
   expect tab.texts(css(".epilogue dd")) == ["8", "4", "29"]
 }
 
+test "her last card can be a guess, though there's no morning left to finish the clause in" {
+  set_time_limit(120s)
+  cut = passing("there is", unheard: "a stool here with your name on it")
+  tab = open_with(diary_from(30, [cut]))
+  wait(2s)
+  guess = "“There is…” I suspect an offer. I held out my hand for a mile."
+  expect tab.texts(css(".score, .reply p, .caption h2"))
+    == ["Closeness 0", guess, "Day 31: A Face on a Train"]
+  expect tab.name_of(css(".panels canvas:last-of-type"))
+    == "Day 31: A Face on a Train. Her card: {guess}"
+}
+
 test "each bond has its own ending" {
   set_time_limit(120s)
   (good_days, bond, title) = each(
