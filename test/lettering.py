@@ -135,6 +135,17 @@ with tempfile.TemporaryDirectory(ignore_cleanup_errors=True) as profile:
                         "boasting for someone so…” I suspect a compliment, and have blushed on "
                         "account."), card
 
+        # Her guess is a postscript in panel 3, and the whole of her last card.
+        lettered = expect_all_lettered(
+            browser,
+            ["", "is that book any good the butler"] + [""] * 27 + ["there is"],
+            ["", "did it with a durian"] + [""] * 27 + ["a stool here with your name on it"])
+        assert [lettered[2][0], lettered[30][0]] == [
+            "Nobody has died yet, but I remain hopeful. "
+            "P.S. “The butler…” That had the look of a joke. The awnings got the end.",
+            "“There is…” I suspect an offer. I held out my hand for a mile.",
+        ], lettered
+
         # All but the last word is more than she ever has time to hear, and gets a postscript.
         expect_all_lettered(browser, [" ".join(clauses).rsplit(" ", 1)[0] for clauses in story])
         for seed in range(2):
