@@ -3,7 +3,9 @@
 import json { Json }
 import ../story/day { Day }
 import ../story/story { day_count, days }
-import ./reading { Phrase, Phrasebook, Reading, as_i_was_saying, begins_with, is_taken_as, opens }
+import ./reading {
+  Phrase, Phrasebook, Reading, Remark, as_i_was_saying, begins_with, is_taken_as, opens,
+}
 import ./reply { Card, Mood, mood_of, reply_to }
 import ./resuming { can_be_finished, finishes, missed_words, ways_to_finish }
 import ./speech { Passing }
@@ -204,6 +206,19 @@ pub proof fn friendship_ignores_the_unheard(one: Diary, other: Diary) {
   require every day, passing in one.passings { passing.heard == other.passings[day].heard }
   claim one.closeness() == other.closeness()
   claim one.bond() == other.bond()
+}
+
+// It's only a guess. Whatever else she had guessed, or with no guess at all, the day would have the
+// same worth and face, and leave the same clauses to be finished in the same way.
+pub proof fn guesses_change_nothing(book: Phrasebook, one: Reading, other: Reading) {
+  require one.wish == other.wish and one.remarks.size == other.remarks.size
+  require every at, remark in one.remarks {
+    other.remarks[at] == Remark { ..remark, guess: other.remarks[at].guess }
+  }
+
+  claim one.warmth() == other.warmth()
+  claim mood_of(one) == mood_of(other)
+  claim every way in ways_to_finish(book, one) { ways_to_finish(book, other).has(way) }
 }
 
 // Each bond begins at this much closeness.

@@ -97,6 +97,15 @@ pub fn Phrasebook.read(self, heard: [Text]) -> Reading {
     }
   }
 
+  // She guesses only at words that have no reply of their own, and then whenever a clause fits.
+  claim every i, remark in result.remarks {
+    if remark.reply is none {
+      is_fair_guess(remark, @clauses, result.remarks[..i])
+    } else {
+      remark.guess is none
+    }
+  }
+
   claim every remark in result.remarks { remark.words.size > 0 }
 
   var remarks = List<Remark>(), at = 0
@@ -116,6 +125,24 @@ pub spec fn is_taken_as(remark: Remark, phrase: Phrase) -> Bool {
     and remark.tone == phrase.tone
     and remark.reply == phrase.reply
     and if remark.is_whole { remark.resumes == phrase.resumes }
+}
+
+// It's the kind of the first clause that could have been coming, or none if no clause could.
+spec fn is_fair_guess(remark: Remark, clauses: [Phrase], earlier: [Remark]) -> Bool {
+  kind = remark.guess
+    else return every clause in clauses { not could_be_coming(clause, remark.words, earlier) }
+  any at, clause in clauses {
+    clause.tone == kind
+      and could_be_coming(clause, remark.words, earlier)
+      and every other in 0..at { not could_be_coming(clauses[other], remark.words, earlier) }
+  }
+}
+
+// It's one of the day's own clauses, begins with these words, and hasn't been heard already.
+spec fn could_be_coming(clause: Phrase, words: [Text], earlier: [Remark]) -> Bool {
+  clause.resumes is none
+    and opens(words, clause.words)
+    and every remark in earlier { remark.words != clause.words }
 }
 
 pub spec fn opens(start: [Text], words: [Text]) -> Bool {
