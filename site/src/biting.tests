@@ -1,0 +1,97 @@
+// Biting without moving your hand from where it folded the awnings.
+import test_tabs { BrowserTab, css, wait }
+import ./helpers { choose, open_on_day, open_with, wait_for_parting }
+import ./rules/diary { diary_of, passing }
+
+with test_tabs
+
+type Pointer = finger | mouse
+
+// A place on the screen, which stays there however the page moves.
+data Spot { x: F64, y: F64 }
+
+fn press(tab: BrowserTab, spot: Spot, pointer: Pointer) {
+  page = tab.bounding_box(css("html"))
+  (x, y) = (spot.x - page.x, spot.y - page.y)
+  match pointer {
+    :finger => {
+      tab.finger_down(css("html"), x, y)
+      tab.finger_up()
+    }
+    :mouse => {
+      tab.point_at(css("html"), x, y)
+      tab.pointer_down()
+      tab.pointer_up()
+    }
+  }
+}
+
+// Scrolls the button's middle as near to this height as the page allows, and returns where it is.
+fn scroll_button_to(tab: BrowserTab, y: F64) -> Spot {
+  tab.hover(css(".main-button"))
+  tab.scroll_by(css(".main-button"), 0.0, middle_of_button(tab).y - y)
+  middle_of_button(tab)
+}
+
+fn middle_of_button(tab: BrowserTab) -> Spot {
+  button = tab.bounding_box(css(".main-button"))
+  Spot { x: button.x + button.width / 2.0, y: button.y + button.height / 2.0 }
+}
+
+fn open_with_book_and_butler(width: Int, height: Int, pointer: Pointer) -> BrowserTab {
+  diary = diary_of([passing("take a mango for the road")])
+  tab = open_with(diary, has_touch_screen: pointer == :finger)
+  tab.resize(width, height)
+  choose(tab, ["is that book", "the butler"])
+  tab
+}
+
+// The train takes 2400 ms to come. Then "good" is said from 1385 ms, or "way" from 2660 ms.
+const until_good = 4000ms
+const until_way = 5250ms
+
+test "a second press on the spot where the awnings were folded bites, and saves no picture" {
+  set_time_limit(5m)
+  (width, height, pointer, button_y) = each(
+    (320, 568, Pointer.finger, 545.0),
+    (390, 664, Pointer.finger, 641.0),
+    (390, 664, Pointer.finger, 332.0),
+    (390, 844, Pointer.finger, 821.0),
+    (844, 390, Pointer.finger, 367.0),
+    (820, 1100, Pointer.finger, 1077.0),
+    (1280, 720, Pointer.mouse, 697.0),
+  )
+  tab = open_with_book_and_butler(width, height, pointer)
+  spot = scroll_button_to(tab, button_y)
+  press(tab, spot, pointer)
+  wait(until_good)
+  press(tab, spot, pointer)
+  wait_for_parting(tab)
+  expect tab.texts(css(".heard, .total")) == ["+3", "“Is that book any good?”"]
+  expect tab.downloads().is_empty()
+}
+
+test "the press that folds the awnings doesn't bite as well" {
+  set_time_limit(120s)
+  tab = open_with_book_and_butler(390, 664, :finger)
+  press(tab, scroll_button_to(tab, 332.0), :finger)
+  wait_for_parting(tab)
+  expect tab.texts(css(".heard, .total"))
+    == ["+4", "“Is that book any good, the butler did it with a durian.”"]
+}
+
+test "after a double click on the button, the space bar bites and doesn't scroll" {
+  set_time_limit(120s)
+  (width, height) = each((1280, 720), (1366, 650))
+  tab = open_on_day(1)
+  tab.resize(width, height)
+  choose(tab, ["your hat", "I have been staring"])
+  spot = middle_of_button(tab)
+  for _ in 0..2 { press(tab, spot, :mouse) }
+  wait(until_way)
+  stage = tab.bounding_box(css(".stage"))
+  tab.press("space")
+  expect tab.is_visible("Tongue bitten") and tab.bounding_box(css(".stage")) == stage
+  wait_for_parting(tab)
+  expect tab.texts(css(".heard, .total")) == ["+3", "“Your hat is ridiculous in the best way.”"]
+}
