@@ -1,9 +1,12 @@
 // Biting without moving your hand from where it folded the awnings.
-import test_tabs { BrowserTab, css, wait }
+import random
+import test_tabs { BrowserTab, css, role, wait }
 import ./helpers { choose, open_on_day, open_with, wait_for_parting }
 import ./rules/diary { diary_of, passing }
 
 with test_tabs
+
+const sound_button = role(:button, name: "Sound")
 
 type Pointer = finger | mouse
 
@@ -94,4 +97,50 @@ test "after a double click on the button, the space bar bites and doesn't scroll
   expect tab.is_visible("Tongue bitten") and tab.bounding_box(css(".stage")) == stage
   wait_for_parting(tab)
   expect tab.texts(css(".heard, .total")) == ["+3", "“Your hat is ridiculous in the best way.”"]
+}
+
+test "on any screen, however it was scrolled, the same spot or the space bar bites and does no more" {
+  set_time_limit(10m)
+  seed = each(0..24)
+  var rng = random.new(seed)
+  pointer = if seed % 2 == 0 { Pointer.finger } else { Pointer.mouse }
+  (short, long) = (320 + rng.below(600), 568 + rng.below(900))
+  (width, height) = if rng.below(2) == 0 { (short, long) } else { (long, short) }
+  tab = open_on_day(2 + rng.below(29), has_touch_screen: pointer == :finger)
+  tab.resize(width, height)
+  choose(tab, tab.texts(css(".clause"))[..1 + rng.below(4)])
+
+  // The button may be at the very top of the screen, and be pressed anywhere along it.
+  heights = [24, height - 24, 24 + rng.below(height - 48)]
+  middle = scroll_button_to(tab, F64(heights[seed % 3]))
+  length = tab.bounding_box(css(".main-button")).width - 20.0
+  spot = Spot {
+    x: middle.x + length * (rng.float() - 0.5),
+    y: middle.y + 40.0 * (rng.float() - 0.5),
+  }
+
+  // A double click or tap only folds the awnings.
+  for _ in 0..=rng.below(2) { press(tab, spot, pointer) }
+  wait(3s)
+  expect tab.is_visible("Bite your tongue")
+
+  stage = tab.bounding_box(css(".stage"))
+  if rng.below(3) == 0 { tab.press("space") } else { press(tab, spot, pointer) }
+  wait(200ms)
+  expect tab.is_visible("Tongue bitten") and tab.is_focused(css(".main-button"))
+  expect tab.bounding_box(css(".stage")) == stage and stage.y >= 0.0
+  expect tab.downloads().is_empty() and tab.attribute(sound_button, "aria-pressed") == "true"
+}
+
+test "the Sound button works while the train passes, and then the space bar is its own" {
+  set_time_limit(120s)
+  (width, height, pointer) = each((390, 664, Pointer.finger), (1280, 720, Pointer.mouse))
+  tab = open_with_book_and_butler(width, height, pointer)
+  tab.click("Fold the awnings")
+  wait(3s)
+  if pointer == :finger { tab.tap(sound_button) } else { tab.click(sound_button) }
+  expect tab.attribute(sound_button, "aria-pressed") == "false"
+  tab.press("space")
+  expect tab.attribute(sound_button, "aria-pressed") == "true"
+    and tab.is_visible("Bite your tongue")
 }
