@@ -109,6 +109,7 @@ test "on any screen, however it was scrolled, the same spot or the space bar bit
   tab = open_on_day(2 + rng.below(29), has_touch_screen: pointer == :finger)
   tab.resize(width, height)
   choose(tab, tab.texts(css(".clause"))[..1 + rng.below(4)])
+  tab.set_frame_rate(4)
 
   // The button may be at the very top of the screen, and be pressed anywhere along it.
   heights = [24, height - 24, 24 + rng.below(height - 48)]
@@ -126,7 +127,7 @@ test "on any screen, however it was scrolled, the same spot or the space bar bit
 
   stage = tab.bounding_box(css(".stage"))
   if rng.below(3) == 0 { tab.press("space") } else { press(tab, spot, pointer) }
-  wait(200ms)
+  wait(250ms)
   expect tab.is_visible("Tongue bitten") and tab.is_focused(css(".main-button"))
   expect tab.bounding_box(css(".stage")) == stage and stage.y >= 0.0
   expect tab.downloads().is_empty() and tab.attribute(sound_button, "aria-pressed") == "true"
@@ -143,4 +144,26 @@ test "the Sound button works while the train passes, and then the space bar is i
   tab.press("space")
   expect tab.attribute(sound_button, "aria-pressed") == "true"
     and tab.is_visible("Bite your tongue")
+}
+
+test "whatever has come to be under the spot, a press there bites" {
+  set_time_limit(5m)
+
+  // On day 1 there's no picture to save yet, and that button is disabled.
+  (day, under) = each(
+    (1, ".strip button"),
+    (2, ".strip button"),
+    (2, ".panels canvas"),
+    (2, ".choice"),
+    (2, ".stage canvas"),
+    (2, "[aria-label='Start over']"),
+  )
+  tab = open_on_day(day)
+  tab.resize(1024, 1200)
+  choose(tab, tab.texts(css(".clause"))[..1])
+  tab.click("Fold the awnings")
+  wait(2s)
+  box = tab.bounding_boxes(css(under))[0]
+  press(tab, Spot { x: box.x + 10.0, y: box.y + 10.0 }, :mouse)
+  expect tab.is_visible("Tongue bitten") and tab.downloads().is_empty()
 }

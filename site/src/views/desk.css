@@ -62,6 +62,11 @@ footer {
 }
 footer :global(p) { margin: 0; font-size: 0.85rem; }
 
+/* This lies over the whole page, apart from the button itself and the Sound button. */
+.anywhere { position: fixed; inset: 0; user-select: none; -webkit-tap-highlight-color: transparent; }
+.anywhere, .main-button { touch-action: manipulation; }
+.passing footer, .passing .main-button { z-index: 1; }
+
 /* The stage, the words and the button have to be on the screen together. */
 @media (max-width: 860px), (max-height: 720px) {
   .passing .hand, .passing .outlook { display: none; }

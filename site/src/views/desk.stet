@@ -114,6 +114,8 @@ view MainButton() {
   }
 
   fn press() {
+    // Safari doesn't focus a button that's clicked.
+    Window.focus("main-button")
     if not @is_ready { return }
     sound.wake()
     match game.phase {
@@ -126,7 +128,13 @@ view MainButton() {
     Window.scroll_into_view(if game.phase == :passing { "play" } else { "stage" })
   }
 
-  <button class="main-button" aria-disabled={not @is_ready} on.click={press()}>
+  // The button moves as the awnings fold and the player's hand doesn't, so the whole screen stands
+  // in for it.
+  if game.phase == :passing {
+    <div class="anywhere" role="presentation" on.mousedown={event.prevent_default()} on.click={press()}></div>
+  }
+
+  <button id="main-button" class="main-button" aria-disabled={not @is_ready} on.click={press()}>
     match game.phase {
       :arranging => "Fold the awnings"
       :passing => if game.run?.bitten_at is none { "Bite your tongue" } else { "Tongue bitten" }

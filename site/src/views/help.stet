@@ -28,7 +28,7 @@ pub view Help(on.close) {
         </li>
         <li>
           <strong>"Bite your tongue "</strong>
-          "if the next clause won't fit. You'll finish the word that you're on."
+          "if the next clause won't fit. A press anywhere will do, or the space bar. You'll finish the word that you're on."
         </li>
       </ol>
       <p>

@@ -3,6 +3,9 @@ h1 { margin: 0 auto 0 0; font-size: 1.75rem; font-style: italic; }
 .tools { display: flex; }
 .tools button[aria-pressed="true"]:not(:hover) { background: none; }
 
+/* While the train passes, a press anywhere else is a bite. */
+.sound { z-index: 2; }
+
 .closeness { display: flex; align-items: center; gap: 14px; font-size: 0.92rem; font-weight: 700; }
 .score { display: flex; align-items: center; gap: 4px; min-width: 3em; color: var(--rust); }
 

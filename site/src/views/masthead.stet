@@ -25,7 +25,7 @@ pub view Masthead() {
         <Icon name={icons.circle_help}/>
       </button>
       <button
-        class="ghost icon"
+        class="ghost icon sound"
         aria-label="Sound"
         data-tip="Sound"
         aria-pressed={not sound.is_muted}
