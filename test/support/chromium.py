@@ -15,6 +15,23 @@ import time
 CHROMIUM = os.environ.get("CHROME_PATH") or shutil.which("chromium")
 
 
+# With this preloaded, the game's time stands still but for `pass`, however fast this machine is.
+HELD_CLOCK = """{
+  const nextFrame = requestAnimationFrame
+  let gameTime = 0
+  window.requestAnimationFrame = draw => nextFrame(() => draw(gameTime))
+
+  // The game counts at most a quarter of a second to a frame.
+  window.pass = async milliseconds => {
+    await new Promise(nextFrame)
+    for (const end = gameTime + milliseconds; gameTime < end; await new Promise(nextFrame)) {
+      gameTime = Math.min(gameTime + 250, end)
+    }
+    await new Promise(nextFrame)
+  }
+}"""
+
+
 class Browser:
     """Chromium with the page open. It's killed at the end of its `with` block."""
 
@@ -90,6 +107,12 @@ class Browser:
         self.wait_for(
             f"!window.isStale && document.querySelector('.caption h2')"
             f".textContent.startsWith('Day {len(heard) + 1}:')")
+
+    def choose(self, clauses):
+        """Chooses the clauses that begin with these words, in this order."""
+        for clause in clauses:
+            self.run(f"""[...document.querySelectorAll(".clause")]
+                .find(choice => choice.textContent.startsWith({json.dumps(clause)})).click()""")
 
     def wait_for(self, code, seconds=60):
         deadline = time.monotonic() + seconds

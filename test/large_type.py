@@ -1,0 +1,86 @@
+#!/usr/bin/env python3
+"""With type of up to 24 pixels, a passing's stage, words and button are in view together.
+
+A page test can't set the browser's size of type.
+"""
+import tempfile
+
+from support.chromium import HELD_CLOCK, Browser, serve_site
+
+LOOK = """
+window.look = () => {
+  const all = selector => [...document.querySelectorAll(selector)]
+  const box = element => element.getBoundingClientRect()
+  const overlap = (a, b) =>
+    a.left < b.right && b.left < a.right && a.top < b.bottom && b.top < a.bottom
+  const { clientWidth, clientHeight } = document.documentElement
+  const isOnScreen = ({ left, top, right, bottom }) =>
+    left >= 0 && top >= 0 && right <= clientWidth && bottom <= clientHeight
+
+  // The footer has the button, and hides whatever is behind it.
+  const [stage] = all(".stage canvas"), [footer] = all(".desk footer")
+  const hidden = all(".stage canvas, .word, .main-button").filter(element =>
+    !isOnScreen(box(element)) || !footer.contains(element) && overlap(box(element), box(footer)))
+  return {
+    hidden: hidden.map(element => element.textContent || "the stage"),
+    stage: box(stage).height,
+    words: all(".spoken").map(word => parseFloat(getComputedStyle(word).fontSize)),
+  }
+}
+
+window.watch = async () => {
+  const looks = []
+  for (await pass(0); document.querySelector(".passing"); await pass(500)) looks.push(look())
+  return looks
+}
+"""
+
+ORDINARY = 16
+
+# What she heard and missed on the day before day 16, which then has fifty words.
+FIFTY_WORDS = (16, "those", "flowers look worse than any patient")
+
+
+def set_screen(browser, width, height, type_size):
+    browser.resize(width, height)
+    browser.call("Page.setFontSizes", fontSizes={"standard": type_size})
+
+
+def open_day(browser, day, heard, unheard):
+    """Returns the day's clauses."""
+    browser.call("Storage.clearDataForOrigin", origin=address, storageTypes="all")
+    browser.open_after([""] * (day - 2) + [heard], [""] * (day - 2) + [unheard])
+    return browser.run("[...document.querySelectorAll('.clause')].map(it => it.textContent)")
+
+
+def fold_awnings(browser, clauses):
+    browser.choose(clauses)
+    browser.run("document.querySelector('.main-button').scrollIntoView({ block: 'nearest' })")
+    browser.click(".arranging .main-button[aria-disabled=false]")
+
+
+def expect_room(look, ordinary, where):
+    assert not look["hidden"], f"{where}, these are out of view: {look['hidden']}"
+    assert look["stage"] >= ordinary["stage"] * 2 / 3, (
+        f"{where}, the stage is {look['stage']} tall, against {ordinary['stage']}")
+    assert all(size >= least for size, least in zip(look["words"], ordinary["words"], strict=True)), (
+        f"{where}, the words are smaller than with ordinary type")
+
+
+def watch_fifty_words(browser, width, height, type_size):
+    set_screen(browser, width, height, type_size)
+    fold_awnings(browser, open_day(browser, *FIFTY_WORDS))
+    looks = browser.run("watch()")
+    assert len(looks) > 20 and len(looks[0]["words"]) == 50, looks
+    return looks
+
+
+address = serve_site()
+with tempfile.TemporaryDirectory(ignore_cleanup_errors=True) as profile:
+    with Browser(address, profile, ["--mute-audio"]) as browser:
+        browser.preload(HELD_CLOCK + LOOK)
+        for *screen, type_size in [(1536, 730, 24), (1024, 768, 24), (390, 664, 24), (320, 568, 24),
+                                   (568, 320, 24), (900, 740, 20)]:
+            ordinary = watch_fifty_words(browser, *screen, ORDINARY)[0]
+            for look in watch_fifty_words(browser, *screen, type_size):
+                expect_room(look, ordinary, f"at {screen} with type of {type_size}")
