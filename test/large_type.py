@@ -3,6 +3,8 @@
 
 A page test can't set the browser's size of type.
 """
+import itertools
+import random
 import tempfile
 
 from support.chromium import HELD_CLOCK, Browser, serve_site
@@ -40,6 +42,15 @@ ORDINARY = 16
 # What she heard and missed on the day before day 16, which then has fifty words.
 FIFTY_WORDS = (16, "those", "flowers look worse than any patient")
 
+# Day 18 has a cry among its words, and day 2 has short clauses.
+DAYS = [FIFTY_WORDS, (16, "", ""), (18, "", ""), (2, "your hat is ridiculous", "in the best way")]
+
+# The smallest screens, and each side of where styles change.
+EDGES = [(width, height)
+         for width, height in itertools.product([320, 360, 561, 568, 701, 768, 860, 861, 1024, 1920],
+                                                [320, 500, 501, 568, 601, 720, 721, 768, 1080])
+         if max(width, height) >= 568]
+
 
 def set_screen(browser, width, height, type_size):
     browser.resize(width, height)
@@ -75,6 +86,17 @@ def watch_fifty_words(browser, width, height, type_size):
     return looks
 
 
+def draw_screen(rng):
+    short, long = rng.randrange(320, 1200), rng.randrange(568, 2000)
+    return rng.choice([(short, long), (long, short)])
+
+
+def look_at(browser, screen, type_size):
+    """Looks at the passing that's under way, on another screen."""
+    set_screen(browser, *screen, type_size)
+    return browser.run("document.querySelector('.passing').scrollIntoView(), look()")
+
+
 address = serve_site()
 with tempfile.TemporaryDirectory(ignore_cleanup_errors=True) as profile:
     with Browser(address, profile, ["--mute-audio"]) as browser:
@@ -84,3 +106,15 @@ with tempfile.TemporaryDirectory(ignore_cleanup_errors=True) as profile:
             ordinary = watch_fifty_words(browser, *screen, ORDINARY)[0]
             for look in watch_fifty_words(browser, *screen, type_size):
                 expect_room(look, ordinary, f"at {screen} with type of {type_size}")
+
+        rng = random.Random(0)
+        for day in DAYS:
+            clauses = open_day(browser, *day)
+            fold_awnings(browser, rng.sample(clauses, len(clauses)))
+            browser.run("pass(0)")
+            screens = [draw_screen(rng) for _ in range(25)] + (EDGES if day == FIFTY_WORDS else [])
+            for screen in screens:
+                ordinary = look_at(browser, screen, ORDINARY)
+                for type_size in [rng.randrange(17, 24), 24]:
+                    where = f"on day {day[0]} at {screen} with type of {type_size}"
+                    expect_room(look_at(browser, screen, type_size), ordinary, where)
