@@ -14,6 +14,7 @@
   --pen: #23408e;
   --leaf: #22703b;
   --rule: 2.5px solid var(--ink);
+  --type: 1rem;
   --font-heading: "Iowan Old Style", "Palatino Linotype", Georgia, "Liberation Serif", serif;
 }
 
@@ -24,12 +25,16 @@ main { max-width: clamp(1000px, (100dvh - 320px) * 2.46, 1320px); margin: 0 auto
 
 /* There's no time to scroll while the train passes, so the stage gets only the height that the words leave. */
 .play { display: flex; flex-direction: column; scroll-margin-top: 8px; }
-.play.passing { max-height: max(100dvh - 8px, 19.5rem); }
+.play.passing { max-height: max(100dvh - 8px, 312px); }
 .play > .alert { margin: 0 0 10px; }
+
+/* The words, the hint and the button go by --type. While the train passes, larger type shrinks to
+   suit the screen, but not below its ordinary size. */
+.play.passing { --type: min(1rem, max(16px, min(100dvh / 38, 100vw / 44))); }
 
 /* On a screen that's smaller than any phone's, scrolling is better than having no stage. */
 @media (max-width: 560px) {
-  .play.passing { max-height: max(100dvh - 8px, 30rem); }
+  .play.passing { max-height: max(100dvh - 8px, 480px); }
 }
 
 @media (min-width: 861px) and (min-height: 501px) {
@@ -40,14 +45,14 @@ h1, h2 { font-family: var(--font-heading); font-weight: 700; letter-spacing: 0; 
 
 .main-button {
   flex: none;
-  min-width: 12.5rem;
+  min-width: calc(12.5 * var(--type));
   height: 46px;
   border: 2px solid var(--ink);
   border-radius: 10px;
   background: var(--rust);
   box-shadow: 0 3px 0 var(--ink);
   color: #fff;
-  font-size: 1.05rem;
+  font-size: calc(1.05 * var(--type));
   font-weight: 700;
 }
 .main-button:active { box-shadow: none; translate: 0 3px; }

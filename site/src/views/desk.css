@@ -47,7 +47,7 @@ h2 { display: flex; align-items: baseline; justify-content: space-between; gap: 
 .outlook dt { color: var(--faded); font-weight: 400; }
 .outlook dd { margin: 0; font-weight: 700; }
 
-.sentence { display: grid; flex: 1; align-content: center; min-height: 8.5rem; padding: 8px 12px; border: 2px solid var(--ink); border-radius: 22px; background: #fff; }
+.sentence { display: grid; flex: 1; align-content: center; min-height: calc(8.5 * var(--type)); padding: 8px 12px; border: 2px solid var(--ink); border-radius: 22px; background: #fff; }
 
 /* However short the screen is, the button stays within reach. */
 footer {
@@ -60,7 +60,7 @@ footer {
   padding-block: 3px 7px;
   background: var(--newsprint);
 }
-footer :global(p) { margin: 0; font-size: 0.85rem; }
+footer :global(p) { margin: 0; font-size: calc(0.85 * var(--type)); }
 
 /* This lies over the whole page, apart from the button itself and the Sound button. */
 .anywhere { position: fixed; inset: 0; user-select: none; -webkit-tap-highlight-color: transparent; }
@@ -68,8 +68,15 @@ footer :global(p) { margin: 0; font-size: 0.85rem; }
 .passing footer, .passing .main-button { z-index: 1; }
 
 /* The stage, the words and the button have to be on the screen together. */
+.passing .main-button { min-height: 0; }
+
 @media (max-width: 860px), (max-height: 720px) {
-  .passing .hand, .passing .outlook { display: none; }
+  .passing .outlook { display: none; }
+}
+
+/* The sizes in ems are the same ones with ordinary type, and grow with larger type. */
+@media (max-width: 860px), (max-height: 720px), (max-width: 53.75em), (max-height: 45em) {
+  .passing .hand { display: none; }
   .desk.passing { grid-template-columns: minmax(0, 1fr); }
 }
 
@@ -91,5 +98,5 @@ footer :global(p) { margin: 0; font-size: 0.85rem; }
   :is(.passing, .parted) .sentence { min-height: 0; padding: 4px 8px; border-radius: 12px; }
   :is(.passing, .parted) footer { position: static; padding: 0; }
   :is(.passing, .parted) footer :global(p) { display: none; }
-  :is(.passing, .parted) .main-button { width: 6rem; min-width: 0; height: 4.5rem; padding-inline: 4px; white-space: normal; line-height: 1.2; }
+  :is(.passing, .parted) .main-button { width: calc(6 * var(--type)); min-width: 0; height: calc(4.5 * var(--type)); padding-inline: 4px; white-space: normal; line-height: 1.2; }
 }

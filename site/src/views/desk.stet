@@ -131,7 +131,12 @@ view MainButton() {
   // The button moves as the awnings fold and the player's hand doesn't, so the whole screen stands
   // in for it.
   if game.phase == :passing {
-    <div class="anywhere" role="presentation" on.mousedown={event.prevent_default()} on.click={press()}></div>
+    <div
+      class="anywhere"
+      role="presentation"
+      on.mousedown={event.prevent_default()}
+      on.click={press()}
+    ></div>
   }
 
   <button id="main-button" class="main-button" aria-disabled={not @is_ready} on.click={press()}>

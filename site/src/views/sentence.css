@@ -3,9 +3,9 @@
 .prompt { margin: auto; text-align: center; color: var(--faded); font-size: 1rem; }
 .prompt strong { display: block; color: var(--ink); }
 
-.words { display: flex; flex-wrap: wrap; align-items: start; }
+.words { display: flex; flex-wrap: wrap; align-items: start; font-size: var(--type); }
 .word { display: grid; text-align: center; }
-.spoken { padding: 2px 3px; font-size: 1rem; font-weight: 600; line-height: 1.3; }
+.spoken { padding: 2px 3px; font-size: 1em; font-weight: 600; line-height: 1.3; }
 .trial { display: block; border-radius: 4px; scroll-margin-bottom: 6rem; }
 .word:hover .mark, .trial:focus-visible .tried .mark { outline: 2px solid var(--ink); border-radius: 4px; }
 
@@ -13,11 +13,11 @@
 .maybe .spoken, .key.maybe::before { background: #ffe9b0; border-bottom: 3px dotted #a86a00; }
 .lost .spoken, .key.lost::before { background: #f0edee; border-bottom: 3px solid transparent; color: var(--faded); font-weight: 400; }
 
-.mark { font-size: 0.82rem; font-weight: 800; line-height: 1.5; color: var(--leaf); }
+.mark { font-size: 0.82em; font-weight: 800; line-height: 1.5; color: var(--leaf); }
 .mark.baffling { color: var(--faded); font-weight: 400; }
 .mark.blunt, .mark.hurtful { color: var(--rust); }
 
-.cry { margin: 3px 5px; padding: 1px 5px; rotate: -5deg; background: var(--ink); color: var(--mango); font-size: 0.75rem; font-weight: 800; }
+.cry { margin: 3px 5px; padding: 1px 5px; rotate: -5deg; background: var(--ink); color: var(--mango); font-size: 0.75em; font-weight: 800; }
 
 /* The clauses can't be moved any more, but their handles and borders keep their room. */
 .prompter { pointer-events: none; }
@@ -33,18 +33,18 @@
   .prompter .lines { gap: 12px 22px; padding-inline: 12px; }
   .prompter .lines :global(li) { min-height: 0; padding: 0; border: 0; }
   .prompter :global(.sortable-handle) { display: none; }
-  .prompter .spoken { font-size: 1.1rem; }
+  .prompter .spoken { font-size: 1.1em; }
 }
 
 @media (max-width: 860px) and (max-height: 720px), (max-height: 500px), (max-width: 359px) {
   .prompter .lines { gap: 0 14px; padding-inline: 0; }
-  .prompter .spoken { padding: 0 2px; font-size: 0.9rem; }
+  .prompter .spoken { padding: 0 2px; font-size: 0.9em; }
   .prompter .mark { line-height: 1.15; }
 }
 
 /* A morning with five clauses needs them packed on any phone, and four rows on one held sideways. */
 @media (max-width: 560px), (max-height: 500px) {
   .crowded .lines { gap: 0 14px; padding-inline: 0; }
-  .crowded .spoken { padding: 0 2px; font-size: 0.9rem; line-height: 1.2; }
+  .crowded .spoken { padding: 0 2px; font-size: 0.9em; line-height: 1.2; }
   .crowded .mark { line-height: 1.15; }
 }
