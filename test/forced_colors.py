@@ -41,6 +41,26 @@ window.pixels = element => brightnesses(box(element)).join()
 window.word = text => all(".spoken").find(word => word.textContent == text)
 window.markOf = (element, part) => getComputedStyle(element, part).borderBottom
 window.keys = () => all(".key").map(key => markOf(key, "::before"))
+
+// Each text, icon and handle that's shown, with its contrast. A dialog dims what's behind it.
+window.contrasts = () => (all("dialog").length ? all("dialog *") : all("main *"))
+  .filter(element => element.checkVisibility({ visibilityProperty: true }) && !element.closest(".sr-only"))
+  .flatMap(element => element.matches("svg, .sortable-handle")
+    ? [[element.closest("[aria-label]")?.ariaLabel ?? "an icon", middleOf(box(element))]]
+    : [...element.childNodes].filter(node => node instanceof Text && node.data.trim()).map(text => {
+        const range = new Range()
+        range.selectNode(text)
+        return [text.data, range.getClientRects()[0]]
+      }))
+  .filter(([, { y, height }]) => y >= 0 && y + height <= innerHeight)
+  .map(([name, place]) => [name, contrast(place)])
+
+const middleOf = ({ x, y, width, height }) =>
+  ({ x: x + width / 4, y: y + height / 4, width: width / 2, height: height / 2 })
+
+window.mismatches = legend => all(".word")
+  .filter(word => markOf(word.firstElementChild) != legend[word.ariaLabel.match(/: (.*?),/)[1]])
+  .map(word => word.ariaLabel)
 """
 
 READABLE, VISIBLE = 4.5, 3
@@ -105,6 +125,47 @@ def check_closeness(browser):
     assert [ratio >= VISIBLE for ratio in like_last] == [True, True, False, False], like_last
 
 
+def expect_readable(browser, when):
+    look(browser)
+    contrasts = browser.run("contrasts()")
+    faint = [name for name, ratio in contrasts if ratio < READABLE]
+    assert len(contrasts) > 3 and not faint, f"{when}, these are faint: {faint}"
+
+
+def check_whole_day(browser):
+    """Day 3 has a vendor's cry, and here a fifth choice."""
+    open_after(browser, ["", "the butler"], ["", "did it with a durian"])
+    expect_readable(browser, "before choosing")
+    browser.choose(["seven across", "as I was saying", "you have some", "I hate it"])
+    expect_readable(browser, "while arranging")
+    legend = dict(zip(browser.run("all('.key').map(key => key.textContent)"), browser.run("keys()")))
+    assert not browser.run(f"mismatches({json.dumps(legend)})")
+
+    for control in [SOUND, "all('.late')[0]", "all('.choice[aria-pressed=false]')[0]",
+                    "all('.sortable-handle')[0]", "all('.main-button')[0]"]:
+        spot = browser.run(f"point({control}, 0.5, 0.5)")
+        browser.call("Input.dispatchMouseEvent", type="mouseMoved", x=spot["x"], y=spot["y"])
+        expect_readable(browser, f"with the pointer on {control}")
+
+    browser.click(".main-button")
+    browser.run("pass(0).then(() => pass(6000))")
+    expect_readable(browser, "while the train passes")
+    assert not browser.run(f"mismatches({json.dumps(legend)})")
+    browser.run("pass(6000)")
+    assert browser.run("all('.parted').length") > 0
+    expect_readable(browser, "once the train has gone")
+
+    for tool in ["How to play", "Start over"]:
+        browser.click(f"[aria-label='{tool}']")
+        browser.wait_for("all('dialog').length > 0")
+        expect_readable(browser, f"in the dialog for {tool}")
+        browser.click("dialog button")
+        browser.wait_for("all('dialog').length == 0")
+
+    open_after(browser, [""] * 30)
+    expect_readable(browser, "at the end")
+
+
 address = serve_site()
 with tempfile.TemporaryDirectory(ignore_cleanup_errors=True) as profile:
     with Browser(address, profile, ["--mute-audio"]) as browser:
@@ -119,3 +180,4 @@ with tempfile.TemporaryDirectory(ignore_cleanup_errors=True) as profile:
             ])
             check_first_day(browser)
             check_closeness(browser)
+            check_whole_day(browser)
