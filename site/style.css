@@ -59,3 +59,8 @@ h1, h2 { font-family: var(--font-heading); font-weight: 700; letter-spacing: 0; 
 .main-button[aria-disabled="true"] { background: #d9cfc4; color: var(--faded); box-shadow: none; opacity: 1; }
 
 dialog { max-width: min(36rem, 100vw - 24px); border: var(--rule); background: var(--paper); color: var(--ink); }
+
+/* High-contrast mode drops the page's colors, so each sheet gives its states the system's. */
+@media (forced-colors: active) {
+  button:disabled, .main-button[aria-disabled="true"] { border-color: GrayText; color: GrayText; opacity: 1; }
+}

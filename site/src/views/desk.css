@@ -100,3 +100,11 @@ footer :global(p) { margin: 0; font-size: calc(0.85 * var(--type)); }
   :is(.passing, .parted) footer :global(p) { display: none; }
   :is(.passing, .parted) .main-button { width: calc(6 * var(--type)); min-width: 0; height: calc(4.5 * var(--type)); padding-inline: 4px; white-space: normal; line-height: 1.2; }
 }
+
+@media (forced-colors: active) {
+  .choice:disabled { opacity: 1; }
+  .hand .choice[aria-pressed="true"] { border-color: ButtonText; outline-color: CanvasText; background: Highlight; color: HighlightText; }
+  [aria-pressed="true"] .place { background: HighlightText; color: Highlight; }
+  .choice :is(.wording, .tone) { background: none; color: inherit; }
+  .tone.wished { outline: 1px solid; }
+}

@@ -1,7 +1,10 @@
 .masthead { display: flex; flex-wrap: wrap; align-items: center; gap: 0 20px; padding: 7px 0; }
 h1 { margin: 0 auto 0 0; font-size: 1.75rem; font-style: italic; }
 .tools { display: flex; }
-.tools button[aria-pressed="true"]:not(:hover) { background: none; }
+
+@media not (forced-colors: active) {
+  .tools button[aria-pressed="true"]:not(:hover) { background: none; }
+}
 
 /* While the train passes, a press anywhere else is a bite. */
 .sound { z-index: 2; }
@@ -19,4 +22,10 @@ h1 { margin: 0 auto 0 0; font-size: 1.75rem; font-style: italic; }
   h1 { font-size: 1.3rem; }
   .closeness { order: 1; width: 100%; padding-bottom: 4px; }
   .track { flex: 1; }
+}
+
+@media (forced-colors: active) {
+  .tools button[aria-pressed="true"] { border-color: ButtonText; outline-color: CanvasText; }
+  .track { outline: 1px solid; }
+  .fill, .station.reached { background: CanvasText; }
 }

@@ -48,3 +48,12 @@
   .crowded .spoken { padding: 0 2px; font-size: 0.9em; line-height: 1.2; }
   .crowded .mark { line-height: 1.15; }
 }
+
+/* With no colors, the line under a word has to tell its chance alone. */
+@media (forced-colors: active) {
+  :is(.sure, .maybe) .spoken, .key:is(.sure, .maybe)::before { border-color: CanvasText; }
+  .lost .spoken, .key.lost::before { margin-bottom: 2px; border-bottom: 1px dashed GrayText; }
+  .word.said .spoken { forced-color-adjust: none; background: Highlight padding-box; color: HighlightText; }
+  .cry { outline: 1px solid; }
+  .lines :global(.sortable-handle) { background-image: radial-gradient(circle, CanvasText 1.2px, transparent 1.7px); outline-color: CanvasText; }
+}
