@@ -1,6 +1,6 @@
 import random
 import test_tabs { BrowserTab, css, wait }
-import ../helpers { choose, open_on_day, open_with, open_with_fifty_words }
+import ../helpers { choose, open_on_day, open_with, open_with_fifty_words, wait_for_parting }
 import ../rules/diary { diary_from, diary_of, passing, slighted_hat }
 import ../story/story { days }
 
@@ -192,4 +192,32 @@ test "each of fifty words stays on its row at 1024 by 768" {
   tab.click("Fold the awnings")
   wait(4s)
   expect tab.count(css(".word")) == 50 and tab.count(css(".said")) > 0 and rows(tab) == arranged
+}
+
+// The sentence as it's read off the screen. A clause that's lifted keeps its place in the markup.
+fn as_shown(tab: BrowserTab) -> Text {
+  spoken = tab.texts(css(".spoken"))
+  boxes = tab.bounding_boxes(css(".spoken"))
+  var order = List.filled_by(spoken.size, at => at)
+  order.sort_with((one, other) => {
+    (first, second) = (boxes[one], boxes[other])
+    if (first.y - second.y).abs() < first.height { first.x < second.x } else { first.y < second.y }
+  })
+
+  order.map(at => spoken[at]).join(" ")
+}
+
+test "a clause that's been moved by the keys is said where it's shown, even if it wasn't put down" {
+  set_time_limit(120s)
+  is_put_down = each(false, true)
+  tab = open_on_day(1)
+  choose(tab, ["I have been staring", "your hat"])
+  tab.press_in("Move your hat is ridiculous in the best way", "space")
+  tab.press("left")
+  if is_put_down { tab.press("space") }
+  expect as_shown(tab).starts_with("your hat is ridiculous in the best way I have")
+  tab.click("Fold the awnings")
+  wait_for_parting(tab)
+  expect tab.texts(css(".heard, .total"))
+    == ["+6", "“Your hat is ridiculous in the best way, I have been staring since the signal.”"]
 }
