@@ -1,7 +1,8 @@
+import json
 import random
 import test_tabs { BrowserTab, css, wait }
 import ../helpers { choose, open_on_day, open_with, open_with_fifty_words, wait_for_parting }
-import ../rules/diary { diary_from, diary_of, passing, slighted_hat }
+import ../rules/diary { Diary, diary_from, diary_of, passing, slighted_hat }
 import ../story/story { days }
 
 with test_tabs
@@ -220,4 +221,42 @@ test "a clause that's been moved by the keys is said where it's shown, even if i
   wait_for_parting(tab)
   expect tab.texts(css(".heard, .total"))
     == ["+6", "“Your hat is ridiculous in the best way, I have been staring since the signal.”"]
+}
+
+test "however a move is left and the button is pressed, the words are said as they were shown" {
+  set_time_limit(10m)
+  seed = each(0..18)
+  var rng = random.new(seed)
+  tab = open_with(diary_of([slighted_hat]), has_touch_screen: seed % 3 == 1)
+  (width, height) = if seed % 2 == 0 { (1280, 900) } else { (600, 1700) }
+  tab.resize(width, height)
+  var clauses = tab.texts(css(".clause"))
+  rng.shuffle(edit clauses)
+  clauses.truncate(3 + rng.below(3))
+  choose(tab, clauses)
+
+  // The middle clauses can go either way. The move is put down, given up or left in the air.
+  handle = "Move {clauses[1 + rng.below(clauses.size - 2)]}"
+  if rng.below(2) == 0 { tab.press_in(handle, "space") } else { tab.click(handle) }
+  arrow = if rng.below(2) == 0 { "left" } else { "right" }
+  for _ in 0..=rng.below(3) { tab.press(arrow) }
+  match rng.below(6) {
+    0 => tab.press("space")
+    1 => tab.press("escape")
+    else => {}
+  }
+
+  if seed % 3 == 2 { tab.focus("Fold the awnings") }
+  shown = as_shown(tab)
+  match seed % 3 {
+    0 => tab.click("Fold the awnings")
+    1 => tab.tap("Fold the awnings")
+    else => tab.press("enter")
+  }
+
+  expect as_shown(tab) == shown
+  tab.set_frame_rate(4)
+  wait_for_parting(tab)
+  saved = json.decode<Diary>(tab.stored(:unsent, "diary") else "").passings[1]
+  expect (saved.heard + saved.unheard).join(" ") == shown
 }
