@@ -139,7 +139,16 @@ view MainButton() {
     ></div>
   }
 
-  <button id="main-button" class="main-button" aria-disabled={not @is_ready} on.click={press()}>
+  // The list hears of a click before the button does, and sends a lifted clause back. So that's put
+  // down just beforehand. Any sooner, and the rows could shift the button from under the press.
+  <button
+    id="main-button"
+    class="main-button"
+    aria-disabled={not @is_ready}
+    on.mouseup={game.put_down()}
+    on.keydown={game.put_down()}
+    on.click={press()}
+  >
     match game.phase {
       :arranging => "Fold the awnings"
       :passing => if game.run?.bitten_at is none { "Bite your tongue" } else { "Tongue bitten" }

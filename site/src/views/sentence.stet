@@ -1,6 +1,6 @@
 // The sentence word by word, with each word's chance of being heard and what it would leave her
 // with.
-import extra/sortable { Sortable }
+import extra/sortable
 import ../game
 import ../rules/earshot { Chance }
 import ../rules/rehearsal { Line, Stop, rehearse }
@@ -23,15 +23,26 @@ pub view Sentence(on.point: Stop?) {
 
 // The clauses are in this one list both before and after the awnings fold, so they keep their rows.
 view Lines(row: view(Line)) {
-  <Sortable
+  live board = sortable.board(
+    [@lines],
+    line => line.clause.text(),
+    line => line.clause.text(),
+    flow: :across,
+    on.move: game.reorder(value),
+  )
+
+  task follow_the_lifted_clause {
+    restart on @board.planned
+
+    game.show_move(@board.planned)
+  }
+
+  <sortable.Column
     class="lines"
-    items={@lines}
-    id={line => line.clause.text()}
-    name={line => line.clause.text()}
+    board={@board}
+    index={0}
     label="Clauses, in the order you'll say them"
-    flow={:across}
     row={row}
-    on.move={game.reorder(value)}
   />
 }
 
