@@ -167,3 +167,18 @@ test "whatever has come to be under the spot, a press there bites" {
   press(tab, Spot { x: box.x + 10.0, y: box.y + 10.0 }, :mouse)
   expect tab.is_visible("Tongue bitten") and tab.downloads().is_empty()
 }
+
+// The button sinks when it's pressed, so a press on its top edge ends beside it.
+test "a press that crosses the button's edge bites" {
+  set_time_limit(120s)
+  (from, to) = each((1.0, 1.0), (-2.0, 10.0))
+  tab = open_with_book_and_butler(1280, 720, :mouse)
+  tab.click("Fold the awnings")
+  wait(2s)
+  (page, button) = (tab.bounding_box(css("html")), tab.bounding_box(css(".main-button")))
+  tab.point_at(css("html"), button.x + 50.0, button.y - page.y + from)
+  tab.pointer_down()
+  tab.point_at(css("html"), button.x + 50.0, button.y - page.y + to)
+  tab.pointer_up()
+  expect tab.is_visible("Tongue bitten")
+}

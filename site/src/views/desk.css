@@ -62,9 +62,9 @@ footer {
 }
 footer :global(p) { margin: 0; font-size: calc(0.85 * var(--type)); }
 
-/* This lies over the whole page, apart from the button itself and the Sound button. */
-.anywhere { position: fixed; inset: 0; user-select: none; -webkit-tap-highlight-color: transparent; }
-.anywhere, .main-button { touch-action: manipulation; }
+/* While the train passes, this lies over all of the page but the button itself and the Sound button. */
+.target { display: grid; flex: none; touch-action: manipulation; user-select: none; -webkit-tap-highlight-color: transparent; }
+.passing .target::before { content: ""; position: fixed; inset: 0; }
 .passing footer, .passing .main-button { z-index: 1; }
 
 /* The stage, the words and the button have to be on the screen together. */

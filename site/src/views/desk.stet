@@ -128,31 +128,17 @@ view MainButton() {
     Window.scroll_into_view(if game.phase == :passing { "play" } else { "stage" })
   }
 
-  // The button moves as the awnings fold and the player's hand doesn't, so the whole screen stands
-  // in for it.
-  if game.phase == :passing {
-    <div
-      class="anywhere"
-      role="presentation"
-      on.mousedown={event.prevent_default()}
-      on.click={press()}
-    ></div>
-  }
-
-  // The list hears of a click before the button does, and sends a lifted clause back. So that's put
-  // down just beforehand. Any sooner, and the rows could shift the button from under the press.
-  <button
-    id="main-button"
-    class="main-button"
-    aria-disabled={not @is_ready}
-    on.mouseup={game.put_down()}
-    on.keydown={game.put_down()}
-    on.click={press()}
-  >
-    match game.phase {
-      :arranging => "Fold the awnings"
-      :passing => if game.run?.bitten_at is none { "Bite your tongue" } else { "Tongue bitten" }
-      :parted | :ended => "Next morning"
-    }
-  </button>
+  // The button moves as the awnings fold and the player's hand doesn't. So its clicks are taken by
+  // this element, which covers the screen while the train passes, and leaves the focus alone.
+  <div class="target" role="presentation" on.mousedown={if event.target_is_self { event.prevent_default() }} on.click={press()}>
+    // The list hears of a click first, and sends a lifted clause back. So that's put down just
+    // beforehand. Any sooner, and the rows could shift the button from under the press.
+    <button id="main-button" class="main-button" aria-disabled={not @is_ready} on.mouseup={game.put_down()} on.keydown={game.put_down()}>
+      match game.phase {
+        :arranging => "Fold the awnings"
+        :passing => if game.run?.bitten_at is none { "Bite your tongue" } else { "Tongue bitten" }
+        :parted | :ended => "Next morning"
+      }
+    </button>
+  </div>
 }
