@@ -225,6 +225,31 @@ test "any day's five clauses are in view in any order, on the smallest screen he
   expect_passing_in_view(open_with(diary), clauses, width, height)
 }
 
+// The footer has the button, and hides whatever is behind it.
+fn expect_tomorrow_in_view(tab: BrowserTab, width: Int, height: Int) {
+  line = tab.bounding_box(css(".resumable"))
+  expect is_on_screen(line, width, height)
+  expect not line.overlaps(tab.bounding_box(css(".desk footer")))
+  expect is_on_screen(tab.bounding_box("Next morning"), width, height)
+}
+
+test "after the fifty words, what can be finished tomorrow is in view with the button" {
+  set_time_limit(5m)
+  (width, height) = each((320, 568), (360, 568), (600, 601), (568, 320), (667, 375))
+  tab = open_with_fifty_words(has_touch_screen: true)
+  tab.resize(width, height)
+  choose(tab, tab.texts(css(".clause")))
+  tab.click("Fold the awnings")
+
+  // "is" is said from 7240 to 7530 ms after the 2400 ms that the train takes to come.
+  wait(9800ms)
+  tab.press("space")
+  wait_for_parting(tab)
+  expect tab.texts(css(".resumable"))
+    == ["Tomorrow you can finish with “it over or is it just a bad day”."]
+  expect_tomorrow_in_view(tab, width, height)
+}
+
 test "on a laptop, the stage, five choices and the button are in view while arranging" {
   set_time_limit(120s)
   tab = open_with(diary_of([slighted_hat]))
