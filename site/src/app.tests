@@ -3,6 +3,8 @@ import test_tabs { BoundingBox, BrowserTab, TestColor, css, open_tab, role, wait
 import ./helpers { choose, open_on_day, open_with, open_with_fifty_words, say, wait_for_parting }
 import ./rules/diary { diary_from, diary_of, passing, slighted_hat }
 import ./rules/reading { Phrase, phrase }
+import ./rules/rehearsal { rehearse, words_in }
+import ./rules/run { lead_in }
 import ./story/story { days }
 
 with test_tabs
@@ -247,6 +249,37 @@ test "after the fifty words, what can be finished tomorrow is in view with the b
   wait_for_parting(tab)
   expect tab.texts(css(".resumable"))
     == ["Tomorrow you can finish with “it over or is it just a bad day”."]
+  expect_tomorrow_in_view(tab, width, height)
+}
+
+test "on any day and screen, what can be finished tomorrow is in view with the button" {
+  set_time_limit(10m)
+  seed = each(0..16)
+  var rng = random.new(seed)
+  index = rng.below(days.size - 1)
+  var clauses = copy days[index].phrases.clauses
+  rng.shuffle(edit clauses)
+  (short, long) = (320 + rng.below(1 + 2 * seed * seed), 568 + rng.below(1 + 3 * seed * seed))
+  (width, height) = if seed % 2 == 0 { (short, long) } else { (long, short) }
+  tab = open_on_day(index + 1, has_touch_screen: seed % 3 != 0)
+  tab.resize(width, height)
+
+  // A report that the day couldn't be saved takes room too.
+  tab.set_storage_full(seed % 4 > 1)
+  choose(tab, clauses.map(clause => clause.text()))
+  tab.click("Fold the awnings")
+
+  // A clause is cut off after its first word, as late in the sentence as she's sure to hear.
+  line = rehearse(days[index], clauses).last_where(it => it.stops[0].chance == :sure)
+    else panic("she can hear nothing")
+  span = days[index].conditions.schedule(words_in(clauses))[line.first_word]
+  wait(Duration.from_ms(lead_in + span.from + 200))
+  tab.press("space")
+
+  // The player may have scrolled meanwhile.
+  tab.scroll_by(css("html"), 0.0, [0.0, 0.0, -200.0, 0.0, 300.0][seed % 5])
+  tab.set_frame_rate(4)
+  wait_for_parting(tab)
   expect_tomorrow_in_view(tab, width, height)
 }
 
