@@ -233,6 +233,10 @@ fn expect_tomorrow_in_view(tab: BrowserTab, width: Int, height: Int) {
   expect is_on_screen(line, width, height)
   expect not line.overlaps(tab.bounding_box(css(".desk footer")))
   expect is_on_screen(tab.bounding_box("Next morning"), width, height)
+
+  // Whatever it took to show them, the next morning begins with the train in view.
+  tab.click("Next morning")
+  expect is_on_screen(tab.bounding_box(css(".stage canvas")), width, height)
 }
 
 test "after the fifty words, what can be finished tomorrow is in view with the button" {

@@ -124,8 +124,10 @@ view MainButton() {
       :parted | :ended => game.next_morning()
     }
 
-    // On a phone, the stage is likely to be off the top of the screen.
+    // On a phone, the stage is likely to be off the top of the screen. If it doesn't all fit with its
+    // notes, the picture comes first.
     Window.scroll_into_view(if game.phase == :passing { "play" } else { "stage" })
+    Window.scroll_into_view("picture")
   }
 
   // The button moves as the awnings fold and the player's hand doesn't. So its clicks are taken by

@@ -1,6 +1,6 @@
-.stage { container-type: inline-size; margin-bottom: 14px; scroll-margin: 8px; }
+.stage { container-type: inline-size; margin-bottom: 14px; }
 
-.stage, .picture { display: flex; flex-direction: column; min-height: 0; }
+.stage, .picture { display: flex; flex-direction: column; min-height: 0; scroll-margin: 8px; }
 
 /* When it's short of height, the canvas narrows too, since there's nothing beyond the market's ends. */
 .picture { container-type: size; width: 100%; aspect-ratio: 1280 / 520; }

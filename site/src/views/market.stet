@@ -18,7 +18,7 @@ pub var wipes = 0
 
 pub view Market() {
   <div id="stage" class="stage">
-    <div class="picture">
+    <div id="picture" class="picture">
       <canvas
         key={@wipes}
         role="img"

@@ -17,13 +17,19 @@ pub view WhatWasHeard() {
       }
     </p>
     if not @kept_for_tomorrow.is_empty() {
-      <p class="resumable">"Tomorrow you can finish with “{@kept_for_tomorrow.join(" ")}”."</p>
+      <p id="resumable" class="resumable" on.mount={show_tomorrow()}>"Tomorrow you can finish with “{@kept_for_tomorrow.join(" ")}”."</p>
     }
     if game.run?.passing() is some(passing) and passing.unheard.size > @kept_for_tomorrow.size {
       lost = remainder(game.day.phrases, passing, skipped: @kept_for_tomorrow.size)
       <p class="unheard">"She'll never know about “{lost}”."</p>
     }
   </div>
+}
+
+// This shows as much of the stage as leaves the line in view.
+fn show_tomorrow() {
+  Window.scroll_into_view("stage")
+  Window.scroll_into_view("resumable")
 }
 
 pub view Remarks() {
