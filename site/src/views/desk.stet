@@ -124,18 +124,31 @@ view MainButton() {
       :parted | :ended => game.next_morning()
     }
 
-    // On a phone, the stage is likely to be off the top of the screen. If it doesn't all fit with its
-    // notes, the picture comes first.
+    // On a phone, the stage is likely to be off the top of the screen. If it doesn't all fit with
+    // its notes, the picture comes first.
     Window.scroll_into_view(if game.phase == :passing { "play" } else { "stage" })
     Window.scroll_into_view("picture")
   }
 
   // The button moves as the awnings fold and the player's hand doesn't. So its clicks are taken by
-  // this element, which covers the screen while the train passes, and leaves the focus alone.
-  <div class="target" role="presentation" on.mousedown={if event.target_is_self { event.prevent_default() }} on.click={press()}>
+  // this element, which covers the screen while the train passes, and leaves the focus alone. As
+  // on the button, every press counts, since the run itself refuses a bite that's too early.
+  <div
+    class="target"
+    role="presentation"
+    data-allow-double-press={if game.phase == :passing { "" } else { none }}
+    on.mousedown={if event.target_is_self { event.prevent_default() }}
+    on.click={press()}
+  >
     // The list hears of a click first, and sends a lifted clause back. So that's put down just
     // beforehand. Any sooner, and the rows could shift the button from under the press.
-    <button id="main-button" class="main-button" aria-disabled={not @is_ready} on.mouseup={game.put_down()} on.keydown={game.put_down()}>
+    <button
+      id="main-button"
+      class="main-button"
+      aria-disabled={not @is_ready}
+      on.mouseup={game.put_down()}
+      on.keydown={game.put_down()}
+    >
       match game.phase {
         :arranging => "Fold the awnings"
         :passing => if game.run?.bitten_at is none { "Bite your tongue" } else { "Tongue bitten" }

@@ -17,7 +17,9 @@ pub view WhatWasHeard() {
       }
     </p>
     if not @kept_for_tomorrow.is_empty() {
-      <p id="resumable" class="resumable" on.mount={show_tomorrow()}>"Tomorrow you can finish with “{@kept_for_tomorrow.join(" ")}”."</p>
+      <p id="resumable" class="resumable" on.mount={show_tomorrow()}>
+        "Tomorrow you can finish with “{@kept_for_tomorrow.join(" ")}”."
+      </p>
     }
     if game.run?.passing() is some(passing) and passing.unheard.size > @kept_for_tomorrow.size {
       lost = remainder(game.day.phrases, passing, skipped: @kept_for_tomorrow.size)
