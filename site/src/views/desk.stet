@@ -114,8 +114,8 @@ view MainButton() {
   }
 
   fn press() {
-    // Safari doesn't focus a button that's clicked.
-    Window.focus("main-button")
+    // The space bar has to bite after this, and Safari doesn't focus a button that's clicked.
+    if game.phase != :parted { Window.focus("main-button") }
     if not @is_ready { return }
     sound.wake()
     match game.phase {
