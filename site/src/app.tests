@@ -1,10 +1,12 @@
 import random
 import test_tabs { BoundingBox, BrowserTab, TestColor, css, open_tab, role, wait }
-import ./helpers { choose, open_on_day, open_with, open_with_fifty_words, say, wait_for_parting }
+import ./helpers {
+  choose, open_on_day, open_with, open_with_fifty_words, say, stage_of, wait_for_parting,
+  wait_until_said,
+}
 import ./rules/diary { diary_from, diary_of, passing, slighted_hat }
 import ./rules/reading { Phrase, phrase }
 import ./rules/rehearsal { rehearse, words_in }
-import ./rules/run { lead_in }
 import ./story/story { days }
 
 with test_tabs
@@ -16,19 +18,13 @@ test "the market is drawn under a blue sky" {
   expect sky.b > 200 and sky.r < 150
 }
 
-// The color at a point of the stage, in the stage's own units.
-fn stage_color(tab: BrowserTab, x: F64, y: F64) -> TestColor {
-  scale = tab.bounding_box(css(".stage canvas")).width / 1280.0
-  tab.color_at(css(".stage canvas"), x * scale, y * scale)
-}
-
 const hat_yellow = TestColor { r: 255, g: 216, b: 61, a: 255 }
 const livery = TestColor { r: 200, g: 64, b: 47, a: 255 }
 
 test "the passenger waits at the signal in her yellow hat" {
   tab = open_tab("/")
   wait(100ms)
-  expect stage_color(tab, 160.0, 217.0) == hat_yellow
+  expect stage_of(tab).color_at(160.0, 217.0) == hat_yellow
 }
 
 test "at the signal, her face is flushed only if she heard a slight the day before" {
@@ -38,7 +34,7 @@ test "at the signal, her face is flushed only if she heard a slight the day befo
   )
   tab = open_with(diary_of([passing(heard, unheard: unheard)]))
   wait(100ms)
-  expect stage_color(tab, 143.0, 260.0) == cheek
+  expect stage_of(tab).color_at(143.0, 260.0) == cheek
 }
 
 const bar_yellow = TestColor { r: 255, g: 194, b: 71, a: 255 }
@@ -52,7 +48,7 @@ test "the earshot bar runs as far as a voice carries, each way from the stall" {
   tab = open_on_day(day)
   wait(100ms)
   expect [from - 5.0, from + 5.0, to - 5.0, to + 5.0].map(
-    x => stage_color(tab, x, 170.0) == bar_yellow
+    x => stage_of(tab).color_at(x, 170.0) == bar_yellow
   ) == [false, true, true, false]
 }
 
@@ -65,18 +61,18 @@ test "the bar runs out over her hat, and she stops hearing when it has" {
 
   // A frame at a time, until the yellow has shrunk to its last 40 units.
   for _ in 0..40 {
-    if stage_color(tab, 997.5, 170.0) == bar_gray { break }
+    if stage_of(tab).color_at(997.5, 170.0) == bar_gray { break }
     wait(100ms)
   }
 
   // Her hat is paler within earshot, where the stage is lit.
-  expect stage_color(tab, 997.5, 217.0) == TestColor { r: 255, g: 219, b: 76, a: 255 }
-  expect stage_color(tab, 1030.0, 170.0) == bar_yellow
+  expect stage_of(tab).color_at(997.5, 217.0) == TestColor { r: 255, g: 219, b: 76, a: 255 }
+  expect stage_of(tab).color_at(1030.0, 170.0) == bar_yellow
 
   // Those units take from 0.35 to 0.52 seconds, and the panel comes when she has gone.
   expect tab.count(css(".panels canvas")) == 0
   wait(600ms)
-  expect tab.count(css(".panels canvas")) == 1 and stage_color(tab, 1030.0, 170.0) == bar_gray
+  expect tab.count(css(".panels canvas")) == 1 and stage_of(tab).color_at(1030.0, 170.0) == bar_gray
 }
 
 test "the first morning says what's going on, and the help gives the scores" {
@@ -246,9 +242,7 @@ test "after the fifty words, what can be finished tomorrow is in view with the b
   tab.resize(width, height)
   choose(tab, tab.texts(css(".clause")))
   tab.click("Fold the awnings")
-
-  // "is" is said from 7240 to 7530 ms after the 2400 ms that the train takes to come.
-  wait(9800ms)
+  wait_until_said(tab, "like that is")
   tab.press("space")
   wait_for_parting(tab)
   expect tab.texts(css(".resumable"))
@@ -276,8 +270,7 @@ test "on any day and screen, what can be finished tomorrow is in view with the b
   // A clause is cut off after its first word, as late in the sentence as she's sure to hear.
   line = rehearse(days[index], clauses).last_where(it => it.stops[0].chance == :sure)
     else panic("she can hear nothing")
-  span = days[index].conditions.schedule(words_in(clauses))[line.first_word]
-  wait(Duration.from_ms(lead_in + span.from + 200))
+  wait_until_said(tab, words_in(clauses)[..line.first_word + 1].join(" "))
   tab.press("space")
 
   // The player may have scrolled meanwhile.
@@ -333,14 +326,16 @@ test "the awnings fold, her window goes by the stall, and the awnings come back"
   tab = open_on_day(1)
   choose(tab, ["take a mango"])
   wait(200ms)
-  awning = stage_color(tab, 1200.0, 240.0)
+  awning = stage_of(tab).color_at(1200.0, 240.0)
   tab.click("Fold the awnings")
   wait(2s)
-  expect stage_color(tab, 1200.0, 240.0) != awning and stage_color(tab, 850.0, 390.0) != livery
+  expect stage_of(tab).color_at(1200.0, 240.0) != awning
+    and stage_of(tab).color_at(850.0, 390.0) != livery
 
   // At any speed of the driver's, the cab has passed this point by now and the tail hasn't.
   wait(4500ms)
-  expect stage_color(tab, 850.0, 390.0) == livery
+  expect stage_of(tab).color_at(850.0, 390.0) == livery
   wait(10s)
-  expect stage_color(tab, 1200.0, 240.0) == awning and stage_color(tab, 850.0, 390.0) != livery
+  expect stage_of(tab).color_at(1200.0, 240.0) == awning
+    and stage_of(tab).color_at(850.0, 390.0) != livery
 }

@@ -1,7 +1,7 @@
 // Biting without moving your hand from where it folded the awnings.
 import random
 import test_tabs { BrowserTab, css, role, wait }
-import ./helpers { choose, open_on_day, open_with, wait_for_parting }
+import ./helpers { choose, open_on_day, open_with, wait_for_parting, wait_until_said }
 import ./rules/diary { diary_of, passing }
 
 with test_tabs
@@ -49,10 +49,6 @@ fn open_with_book_and_butler(width: Int, height: Int, pointer: Pointer) -> Brows
   tab
 }
 
-// The train takes 2400 ms to come. Then "good" is said from 1385 ms, or "way" from 2660 ms.
-const until_good = 4000ms
-const until_way = 5250ms
-
 test "a second press on the spot where the awnings were folded bites, and saves no picture" {
   set_time_limit(5m)
   (width, height, pointer, button_y) = each(
@@ -67,7 +63,7 @@ test "a second press on the spot where the awnings were folded bites, and saves 
   tab = open_with_book_and_butler(width, height, pointer)
   spot = scroll_button_to(tab, button_y)
   press(tab, spot, pointer)
-  wait(until_good)
+  wait_until_said(tab, "any good")
   press(tab, spot, pointer)
   wait_for_parting(tab)
   expect tab.texts(css(".heard, .total")) == ["+3", "“Is that book any good?”"]
@@ -91,7 +87,7 @@ test "after a double click on the button, the space bar bites and doesn't scroll
   choose(tab, ["your hat", "I have been staring"])
   spot = middle_of_button(tab)
   for _ in 0..2 { press(tab, spot, :mouse) }
-  wait(until_way)
+  wait_until_said(tab, "best way")
   stage = tab.bounding_box(css(".stage"))
   tab.press("space")
   expect tab.is_visible("Tongue bitten") and tab.bounding_box(css(".stage")) == stage

@@ -2,7 +2,7 @@ import json
 import test_tabs {
   BrowserTab, TabStorageArea, becomes_true, css, open_blank_tab, open_tab, role, wait,
 }
-import ./helpers { choose, open_on_day, open_with, say, wait_for_parting }
+import ./helpers { choose, open_on_day, open_with, said, say, wait_for_parting, wait_until_said }
 import ./rules/diary { diary_from, diary_of, passing, slighted_hat }
 import ./story/story { days }
 
@@ -31,15 +31,25 @@ test "a compliment and then a confession are heard, scored, and answered the nex
   expect tab.count(css(".prompt")) == 1
 }
 
-test "a bitten tongue leaves her with the beginning, and she answers that" {
+test "each word is marked as said once its time has come" {
   set_time_limit(120s)
   tab = open_on_day(1)
   choose(tab, ["your hat"])
   tab.click("Fold the awnings")
 
-  // "ridiculous" is said from 1005 to 1655 ms after the 2400 ms that the train takes to come.
+  // The train takes 2400 ms to come. "Ridiculous" begins 1005 ms after that, and "way" 2660 ms.
   wait(3800ms)
-  expect tab.texts(css(".said .spoken")) == ["your", "hat", "is", "ridiculous"]
+  expect said(tab) == "your hat is ridiculous"
+  wait(1450ms)
+  expect said(tab) == "your hat is ridiculous in the best way"
+}
+
+test "a bitten tongue leaves her with the beginning, and she answers that" {
+  set_time_limit(120s)
+  tab = open_on_day(1)
+  choose(tab, ["your hat"])
+  tab.click("Fold the awnings")
+  wait_until_said(tab, "ridiculous")
   tab.press("space")
   expect tab.is_visible("Tongue bitten")
   wait_for_parting(tab)
@@ -243,13 +253,13 @@ test "the day is saved as she leaves earshot, with the unheard words kept apart"
   tab = open_on_day(1)
   choose(tab, ["your hat"])
   tab.click("Fold the awnings")
-  wait(3800ms)
+  wait_until_said(tab, "ridiculous")
   tab.click("Bite your tongue")
 
-  // She's in earshot until at least 8.3 seconds after the click, and then the train has to leave.
-  wait(4s)
+  // She's in earshot for 4.85 to 7.7 seconds after that word begins.
+  wait(4400ms)
   expect tab.count(css(".panels canvas")) == 0
-  expect becomes_true(4s, () => tab.count(css(".panels canvas")) == 1)
+  expect becomes_true(3800ms, () => tab.count(css(".panels canvas")) == 1)
   expect tab.is_visible("Tongue bitten")
   expect tab.stored(:unsent, "diary")
     == `{"passings":[{"heard":["your","hat","is","ridiculous"],"unheard":["in","the","best","way"]}]}`
@@ -327,19 +337,10 @@ test "a game that was saved before there were offers gets one, before and after 
   }
 }
 
-// The train takes 2400 ms to come, and the bite is this long after that.
-fn say_and_bite(tab: BrowserTab, clauses: [Text], bitten_at: Duration) {
-  choose(tab, clauses)
-  tab.click("Fold the awnings")
-  wait(2400ms + bitten_at)
-  tab.click("Bite your tongue")
-  wait_for_parting(tab)
-}
-
 test "only the clause that was cut off is kept for tomorrow, and not the ones after it" {
   set_time_limit(120s)
   tab = open_on_day(1)
-  say_and_bite(tab, ["your hat", "take a mango", "are you lost"], 1400ms)
+  say(tab, ["your hat", "take a mango", "are you lost"], bite_after: "ridiculous")
   expect tab.texts(css(".resumable, .unheard")) == [
     "Tomorrow you can finish with “in the best way”.",
     "She'll never know about “take a mango for the road, are you lost or just going far”.",
@@ -351,9 +352,7 @@ test "only the clause that was cut off is kept for tomorrow, and not the ones af
 test "yesterday's clause can be bitten off too, and then it's gone for good" {
   set_time_limit(120s)
   tab = open_with(diary_of([slighted_hat]))
-
-  // "the" is said from 1630 to 1965 ms.
-  say_and_bite(tab, ["as I was saying"], 1900ms)
+  say(tab, ["as I was saying"], bite_after: "in the")
   expect tab.texts(css(".score, .heard, .resumable, .unheard"))
     == ["Closeness −2", "“As I was saying, in the—”", "She'll never know about “best way”."]
   expect tab.texts(css(".remarks small, .total")) == ["0", "a puzzle"]
@@ -364,7 +363,7 @@ test "yesterday's clause can be bitten off too, and then it's gone for good" {
 test "there's no tomorrow to finish day 30 in" {
   set_time_limit(120s)
   tab = open_on_day(30)
-  say_and_bite(tab, ["goodbye"], 400ms)
+  say(tab, ["goodbye"], bite_after: "goodbye")
   expect tab.texts(css(".heard, .resumable, .unheard"))
     == ["“Goodbye—”", "She'll never know about “is too long to fit in”."]
 }
@@ -372,9 +371,7 @@ test "there's no tomorrow to finish day 30 in" {
 test "her guess is the whole card, is the same after a reload, and leaves the fifth choice alone" {
   set_time_limit(120s)
   tab = open_on_day(1)
-
-  // "a" is said from 380 to 625 ms.
-  say_and_bite(tab, ["take a mango"], 550ms)
+  say(tab, ["take a mango"], bite_after: "take a")
   tab.click("Next morning")
   for _ in 0..2 {
     wait(2s)

@@ -1,6 +1,6 @@
 import random
 import test_tabs { BoundingBox, BrowserTab, TestColor, css, wait }
-import ../helpers { choose, open_after, open_on_day, open_with }
+import ../helpers { choose, open_on_day, open_with, stage_of }
 import ../rules/diary { diary_from, passing }
 import ../rules/earshot { slowest_whim }
 import ../rules/rehearsal { words_in }
@@ -10,22 +10,10 @@ import ../story/story { arrangements, days }
 
 with test_tabs
 
-// Where a part of the stage is on a screen that shows all 1280 of its units across.
-fn on_stage(tab: BrowserTab, x: F64, y: F64, width: F64, height: F64) -> BoundingBox {
-  canvas = tab.bounding_box(css(".stage canvas"))
-  scale = canvas.height / 520.0
-  BoundingBox {
-    x: canvas.x + x * scale,
-    y: canvas.y + y * scale,
-    width: width * scale,
-    height: height * scale,
-  }
-}
-
 // The stall is at 700, and the bar runs `reach` units each way from it.
 fn expect_window_and_bar_uncovered(tab: BrowserTab, reach: F64) {
-  window = on_stage(tab, 76.0, 195.0, 178.0, 153.0)
-  bar = on_stage(tab, 700.0 - reach, 157.0, 2.0 * reach, 26.0)
+  window = stage_of(tab).box(76.0, 195.0, 178.0, 153.0)
+  bar = stage_of(tab).box(700.0 - reach, 157.0, 2.0 * reach, 26.0)
   for note in tab.bounding_boxes(css(".reply, .caption")) {
     expect not note.overlaps(window) and not note.overlaps(bar)
   }
@@ -34,10 +22,11 @@ fn expect_window_and_bar_uncovered(tab: BrowserTab, reach: F64) {
 test "a long card and the caption leave her window and the earshot bar uncovered" {
   set_time_limit(120s)
   (width, height) = each((870, 800), (1024, 768))
-  tab = open_after(
-    16,
-    "I do not care about mangoes when you look like that you are not doing enough boasting for someone so",
-  )
+  tab = open_with(diary_from(16, [
+    passing(
+      "I do not care about mangoes when you look like that you are not doing enough boasting for someone so"
+    ),
+  ]))
   tab.resize(width, height)
   wait(2s)
   expect tab.texts(css(".reply p, .caption h2")) == [
@@ -50,7 +39,8 @@ test "a long card and the caption leave her window and the earshot bar uncovered
 
 test "an ordinary card leaves all of the earshot bar showing" {
   set_time_limit(120s)
-  tab = open_after(7, "you would make a lovely shrub is your friend dead or just shy I")
+  heard = "you would make a lovely shrub is your friend dead or just shy I"
+  tab = open_with(diary_from(7, [passing(heard)]))
   tab.resize(900, 800)
   wait(2s)
   expect tab.texts(css(".reply p")) == [
@@ -81,7 +71,7 @@ fn holds(outer: BoundingBox, inner: BoundingBox) -> Bool {
 
 // The bar is the highest thing that matters, and wherever she is, her face is under it.
 fn expect_notes_whole_and_only_over_the_sky(tab: BrowserTab) {
-  market = on_stage(tab, 0.0, 157.0, 1280.0, 363.0)
+  market = stage_of(tab).box(0.0, 157.0, 1280.0, 363.0)
   others = tab.bounding_boxes(css(".masthead, .desk, .epilogue")) + [market]
   notes = tab.bounding_boxes(css(".notes > *"))
   expect notes.size == 2 and not notes[0].overlaps(notes[1])
@@ -99,7 +89,7 @@ test "on any morning and any screen, the longest card and the caption cover noth
   tab = if days_played == 0 {
     open_on_day(1)
   } else {
-    open_after(days_played, wordiest(days[days_played - 1]))
+    open_with(diary_from(days_played, [passing(wordiest(days[days_played - 1]))]))
   }
 
   // The notes are tightest just where they move onto the stage, and on the smallest phone.
@@ -132,10 +122,10 @@ const balloon_white = TestColor { r: 255, g: 255, b: 255, a: 255 }
 
 // Whether any of a balloon is within 60 units to either side of a point of the canvas.
 fn has_balloon_near(tab: BrowserTab, x: F64, y: F64) -> Bool {
-  scale = tab.bounding_box(css(".stage canvas")).height / 520.0
+  stage = stage_of(tab)
   List
     .filled_by(31, at => x - 60.0 + 4.0 * F64(at))
-    .any(across => tab.color_at(css(".stage canvas"), across * scale, y * scale) == balloon_white)
+    .any(across => stage.color_at(across, y) == balloon_white)
 }
 
 test "as her window goes by the stall, the balloon is over neither her face nor the pointer" {

@@ -1,6 +1,6 @@
 import test_tabs { BrowserTab, TestColor, becomes_true, css }
 import ../helpers { open_on_day, open_with, say }
-import ../rules/diary { diary_of, passing, slighted_hat }
+import ../rules/diary { diary_from, diary_of, passing, slighted_hat }
 
 with test_tabs
 
@@ -98,7 +98,7 @@ test "the strip is saved as one picture, with a cell for the title and each pane
 }
 
 fn saved_picture(last_words: Str) -> List<u8> {
-  tab = open_with(diary_of(List.filled(29, passing("")) + [passing(last_words)]))
+  tab = open_with(diary_from(30, [passing(last_words)]))
   before = tab.downloads().size
   tab.click("Save as a picture")
   expect becomes_true(10s, () => tab.downloads().size > before)
