@@ -1,341 +1,121 @@
-import random
-import test_tabs { BoundingBox, BrowserTab, TestColor, css, open_tab, role, wait }
-import ./helpers {
-  choose, open_on_day, open_with, open_with_fifty_words, say, stage_of, wait_for_parting,
-  wait_until_said,
-}
-import ./rules/diary { diary_from, diary_of, passing, slighted_hat }
-import ./rules/reading { Phrase, phrase }
-import ./rules/rehearsal { rehearse, words_in }
+// Playing from one morning to the next. Each other subject has a file of its own.
+import test_tabs { BrowserTab, css, wait }
+import ./helpers { choose, open_on_day, open_with, say, words_shown }
+import ./rules/diary { diary_of, passing }
 import ./story/story { days }
 
 with test_tabs
 
-test "the market is drawn under a blue sky" {
-  tab = open_tab("/")
-  wait(100ms)
-  sky = tab.color_at(css(".stage canvas"), 600.0, 2.0)
-  expect sky.b > 200 and sky.r < 150
+fn seconds_shown(tab: BrowserTab) -> F64 {
+  tab.texts(css(".outcome p"))[0].words().list()[1].to_float() else panic("no time is shown")
 }
 
-const hat_yellow = TestColor { r: 255, g: 216, b: 61, a: 255 }
-const livery = TestColor { r: 200, g: 64, b: 47, a: 255 }
-
-test "the passenger waits at the signal in her yellow hat" {
-  tab = open_tab("/")
-  wait(100ms)
-  expect stage_of(tab).color_at(160.0, 217.0) == hat_yellow
-}
-
-test "at the signal, her face is flushed only if she heard a slight the day before" {
-  (heard, unheard, cheek) = each(
-    ("your hat is ridiculous", "in the best way", TestColor { r: 238, g: 149, b: 119, a: 255 }),
-    ("your hat", "is ridiculous", TestColor { r: 238, g: 189, b: 147, a: 255 }),
-  )
-  tab = open_with(diary_of([passing(heard, unheard: unheard)]))
-  wait(100ms)
-  expect stage_of(tab).color_at(143.0, 260.0) == cheek
-}
-
-const bar_yellow = TestColor { r: 255, g: 194, b: 71, a: 255 }
-const bar_gray = TestColor { r: 230, g: 222, b: 214, a: 255 }
-
-test "the earshot bar runs as far as a voice carries, each way from the stall" {
-  set_time_limit(120s)
-
-  // The stall is at 700, and a centimeter is 1.35 units. These days are chatty, loud and hushed.
-  (day, from, to) = each((1, 362.5, 1037.5), (5, 416.5, 983.5), (9, 308.5, 1091.5))
-  tab = open_on_day(day)
-  wait(100ms)
-  expect [from - 5.0, from + 5.0, to - 5.0, to + 5.0].map(
-    x => stage_of(tab).color_at(x, 170.0) == bar_yellow
-  ) == [false, true, true, false]
-}
-
-test "the bar runs out over her hat, and she stops hearing when it has" {
+test "a compliment and then a confession are heard, scored, and answered the next morning" {
   set_time_limit(120s)
   tab = open_on_day(1)
-  choose(tab, ["take a mango"])
-  tab.click("Fold the awnings")
-  wait(7s)
+  expect tab.count(css(".reply")) == 0
+  say(tab, ["your hat", "I have been staring"])
+  expect tab.texts(css(".heard"))
+    == ["“Your hat is ridiculous in the best way, I have been staring since the signal.”"]
+  expect tab.texts(css(".remarks strong, .total")) == ["+6", "+3", "+3"]
+  expect tab.count(css(".unheard")) == 0
+  expect tab.has_text(css("main > [role=status]"), "She heard: Your hat is ridiculous in the best")
 
-  // A frame at a time, until the yellow has shrunk to its last 40 units.
-  for _ in 0..40 {
-    if stage_of(tab).color_at(997.5, 170.0) == bar_gray { break }
-    wait(100ms)
-  }
-
-  // Her hat is paler within earshot, where the stage is lit.
-  expect stage_of(tab).color_at(997.5, 217.0) == TestColor { r: 255, g: 219, b: 76, a: 255 }
-  expect stage_of(tab).color_at(1030.0, 170.0) == bar_yellow
-
-  // Those units take from 0.35 to 0.52 seconds, and the panel comes when she has gone.
-  expect tab.count(css(".panels canvas")) == 0
-  wait(600ms)
-  expect tab.count(css(".panels canvas")) == 1 and stage_of(tab).color_at(1030.0, 170.0) == bar_gray
-}
-
-test "the first morning says what's going on, and the help gives the scores" {
-  tab = open_on_day(1)
-  expect tab.has_text(css(".premise"), "You sell mangoes")
-  tab.click("How to play")
-  expect tab.texts(css("dialog dt")) == ["+1", "+3", "+3", "−2", "−2", "0"]
-  expect tab.has_text(role(:dialog), "Window friends: 60")
-  expect tab.has_text(role(:dialog), "As I was saying") and tab.has_text(role(:dialog), "adds 2.")
-  tab.click("Back to the stall")
-  expect tab.count(role(:dialog)) == 0
-}
-
-test "the help has all that's in the tooltips which the keyboard can't reach" {
-  tab = open_on_day(1)
-  targets = List.filled_by(4, at => css(".track > :nth-child({at + 2})")) + [css(".score")]
-  expect tab.count(css("[data-tip]:not(button)")) == targets.size
-  tips = targets.filter_map(target => tab.attribute(target, "data-tip"))
-  tab.click("How to play")
-  expect tips.filter(tip => tab.has_text(role(:dialog), tip)).size == targets.size
-}
-
-fn is_on_screen(box: BoundingBox, width: Int, height: Int) -> Bool {
-  (right, bottom) = (box.x + box.width, box.y + box.height)
-  box.x >= 0.0 and box.y >= 0.0 and right <= F64(width) and bottom <= F64(height)
-}
-
-fn alerts(tab: BrowserTab) -> List<BoundingBox> {
-  if tab.is_visible(role(:alert)) { tab.bounding_boxes(role(:alert)) } else { [] }
-}
-
-test "on a short screen, the help opens at its beginning" {
-  (width, height) = each((844, 390), (320, 568))
-  tab = open_on_day(1)
-  tab.resize(width, height)
-  tab.click("How to play")
-  expect is_on_screen(tab.bounding_box(css("#help-title")), width, height)
-}
-
-// Starts to say the clauses, and expects that nothing which the player has to watch or press is off
-// the screen or covered.
-fn expect_passing_in_view(tab: BrowserTab, clauses: [Phrase], width: Int, height: Int) {
-  tab.resize(width, height)
-  choose(tab, clauses.map(clause => clause.text()))
-  expect not tab.overflows_horizontally(css("html"))
-  tab.click("Fold the awnings")
+  tab.click("Next morning")
   wait(2s)
-  expect not tab.overflows_horizontally(css("html"))
-  expect is_on_screen(tab.bounding_box("Bite your tongue"), width, height)
-  expect tab.bounding_box(css(".stage canvas")).height >= 110.0
-
-  // The footer has the button, and hides whatever is behind it.
-  footer = tab.bounding_box(css(".desk footer"))
-  for box in tab.bounding_boxes(css(".stage canvas, .word")) {
-    expect is_on_screen(box, width, height) and not box.overlaps(footer)
-  }
-
-  for alert in alerts(tab) {
-    expect not tab.bounding_boxes(css(".stage, .desk")).any(box => box.overlaps(alert))
-  }
+  expect tab.texts(css(".caption h2")) == ["Day 2: The Book"]
+  expect tab.texts(css(".reply p")) == ["I know. You gave a man his change twice."]
+  expect tab.has_text(css("main > [role=status]"), "Day 2. I know. You gave a man")
+  expect tab.count(css(".prompt")) == 1
 }
 
-// Day 16 has the most to say, and day 18 has a cry among its words.
-test "on a laptop or a phone, the stage, the words and the button are in view together" {
-  set_time_limit(5m)
-  (day, width, height) = each(
-    (16, 1366, 650),
-    (16, 360, 700),
-    (18, 844, 390),
-    (16, 844, 390),
-    (16, 932, 430),
-    (18, 667, 375),
-  )
-  tab = open_on_day(day)
-  expect_passing_in_view(tab, days[day - 1].phrases.clauses, width, height)
-
-  tab.set_frame_rate(4)
-  wait_for_parting(tab)
-  for box in tab.bounding_boxes(css(".heard, .main-button")) {
-    expect is_on_screen(box, width, height)
-  }
-}
-
-test "the longest sentence is in view on the smallest screens, and each side of where styles change" {
-  set_time_limit(5m)
-  (width, height) = each(
-    (320, 568),
-    (568, 320),
-    (320, 721),
-    (360, 721),
-    (700, 701),
-    (700, 501),
-    (767, 721),
-    (768, 721),
-    (860, 500),
-    (860, 501),
-    (861, 501),
-    (860, 601),
-    (861, 720),
-    (861, 721),
-    (1024, 768),
-    (1280, 800),
-  )
-  expect_passing_in_view(open_on_day(16), days[15].phrases.clauses, width, height)
-}
-
-test "any day's clauses are in view in any order, on any screen of 320 by 568 or more" {
-  set_time_limit(5m)
-  var rng = random.new(each(0..12))
-  day = rng.below(days.size)
-  var clauses = copy days[day].phrases.clauses
-  rng.shuffle(edit clauses)
-  (short, long) = (320 + rng.below(500), 568 + rng.below(1000))
-  (width, height) = if rng.below(3) == 0 { (short, long) } else { (long, short) }
-  expect_passing_in_view(open_on_day(day + 1), clauses, width, height)
-}
-
-test "five clauses of fifty words are in view, on small screens and each side of where styles change" {
-  set_time_limit(10m)
-  (width, height) = each(
-    (320, 568),
-    (568, 320),
-    (667, 375),
-    (320, 721),
-    (700, 501),
-    (767, 721),
-    (768, 721),
-    (861, 501),
-    (861, 721),
-    (1024, 768),
-  )
-  tab = open_with_fifty_words()
-  fifth = phrase(:joke, "as I was saying flowers look worse than any patient", "")
-  expect_passing_in_view(tab, [fifth] + days[15].phrases.clauses, width, height)
-  expect tab.count(css(".word")) == 50
-}
-
-test "any day's five clauses are in view in any order, on the smallest screen held either way" {
-  set_time_limit(10m)
-  seed = each(0..8)
-  var rng = random.new(seed)
-  day = 1 + rng.below(days.size - 1)
-  cut = days[day - 1].phrases.clauses.max_by(clause => clause.text().size)?.words else []
-  diary = diary_from(day, [passing(cut[0], unheard: cut[1..].join(" "))])
-  var clauses = days[day].phrases.clauses + [diary.offer(day) else panic("there's no offer")]
-  rng.shuffle(edit clauses)
-  (width, height) = if seed % 2 == 0 { (320, 568) } else { (568, 320) }
-  expect_passing_in_view(open_with(diary), clauses, width, height)
-}
-
-// The footer has the button, and hides whatever is behind it.
-fn expect_tomorrow_in_view(tab: BrowserTab, width: Int, height: Int) {
-  line = tab.bounding_box(css(".resumable"))
-  expect is_on_screen(line, width, height)
-  expect not line.overlaps(tab.bounding_box(css(".desk footer")))
-  expect is_on_screen(tab.bounding_box("Next morning"), width, height)
-
-  // Whatever it took to show them, the next morning begins with the train in view.
-  tab.click("Next morning")
-  expect is_on_screen(tab.bounding_box(css(".stage canvas")), width, height)
-}
-
-test "after the fifty words, what can be finished tomorrow is in view with the button" {
-  set_time_limit(5m)
-  (width, height) = each((320, 568), (360, 568), (600, 601), (568, 320), (667, 375))
-  tab = open_with_fifty_words(has_touch_screen: true)
-  tab.resize(width, height)
-  choose(tab, tab.texts(css(".clause")))
-  tab.click("Fold the awnings")
-  wait_until_said(tab, "like that is")
-  tab.press("space")
-  wait_for_parting(tab)
-  expect tab.texts(css(".resumable"))
-    == ["Tomorrow you can finish with “it over or is it just a bad day”."]
-  expect_tomorrow_in_view(tab, width, height)
-}
-
-test "on any day and screen, what can be finished tomorrow is in view with the button" {
-  set_time_limit(10m)
-  seed = each(0..16)
-  var rng = random.new(seed)
-  index = rng.below(days.size - 1)
-  var clauses = copy days[index].phrases.clauses
-  rng.shuffle(edit clauses)
-  (short, long) = (320 + rng.below(1 + 2 * seed * seed), 568 + rng.below(1 + 3 * seed * seed))
-  (width, height) = if seed % 2 == 0 { (short, long) } else { (long, short) }
-  tab = open_on_day(index + 1, has_touch_screen: seed % 3 != 0)
-  tab.resize(width, height)
-
-  // A report that the day couldn't be saved takes room too.
-  tab.set_storage_full(seed % 4 > 1)
-  choose(tab, clauses.map(clause => clause.text()))
+test "each word is marked as said once its time has come" {
+  set_time_limit(120s)
+  tab = open_on_day(1)
+  choose(tab, ["your hat"])
   tab.click("Fold the awnings")
 
-  // A clause is cut off after its first word, as late in the sentence as she's sure to hear.
-  line = rehearse(days[index], clauses).last_where(it => it.stops[0].chance == :sure)
-    else panic("she can hear nothing")
-  wait_until_said(tab, words_in(clauses)[..line.first_word + 1].join(" "))
-  tab.press("space")
+  // The train takes 2400 ms to come. "Ridiculous" begins 1005 ms after that, and "way" 2660 ms.
+  wait(3800ms)
+  expect words_shown(tab, marked: ".said") == "your hat is ridiculous"
+  wait(1450ms)
+  expect words_shown(tab, marked: ".said") == "your hat is ridiculous in the best way"
+}
 
-  // The player may have scrolled meanwhile.
-  tab.scroll_by(css("html"), 0.0, [0.0, 0.0, -200.0, 0.0, 300.0][seed % 5])
+test "a long sentence is cut off where the time that's shown ran out" {
+  set_time_limit(120s)
+  tab = open_on_day(17)
+  say(tab, ["I will be here", "tough as durian", "I am scared", "nice weather"])
+  shown = seconds_shown(tab)
+  expect 3.4 <= shown <= 5.0
+
+  // The words end at these times, and the time shown is rounded to a tenth of a second.
+  ends = [
+    0.245, 0.625, 0.915, 1.295, 1.63, 1.965, 2.39, 2.68, 3.15, 3.395, 3.685, 4.155, 4.49, 4.87,
+    5.385,
+  ]
+  heard = tab.texts(css(".heard"))[0].words().list().size
+  expect ends.count(end => end <= shown - 0.05) <= heard <= ends.count(end => end <= shown + 0.05)
+  quoted = tab.texts(css(".resumable, .unheard")).map(line => Text(line.cut_text("“").1 else ""))
+  expect heard + quoted.join(" ").words().list().size == 17
+}
+
+test "the driver is sometimes faster than the day's pace and sometimes slower, within the forecast" {
+  set_time_limit(120s)
+  tab = open_on_day(1)
+  tab.resize(480, 900)
   tab.set_frame_rate(4)
-  wait_for_parting(tab)
-  expect_tomorrow_in_view(tab, width, height)
-}
-
-test "on a laptop, the stage, five choices and the button are in view while arranging" {
-  set_time_limit(120s)
-  tab = open_with(diary_of([slighted_hat]))
-  tab.resize(1280, 800)
-  for clause in tab.texts(css(".clause")) {
-    choose(tab, [clause])
-    boxes = tab.bounding_boxes(css(".stage, .choice, .main-button"))
-    expect boxes.size == 7 and boxes.all(box => is_on_screen(box, 1280, 800))
+  var times = List<F64>()
+  for _ in 0..8 {
+    say(tab, ["take a mango"])
+    times.push(seconds_shown(tab))
+    tab.store(:unsent, "diary", `{"passings": []}`)
   }
+
+  // At the day's pace, five meters take 7.1 seconds.
+  expect tab.texts(css(".outlook dd"))[2] == "5.9 to 8.7 s"
+  expect times.all(time => 5.9 <= time <= 8.7)
+  expect times.any(time => time < 6.8) and times.any(time => time > 7.5)
 }
 
-test "a day that couldn't be saved is reported, and the report doesn't hide the next day's button" {
+test "the train waits while the tab is hidden" {
   set_time_limit(120s)
-  tab = open_on_day(15)
-  tab.resize(375, 553)
-  tab.set_storage_full(true)
-  say(tab, ["how is he"])
-  expect tab.has_text(role(:alert), "couldn't be saved")
-  tab.press("space")
-  choose(tab, days[15].phrases.clauses.map(clause => clause.text()))
-  tab.press_in("Fold the awnings", "space")
-  wait(3s)
-  expect not alerts(tab).any(alert => alert.overlaps(tab.bounding_box("Bite your tongue")))
+  tab = open_on_day(1)
+  choose(tab, ["your hat"])
+  tab.click("Fold the awnings")
+  tab.hide()
+  wait(1m)
+  tab.show()
+  wait(500ms)
+  expect tab.is_visible("Bite your tongue") and tab.count(css(".said")) == 0
 }
 
-test "whichever save has failed, nothing covers any of a passing" {
-  set_time_limit(5m)
-  (width, height) = each((375, 553), (844, 390), (1366, 650))
-  tab = open_on_day(15)
-  tab.set_storage_full(true)
-  say(tab, ["how is he"])
-  tab.click("Next morning")
-  tab.click("Sound")
-  expect_passing_in_view(tab, days[15].phrases.clauses, width, height)
+test "granting her wish on each of the thirty days makes you friends" {
+  set_time_limit(10m)
+  tab = open_on_day(1)
+  tab.resize(480, 900)
+  tab.set_frame_rate(4)
+  for day in days {
+    wish = day.phrases.clauses.filter(clause => clause.tone == day.phrases.wish)[0]
+    say(tab, [wish.text()])
+    tab.click("Next morning")
+    wait(1500ms)
+    expect tab.texts(css(".reply p")) == [wish.reply]
+  }
+
+  expect tab.texts(css(".score, .caption h2")) == ["Closeness 90", "Day 31: To Be Continued"]
+}
+
+test "the next morning is the same whatever went unheard" {
+  unheard = each("", "of all", "in the best way take a mango for the road")
+  tab = open_with(diary_of([passing("your hat is ridiculous", unheard: unheard)]))
+  wait(2s)
+  expect tab.texts(css(".score, .reply p"))
+    == ["Closeness −2", "It was my mother's hat. She also had views on fruit sellers."]
+  expect tab.name_of(css(".stage canvas")).ends_with("The passenger looks cross.")
 }
 
 test "random clicking breaks nothing" {
   set_time_limit(120s)
   open_on_day(each(1, 30)).run_random_steps(40)
-}
-
-test "the awnings fold, her window goes by the stall, and the awnings come back" {
-  set_time_limit(120s)
-  tab = open_on_day(1)
-  choose(tab, ["take a mango"])
-  wait(200ms)
-  awning = stage_of(tab).color_at(1200.0, 240.0)
-  tab.click("Fold the awnings")
-  wait(2s)
-  expect stage_of(tab).color_at(1200.0, 240.0) != awning
-    and stage_of(tab).color_at(850.0, 390.0) != livery
-
-  // At any speed of the driver's, the cab has passed this point by now and the tail hasn't.
-  wait(4500ms)
-  expect stage_of(tab).color_at(850.0, 390.0) == livery
-  wait(10s)
-  expect stage_of(tab).color_at(1200.0, 240.0) == awning
-    and stage_of(tab).color_at(850.0, 390.0) != livery
 }

@@ -1,10 +1,40 @@
-// Biting without moving your hand from where it folded the awnings.
+// Biting your tongue: what it leaves her with, and doing it without moving your hand.
 import random
 import test_tabs { BrowserTab, css, role, wait }
 import ./helpers { choose, open_on_day, open_with, wait_for_parting, wait_until_said }
 import ./rules/diary { diary_of, passing }
 
 with test_tabs
+
+test "a bitten tongue leaves her with the beginning, and she answers that" {
+  set_time_limit(120s)
+  tab = open_on_day(1)
+  choose(tab, ["your hat"])
+  tab.click("Fold the awnings")
+  wait_until_said(tab, "ridiculous")
+  tab.press("space")
+  expect tab.is_visible("Tongue bitten")
+  wait_for_parting(tab)
+  expect tab.texts(css(".heard, .resumable, .unheard"))
+    == ["“Your hat is ridiculous—”", "Tomorrow you can finish with “in the best way”."]
+  expect tab.texts(css(".remarks small, .total")) == ["−2", "a slight"]
+  tab.click("Next morning")
+  wait(2s)
+  expect tab.texts(css(".reply p"))
+    == ["It was my mother's hat. She also had views on fruit sellers."]
+}
+
+test "the train waits for a sentence, and a double click doesn't bite" {
+  set_time_limit(120s)
+  tab = open_on_day(1)
+  expect tab.is_disabled("Fold the awnings")
+  tab.press_in("Fold the awnings", "enter")
+  choose(tab, ["take a mango"])
+  tab.double_click("Fold the awnings")
+  expect tab.is_disabled(css(".choice", showing: "your hat"))
+  wait_for_parting(tab)
+  expect tab.texts(css(".heard")) == ["“Take a mango for the road.”"]
+}
 
 const sound_button = role(:button, name: "Sound")
 

@@ -28,13 +28,15 @@ pub fn choose(tab: BrowserTab, clauses: [Text]) {
   for clause in clauses { tab.click(css(".choice", showing: clause)) }
 }
 
-// The words that the player has begun to say.
-pub fn said(tab: BrowserTab) -> Text { tab.texts(css(".said .spoken")).join(" ") }
+// The sentence on the desk, or just those of its words that have a class, such as ".sure".
+pub fn words_shown(tab: BrowserTab, marked: Str = "") -> Text {
+  tab.texts(css(".word{marked} .spoken")).join(" ")
+}
 
 // Waits until the player is on the last of these words, so that a bite would end the sentence
 // there.
 pub fn wait_until_said(tab: BrowserTab, words: Str) {
-  expect becomes_true(12s, () => said(tab).ends_with(words))
+  expect becomes_true(12s, () => words_shown(tab, marked: ".said").ends_with(words))
 }
 
 pub fn wait_for_parting(tab: BrowserTab) {

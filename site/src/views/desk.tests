@@ -1,22 +1,20 @@
 import json
 import random
 import test_tabs { BrowserTab, css, wait }
-import ../helpers { choose, open_on_day, open_with, open_with_fifty_words, wait_for_parting }
+import ../helpers {
+  choose, open_on_day, open_with, open_with_fifty_words, wait_for_parting, words_shown,
+}
 import ../rules/diary { Diary, diary_from, diary_of, passing, slighted_hat }
 import ../story/story { days }
 
 with test_tabs
-
-fn words(tab: BrowserTab, chance: Str = "") -> Text {
-  tab.texts(css(".word{chance} .spoken")).join(" ")
-}
 
 test "clauses join the sentence in the order they're chosen, and leave when chosen again" {
   tab = open_on_day(1)
   expect tab.count(css(".prompt")) == 1
   choose(tab, ["take a mango", "are you lost", "your hat"])
   choose(tab, ["are you lost"])
-  expect words(tab) == "take a mango for the road your hat is ridiculous in the best way"
+  expect words_shown(tab) == "take a mango for the road your hat is ridiculous in the best way"
   expect tab.texts(css("[aria-pressed=true] .place")) == ["1", "2"]
   choose(tab, ["your hat", "take a mango"])
   expect tab.count(css(".prompt")) == 1
@@ -30,9 +28,9 @@ test "the desk gives the day's conditions, and marks each word's chance" {
   // The limits are 4821 and 7173 ms. After the cry, "nerve" ends at 4845 and "when" at 7145.
   choose(tab, ["seven across", "you have some nerve", "I hate it"])
   expect tab.texts(css(".cry, .cry + .word .spoken")) == ["MACKEREL!", "mango"]
-  expect words(tab, chance: ".sure") == "seven across is always mango you have some"
-  expect words(tab, chance: ".maybe") == "nerve using a pen I hate it when"
-  expect words(tab, chance: ".lost") == "the train leaves"
+  expect words_shown(tab, marked: ".sure") == "seven across is always mango you have some"
+  expect words_shown(tab, marked: ".maybe") == "nerve using a pen I hate it when"
+  expect words_shown(tab, marked: ".lost") == "the train leaves"
 }
 
 test "each word shows how she'd take it, and moving the compliment first softens the confession" {
@@ -46,40 +44,6 @@ test "each word shows how she'd take it, and moving the compliment first softens
   expect tab.texts(css(".consequence")) == [
     "Cut off after “signal”, she's left with a confession, softened by a compliment. That's +6 for the day.",
   ]
-}
-
-test "the fifth choice shows the beginning and the kind, and its words are marked like any others" {
-  tab = open_with(diary_of([slighted_hat]))
-  expect tab.count(css(".choice")) == 5
-  expect tab.texts(css(".late small, .late .clause, .late .tone")) == [
-    "Yesterday she heard “your hat is ridiculous—”",
-    "as I was saying in the best way",
-    "compliment",
-  ]
-
-  choose(tab, ["as I was saying", "is that book"])
-  expect words(tab, chance: ".sure") == "as I was saying in the best way is that book any good"
-  expect tab.texts(css(".mark")).join(" ") == "? ? ? ? ? ? ? +5 ? ? ? ? +3"
-  tab.drag(css(".sentence li", showing: "book"), css(".sentence li", showing: "saying"))
-  tab.hover(css(".spoken", text: "way"))
-  expect tab.texts(css(".consequence")) == [
-    "Cut off after “way”, she's left with a compliment, just as she hoped yesterday, and the slight is mended. That's +8 for the day.",
-  ]
-}
-
-test "of two clauses that begin alike, only the one that was chosen is offered" {
-  (meant, kind, mark) =
-    each(("killed a cactus once", "confession", "+3"), ("can water it as you pass", "offer", "+1"))
-  tab = open_with(diary_from(7, [passing("you would make a lovely shrub I", unheard: meant)]))
-  expect tab.count(css(".choice")) == 5
-  expect tab.texts(css(".late .clause, .late .tone")) == ["as I was saying {meant}", kind]
-  choose(tab, ["as I was saying"])
-  expect tab.texts(css(".mark")).last() == mark
-}
-
-test "yesterday's joke isn't shown as the one that she's hoping for today" {
-  tab = open_with(diary_from(2, [passing("the butler did it", unheard: "with a durian")]))
-  expect tab.texts(css(".choice:has(.wished) .clause")) == ["seven across is always mango"]
 }
 
 // Presses Tab until a clause's words have the focus.

@@ -62,17 +62,3 @@ test "each bond has its own ending" {
   )
   expect tab.texts(css(".bond, .caption h2")) == [bond, "Day 31: {title}"]
 }
-
-test "starting over asks first, and then forgets everything" {
-  set_time_limit(120s)
-  tab = open_on_day(12)
-  say(tab, ["come back"])
-  tab.click("Start over")
-  tab.click("Keep it")
-  expect tab.texts(css(".score, .heard")) == ["Closeness 3", "“Come back tomorrow.”"]
-  tab.click("Start over")
-  tab.click("Forget it all")
-  expect tab.texts(css(".score, .caption h2")) == ["Closeness 0", "Day 1: A Yellow Hat"]
-  tab.reload()
-  expect tab.count(css(".panels canvas")) == 0 and tab.is_disabled("Start over")
-}

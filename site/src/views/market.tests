@@ -117,33 +117,3 @@ test "the card that rebuffs the longest clause a day late covers nothing but sky
     expect_notes_whole_and_only_over_the_sky(tab)
   }
 }
-
-const balloon_white = TestColor { r: 255, g: 255, b: 255, a: 255 }
-
-// Whether any of a balloon is within 60 units to either side of a point of the canvas.
-fn has_balloon_near(tab: BrowserTab, x: F64, y: F64) -> Bool {
-  stage = stage_of(tab)
-  List
-    .filled_by(31, at => x - 60.0 + 4.0 * F64(at))
-    .any(across => stage.color_at(across, y) == balloon_white)
-}
-
-test "as her window goes by the stall, the balloon is over neither her face nor the pointer" {
-  set_time_limit(5m)
-
-  // On a phone the picture follows her, and the stall is near its middle as she goes by.
-  (width, stall) = each((1280, 700.0), (390, 390.0))
-  tab = open_on_day(1)
-  tab.resize(width, 800)
-  choose(tab, ["your hat", "I have been staring", "take a mango"])
-  tab.click("Fold the awnings")
-
-  // She's level with the stall after 5.3 to 6.8 seconds, as the driver pleases.
-  wait(5300ms)
-  for _ in 0..4 {
-    (pointer_y, face_y, sellers_chin_y) = (185.0, 262.0, 440.0)
-    expect has_balloon_near(tab, stall + 30.0, sellers_chin_y)
-    expect not has_balloon_near(tab, stall, face_y) and not has_balloon_near(tab, stall, pointer_y)
-    wait(500ms)
-  }
-}
