@@ -1,6 +1,6 @@
 // Biting your tongue: what it leaves her with, and doing it without moving your hand.
 import random
-import test_tabs { BrowserTab, css, role, wait }
+import test_tabs { BrowserTab, becomes_true, css, role, wait }
 import ./helpers { choose, open_on_day, open_with, wait_for_parting, wait_until_said }
 import ./rules/diary { diary_of, passing }
 
@@ -36,6 +36,52 @@ test "the train waits for a sentence, and a double click doesn't bite" {
   expect tab.texts(css(".heard")) == ["“Take a mango for the road.”"]
 }
 
+test "a bite is refused at first, and one before she's within earshot leaves her with silence" {
+  set_time_limit(120s)
+  tab = open_on_day(1)
+  choose(tab, ["take a mango"])
+  tab.click("Fold the awnings")
+  wait(1s)
+  tab.press("space")
+  expect tab.texts(css(".main-button")) == ["Bite your tongue"]
+  wait(1s)
+  tab.press("space")
+  expect tab.texts(css(".main-button")) == ["Tongue bitten"]
+  wait_for_parting(tab)
+  expect tab.texts(css(".total, .remarks p, .heard, .resumable, .unheard")) == [
+    "0",
+    "Silence is a puzzle too, and costs nothing.",
+    "nothing at all.",
+    "She'll never know about “Take a mango for the road”.",
+  ]
+
+  tab.click("Next morning")
+  wait(2s)
+  expect tab.count(css(".choice")) == 4
+  expect tab.name_of(css(".stage canvas")).ends_with("The passenger looks puzzled.")
+  expect tab.texts(css(".reply p"))
+    == ["You took a big breath, and kept it. I thought about that all the way to the sea."]
+}
+
+test "a bite stops a word that's waiting for a vendor's cry to end, and it's kept for tomorrow" {
+  set_time_limit(120s)
+  tab = open_on_day(3)
+  choose(tab, ["seven across"])
+  tab.click("Fold the awnings")
+  wait(4850ms)
+  tab.press("space")
+  wait_for_parting(tab)
+  expect tab.texts(css(".total, .remarks small, .heard, .resumable, .unheard"))
+    == ["0", "a puzzle", "“Seven across is always—”", "Tomorrow you can finish with “mango”."]
+
+  tab.click("Next morning")
+  wait(2s)
+  expect tab.texts(css(".reply p, .late .clause")) == [
+    "“Seven across is always…” That had the look of a joke. The awnings got the end.",
+    "as I was saying mango",
+  ]
+}
+
 const sound_button = role(:button, name: "Sound")
 
 type Pointer = finger | mouse
@@ -69,6 +115,12 @@ fn scroll_button_to(tab: BrowserTab, y: F64) -> Spot {
 fn middle_of_button(tab: BrowserTab) -> Spot {
   button = tab.bounding_box(css(".main-button"))
   Spot { x: button.x + button.width / 2.0, y: button.y + button.height / 2.0 }
+}
+
+// A spot just inside the first element that matches, whatever may be lying over it.
+fn corner_of(tab: BrowserTab, selector: Str) -> Spot {
+  box = tab.bounding_boxes(css(selector))[0]
+  Spot { x: box.x + 10.0, y: box.y + 10.0 }
 }
 
 fn open_with_book_and_butler(width: Int, height: Int, pointer: Pointer) -> BrowserTab {
@@ -189,8 +241,7 @@ test "whatever has come to be under the spot, a press there bites" {
   choose(tab, tab.texts(css(".clause"))[..1])
   tab.click("Fold the awnings")
   wait(2s)
-  box = tab.bounding_boxes(css(under))[0]
-  press(tab, Spot { x: box.x + 10.0, y: box.y + 10.0 }, :mouse)
+  press(tab, corner_of(tab, under), :mouse)
   expect tab.is_visible("Tongue bitten") and tab.downloads().is_empty()
 }
 
@@ -207,4 +258,22 @@ test "a press that crosses the button's edge bites" {
   tab.point_at(css("html"), button.x + 50.0, button.y - page.y + to)
   tab.pointer_up()
   expect tab.is_visible("Tongue bitten")
+}
+
+test "once she has gone a press isn't a bite, and once the train has, each control is itself again" {
+  set_time_limit(120s)
+  tab = open_on_day(1)
+  choose(tab, ["take a mango"])
+  tab.click("Fold the awnings")
+  expect becomes_true(12s, () => tab.count(css(".panels canvas")) == 1)
+  press(tab, corner_of(tab, ".stage canvas"), :mouse)
+  expect tab.texts(css(".main-button")) == ["Bite your tongue"]
+
+  wait_for_parting(tab)
+  outcome: List<Text> = ["+1", "“Take a mango for the road.”", "Next morning"]
+  press(tab, corner_of(tab, ".stage canvas"), :mouse)
+  expect tab.texts(css(".total, .heard, .main-button")) == outcome
+  tab.click("Save as a picture")
+  expect becomes_true(10s, () => tab.downloads().size == 1)
+  expect tab.texts(css(".total, .heard, .main-button")) == outcome
 }

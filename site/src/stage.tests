@@ -1,7 +1,7 @@
 // What's drawn on the stage, read from the pixels of the page's own canvas.
 import test_tabs { BrowserTab, TestColor, css, open_tab, wait }
-import ./helpers { choose, open_on_day, open_with, stage_of }
-import ./rules/diary { diary_of, passing }
+import ./helpers { choose, open_on_day, open_with, stage_of, wait_for_parting }
+import ./rules/diary { diary_of, passing, slighted_hat }
 
 with test_tabs
 
@@ -9,6 +9,11 @@ const hat_yellow = TestColor { r: 255, g: 216, b: 61, a: 255 }
 const livery = TestColor { r: 200, g: 64, b: 47, a: 255 }
 const bar_yellow = TestColor { r: 255, g: 194, b: 71, a: 255 }
 const bar_gray = TestColor { r: 230, g: 222, b: 214, a: 255 }
+
+// Colors are paler within earshot, where the stage is lit.
+const lit_hat = TestColor { r: 255, g: 219, b: 76, a: 255 }
+const lit_skin = TestColor { r: 239, g: 195, b: 152, a: 255 }
+const lit_teeth = TestColor { r: 255, g: 249, b: 235, a: 255 }
 
 test "the market is drawn under a blue sky" {
   tab = open_tab("/")
@@ -58,8 +63,7 @@ test "the bar runs out over her hat, and she stops hearing when it has" {
     wait(100ms)
   }
 
-  // Her hat is paler within earshot, where the stage is lit.
-  expect stage_of(tab).color_at(997.5, 217.0) == TestColor { r: 255, g: 219, b: 76, a: 255 }
+  expect stage_of(tab).color_at(997.5, 217.0) == lit_hat
   expect stage_of(tab).color_at(1030.0, 170.0) == bar_yellow
 
   // Those units take from 0.35 to 0.52 seconds, and the panel comes when she has gone.
@@ -115,4 +119,32 @@ test "as her window goes by the stall, the balloon is over neither her face nor 
     expect not has_balloon_near(tab, stall, face_y) and not has_balloon_near(tab, stall, pointer_y)
     wait(500ms)
   }
+}
+
+// The colors just under the line of her lips. Where she has got to is up to the driver, so she's
+// found by the pointer over her hat.
+fn under_her_lips(tab: BrowserTab) -> List<TestColor> {
+  stage = stage_of(tab)
+  pointer = List
+    .filled_by(70, at => 580.0 + 3.0 * F64(at))
+    .filter(x => stage.color_at(x, 186.0) == bar_yellow)
+  middle = pointer[pointer.size / 2]
+  [-3.0, 0.0, 3.0].map(across => stage.color_at(middle + across, 282.0))
+}
+
+test "she breaks into a smile as she hears the last word of yesterday's compliment" {
+  set_time_limit(120s)
+  tab = open_with(diary_of([slighted_hat]))
+  tab.set_frame_rate(25)
+  choose(tab, ["as I was saying"])
+  tab.click("Fold the awnings")
+
+  // "Way" is said from 4745 to 5080 ms.
+  wait(4900ms)
+  expect under_her_lips(tab).all(color => color == lit_skin)
+  wait(400ms)
+  expect under_her_lips(tab).has(lit_teeth)
+  tab.set_frame_rate(4)
+  wait_for_parting(tab)
+  expect tab.texts(css(".total")) == ["+5"]
 }
