@@ -20,11 +20,11 @@ with tempfile.TemporaryDirectory(ignore_cleanup_errors=True) as profile:
     with Browser(address, profile) as browser:
         play_a_day(browser)
         play_a_day(browser)
-        played = browser.ask(PANELS)
+        played = browser.run(PANELS)
         assert len(played) == 2, played
         time.sleep(2)
 
     with Browser(address, profile) as browser:
         browser.wait_for(f"{PANELS}.length == 2", seconds=20)
-        kept = browser.ask(PANELS)
+        kept = browser.run(PANELS)
         assert kept == played, f"played {played}, but kept {kept}"

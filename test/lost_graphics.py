@@ -1,6 +1,5 @@
 #!/usr/bin/env python3
 """The pictures come back after the browser has lost its graphics, which wipes every canvas."""
-import json
 import tempfile
 import time
 
@@ -28,25 +27,20 @@ def differing(before, after):
 
 
 address = serve_site()
-
-# A finished game has every kind of canvas: the stage, the days' panels and the last one.
-diary = json.dumps({"passings": [{"heard": ["you"], "unheard": ["look"]}] * 30})
 with tempfile.TemporaryDirectory(ignore_cleanup_errors=True) as profile:
     with Browser(address, profile, FLAGS) as browser:
-        browser.wait_for("document.querySelector('.blank') != null")
-        browser.ask(f"localStorage.diary = {json.dumps(diary)}; location.reload()")
-        browser.wait_for("document.querySelector('.panels canvas') != null")
+        # A finished game has every kind of canvas: the stage, the days' panels and the last one.
+        browser.open_after(["you"] * 30, ["look"] * 30)
         time.sleep(2)
-        before = browser.ask(COLORS)
+        before = browser.run(COLORS)
         assert len(before) == 32 and all(opacity > 200 for *_, opacity in before), before
 
-        browser.ask("addEventListener('contextlost', () => window.wasLost = true, true)")
+        browser.run("addEventListener('contextlost', () => window.wasLost = true, true)")
         browser.call("Browser.crashGpuProcess")
-        browser.wait_for("window.wasLost", seconds=30)
-        if not browser.ask("window.wasLost"):
+        if not browser.becomes_true("window.wasLost", seconds=30):
             skip("This Chromium doesn't keep its canvases on a GPU.")
 
         deadline = time.monotonic() + 30
-        while (wiped := differing(before, browser.ask(COLORS))) and time.monotonic() < deadline:
+        while (wiped := differing(before, browser.run(COLORS))) and time.monotonic() < deadline:
             time.sleep(1)
         assert not wiped, f"these canvases weren't painted again: {wiped}"

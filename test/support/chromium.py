@@ -55,8 +55,9 @@ class Browser:
         self.unread, self.session = b"", {}
 
     def __enter__(self):
-        tab = self.call("Target.createTarget", url=self.address)
+        tab = self.call("Target.createTarget", url="about:blank")
         self.session = self.call("Target.attachToTarget", **tab, flatten=True)
+        self.load()
         return self
 
     def __exit__(self, *_):
@@ -72,17 +73,18 @@ class Browser:
             text, self.unread = self.unread.split(b"\0", 1)
             reply = json.loads(text)
             if "id" in reply:
-                return reply.get("result", {})
-
-    def ask(self, code):
-        reply = self.call("Runtime.evaluate", expression=code, returnByValue=True)
-        return reply.get("result", {}).get("value")
+                assert "error" not in reply, f"{method} failed: {reply['error']}"
+                return reply["result"]
 
     def run(self, code):
-        """Like `ask`, but waits for a promise, and fails if the code throws."""
+        """Returns the value of some JavaScript, once any promise that it makes has been kept."""
         reply = self.call("Runtime.evaluate", expression=code, returnByValue=True, awaitPromise=True)
-        assert "result" in reply and "exceptionDetails" not in reply, reply
+        assert "exceptionDetails" not in reply, f"{code} threw {reply['exceptionDetails']}"
         return reply["result"].get("value")
+
+    def load(self):
+        reply = self.call("Page.navigate", url=self.address)
+        assert "errorText" not in reply, f"the page didn't load: {reply['errorText']}"
 
     def preload(self, code):
         """Runs the code before the page's own, from the next time that it's loaded."""
@@ -102,11 +104,10 @@ class Browser:
         self.wait_for("document.querySelector('.panels') != null")
 
         # A diary in localStorage counts until a day has been played.
-        self.run(f"localStorage.diary = {json.dumps(diary)}; window.isStale = true")
-        self.call("Page.reload")
+        self.run(f"localStorage.diary = {json.dumps(diary)}")
+        self.load()
         self.wait_for(
-            f"!window.isStale && document.querySelector('.caption h2')"
-            f".textContent.startsWith('Day {len(heard) + 1}:')")
+            f"document.querySelector('.caption h2')?.textContent.startsWith('Day {len(heard) + 1}:')")
 
     def choose(self, clauses):
         """Chooses the clauses that begin with these words, in this order."""
@@ -114,15 +115,23 @@ class Browser:
             self.run(f"""[...document.querySelectorAll(".clause")]
                 .find(choice => choice.textContent.startsWith({json.dumps(clause)})).click()""")
 
-    def wait_for(self, code, seconds=60):
+    def becomes_true(self, code, seconds=60):
         deadline = time.monotonic() + seconds
-        while not self.ask(code) and time.monotonic() < deadline:
+        while not self.run(code):
+            if time.monotonic() > deadline:
+                return False
             time.sleep(0.1)
+        return True
+
+    def wait_for(self, code, seconds=60):
+        assert self.becomes_true(code, seconds), f"after {seconds} s, this is still false: {code}"
 
     def click(self, selector):
-        element = f"document.querySelector({json.dumps(selector)})"
+        """Clicks the first element that matches and isn't disabled, as soon as there is one."""
+        enabled = f"{selector}:not(:disabled, [aria-disabled=true])"
+        element = f"document.querySelector({json.dumps(enabled)})"
         self.wait_for(f"{element} != null")
-        self.ask(f"{element}.click()")
+        self.run(f"{element}.click()")
 
 
 class QuietHandler(http.server.SimpleHTTPRequestHandler):
