@@ -3,9 +3,7 @@
 
 A page test sees neither an animation nor a font's size.
 """
-import tempfile
-
-from support.chromium import Browser, serve_site
+from support.game import Game
 
 HEARD = ("I do not care about mangoes when you look like that "
          "you are not doing enough boasting for someone so")
@@ -35,12 +33,10 @@ TYPE_SIZES = """[...document.querySelectorAll(".reply small, .reply p")]
 # The heading, the message and the postscript, in pixels.
 PHONE_SIZES = [11.2, 17.6, 16.8]
 
-address = serve_site()
-with tempfile.TemporaryDirectory(ignore_cleanup_errors=True) as profile:
-    with Browser(address, profile) as browser:
-        browser.open_after([""] * 15 + [HEARD])
-        for screen in [(320, 568), (844, 390), (870, 800), (1024, 768), (1280, 800), (1920, 1080)]:
-            browser.resize(*screen)
-            covering, sizes = browser.run(COVERING), browser.run(TYPE_SIZES)
-            assert not covering, f"at {screen}, the card is in the way at {covering} ms"
-            assert all(size >= least for size, least in zip(sizes, PHONE_SIZES, strict=True)), sizes
+with Game() as game:
+    game.open_on_day(17, HEARD)
+    for screen in [(320, 568), (844, 390), (870, 800), (1024, 768), (1280, 800), (1920, 1080)]:
+        game.resize(*screen)
+        covering, sizes = game.run(COVERING), game.run(TYPE_SIZES)
+        assert not covering, f"at {screen}, the card is in the way at {covering} ms"
+        assert all(size >= least for size, least in zip(sizes, PHONE_SIZES, strict=True)), sizes

@@ -3,9 +3,7 @@
 
 A page test reads one pixel at a time, and this reads all of each frame.
 """
-import tempfile
-
-from support.chromium import Browser, serve_site
+from support.game import Game
 
 # Each frame is a fifth of a second of the game's time, however fast this machine is.
 WATCH = """
@@ -60,22 +58,18 @@ PASSINGS = [(16, 1280, 800), (16, 320, 568), (3, 390, 800), (6, 1024, 768), (9, 
 CUT_OFF, SILENCE = ("those", "flowers look worse than any patient"), ("", "")
 GAMES = [(SILENCE, *passing) for passing in PASSINGS] + [(CUT_OFF, 16, 320, 568)]
 
-address = serve_site()
-with tempfile.TemporaryDirectory(ignore_cleanup_errors=True) as profile:
-    with Browser(address, profile) as browser:
-        browser.preload(WATCH)
-        for (heard, unheard), day, *screen in GAMES:
-            browser.call("Storage.clearDataForOrigin", origin=address, storageTypes="all")
-            browser.resize(*screen)
-            browser.open_after([""] * (day - 2) + [heard], [""] * (day - 2) + [unheard])
-            for place in range(1, 6 if heard else 5):
-                browser.click(f".choice:nth-of-type({place})")
-            browser.click(".arranging .main-button[aria-disabled=false]")
-            browser.wait_for("document.querySelector('.parted') != null")
+with Game(preload=WATCH) as game:
+    for yesterday, day, *screen in GAMES:
+        game.resize(*screen)
+        game.open_on_day(day, *yesterday)
+        clauses = game.clauses()
+        assert len(clauses) == (5 if yesterday == CUT_OFF else 4), clauses
+        game.start_saying(clauses)
+        game.wait_for_parting()
 
-            frames, where = browser.run("framesSeen"), f"on day {day} at {screen}"
-            assert len(frames) > 30, f"{where}, only {len(frames)} frames were seen"
-            assert any(frame["hasCry"] for frame in frames) == (day != 16), where
-            for rule in ["isClear", "pointsAtSeller"]:
-                broken = [at for at, frame in enumerate(frames) if not frame[rule]]
-                assert not broken, f"{where}, {rule} fails in frames {broken} of {len(frames)}"
+        frames, where = game.run("framesSeen"), f"on day {day} at {screen}"
+        assert len(frames) > 30, f"{where}, only {len(frames)} frames were seen"
+        assert any(frame["hasCry"] for frame in frames) == (day != 16), where
+        for rule in ["isClear", "pointsAtSeller"]:
+            broken = [at for at, frame in enumerate(frames) if not frame[rule]]
+            assert not broken, f"{where}, {rule} fails in frames {broken} of {len(frames)}"

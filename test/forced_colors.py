@@ -4,9 +4,8 @@
 A page test can't force colors, and sees only a canvas's pixels.
 """
 import json
-import tempfile
 
-from support.chromium import HELD_CLOCK, Browser, serve_site
+from support.game import HELD_CLOCK, Game
 
 # These go by the latest screenshot, which has two pixels to the point.
 LOOK = """
@@ -76,108 +75,96 @@ WISHES = [
 ]
 
 
-def look(browser):
-    browser.run("pass(0).then(() => document.getAnimations().forEach(animation => animation.cancel()))")
-    browser.run(f"keep({json.dumps(browser.call('Page.captureScreenshot')['data'])})")
+def look(game):
+    game.run("pass(0).then(() => document.getAnimations().forEach(animation => animation.cancel()))")
+    game.run(f"keep({json.dumps(game.call('Page.captureScreenshot')['data'])})")
 
 
-def open_after(browser, heard, unheard=()):
-    browser.call("Storage.clearDataForOrigin", origin=address, storageTypes="all")
-    browser.open_after(heard, unheard)
-
-
-def check_first_day(browser):
-    open_after(browser, [])
-    browser.choose(["your hat", "I have been", "take a mango", "are you lost"])
-    look(browser)
-    choices = browser.run("all('.clause').map(clause => contrast(box(clause)))")
+def check_first_day(game):
+    game.open_on_day(1)
+    game.choose(["your hat", "I have been", "take a mango", "are you lost"])
+    look(game)
+    choices = game.run("all('.clause').map(clause => contrast(box(clause)))")
     assert len(choices) == 4 and min(choices) >= READABLE, f"the choices' contrasts are {choices}"
 
-    keys = browser.run("keys()")
+    keys = game.run("keys()")
     assert len({key.split()[1] for key in keys}) == 3, f"the legend's marks are {keys}"
-    assert browser.run("['hat', 'mango', 'far'].map(text => markOf(word(text)))") == keys
+    assert game.run("['hat', 'mango', 'far'].map(text => markOf(word(text)))") == keys
 
     switch = []
     for _ in ["on", "off"]:
-        look(browser)
-        assert browser.run(f"contrast(box({SOUND}))") >= VISIBLE, "the Sound button doesn't show"
-        switch.append(browser.run(f"pixels({SOUND})"))
-        browser.run(f"{SOUND}.click()")
+        look(game)
+        assert game.run(f"contrast(box({SOUND}))") >= VISIBLE, "the Sound button doesn't show"
+        switch.append(game.run(f"pixels({SOUND})"))
+        game.run(f"{SOUND}.click()")
     assert switch[0] != switch[1], "the Sound button looks the same on and off"
 
     # "Hat" is said from 380 to 715 ms after the 2400 ms that the train takes to come.
-    browser.click(".main-button")
-    browser.run("pass(0).then(() => pass(2900))")
-    look(browser)
-    assert browser.run("all('.said .spoken').map(word => word.textContent)") == ["your", "hat"]
-    said = browser.run("contrast(point(word('hat'), 0.04, 0.5), point(word('is'), 0.9, 0.1))")
+    game.fold_awnings()
+    game.pass_time(2900)
+    look(game)
+    assert game.texts(".said .spoken") == ["your", "hat"]
+    said = game.run("contrast(point(word('hat'), 0.04, 0.5), point(word('is'), 0.9, 0.1))")
     assert said >= VISIBLE, "a word that's been said looks like the next one"
 
 
-def check_closeness(browser):
-    open_after(browser, WISHES)
-    look(browser)
-    assert browser.run("all('.score')[0].textContent") == "Closeness 30"
-    come = browser.run("contrast(...[0.15, 0.45].map(far => point(all('.track')[0], far, 0.5)))")
+def check_closeness(game):
+    game.open_after(WISHES)
+    look(game)
+    assert game.texts(".score") == ["Closeness 30"]
+    come = game.run("contrast(...[0.15, 0.45].map(far => point(all('.track')[0], far, 0.5)))")
     assert come >= VISIBLE, "the bar doesn't show how far you've come"
-    like_last = browser.run("""all(".station").map((station, _, stations) =>
+    like_last = game.run("""all(".station").map((station, _, stations) =>
         contrast(point(station, 0.5, 0.5), point(stations.at(-1), 0.5, 0.5)))""")
     assert [ratio >= VISIBLE for ratio in like_last] == [True, True, False, False], like_last
 
 
-def expect_readable(browser, when):
-    look(browser)
-    contrasts = browser.run("contrasts()")
+def expect_readable(game, when):
+    look(game)
+    contrasts = game.run("contrasts()")
     faint = [name for name, ratio in contrasts if ratio < READABLE]
     assert len(contrasts) > 3 and not faint, f"{when}, these are faint: {faint}"
 
 
-def check_whole_day(browser):
+def check_whole_day(game):
     """Day 3 has a vendor's cry, and here a fifth choice."""
-    open_after(browser, ["", "the butler"], ["", "did it with a durian"])
-    expect_readable(browser, "before choosing")
-    browser.choose(["seven across", "as I was saying", "you have some", "I hate it"])
-    expect_readable(browser, "while arranging")
-    legend = dict(zip(browser.run("all('.key').map(key => key.textContent)"), browser.run("keys()")))
-    assert not browser.run(f"mismatches({json.dumps(legend)})")
+    game.open_on_day(3, "the butler", "did it with a durian")
+    expect_readable(game, "before choosing")
+    game.choose(["seven across", "as I was saying", "you have some", "I hate it"])
+    expect_readable(game, "while arranging")
+    legend = dict(zip(game.texts(".key"), game.run("keys()")))
+    assert not game.run(f"mismatches({json.dumps(legend)})")
 
     for control in [SOUND, "all('.late')[0]", "all('.choice[aria-pressed=false]')[0]",
                     "all('.sortable-handle')[0]", "all('.main-button')[0]"]:
-        spot = browser.run(f"point({control}, 0.5, 0.5)")
-        browser.call("Input.dispatchMouseEvent", type="mouseMoved", x=spot["x"], y=spot["y"])
-        expect_readable(browser, f"with the pointer on {control}")
+        spot = game.run(f"point({control}, 0.5, 0.5)")
+        game.call("Input.dispatchMouseEvent", type="mouseMoved", x=spot["x"], y=spot["y"])
+        expect_readable(game, f"with the pointer on {control}")
 
-    browser.click(".main-button")
-    browser.run("pass(0).then(() => pass(6000))")
-    expect_readable(browser, "while the train passes")
-    assert not browser.run(f"mismatches({json.dumps(legend)})")
-    browser.run("pass(6000)")
-    assert browser.run("all('.parted').length") > 0
-    expect_readable(browser, "once the train has gone")
+    game.fold_awnings()
+    game.pass_time(6000)
+    expect_readable(game, "while the train passes")
+    assert not game.run(f"mismatches({json.dumps(legend)})")
+    game.pass_time(6000)
+    game.wait_for_parting()
+    expect_readable(game, "once the train has gone")
 
     for tool in ["How to play", "Start over"]:
-        browser.click(f"[aria-label='{tool}']")
-        browser.wait_for("all('dialog').length > 0")
-        expect_readable(browser, f"in the dialog for {tool}")
-        browser.click("dialog button")
-        browser.wait_for("all('dialog').length == 0")
+        game.click(f"[aria-label='{tool}']")
+        game.wait_for_element("dialog")
+        expect_readable(game, f"in the dialog for {tool}")
+        game.click("dialog button")
+        game.wait_for("all('dialog').length == 0")
 
-    open_after(browser, [""] * 30)
-    expect_readable(browser, "at the end")
+    game.open_on_day(31)
+    expect_readable(game, "at the end")
 
 
-address = serve_site()
-with tempfile.TemporaryDirectory(ignore_cleanup_errors=True) as profile:
-    with Browser(address, profile, ["--mute-audio"]) as browser:
-        browser.preload(HELD_CLOCK + LOOK)
-        browser.call("Emulation.setDeviceMetricsOverride", width=1000, height=1050,
-                     deviceScaleFactor=2, mobile=False)
-        for theme in ["light", "dark"]:
-            print(f"In the {theme} theme:")
-            browser.call("Emulation.setEmulatedMedia", features=[
-                {"name": "forced-colors", "value": "active"},
-                {"name": "prefers-color-scheme", "value": theme},
-            ])
-            check_first_day(browser)
-            check_closeness(browser)
-            check_whole_day(browser)
+with Game(["--mute-audio"], preload=HELD_CLOCK + LOOK) as game:
+    game.resize(1000, 1050, density=2)
+    for theme in ["light", "dark"]:
+        print(f"In the {theme} theme:")
+        game.emulate({"forced-colors": "active", "prefers-color-scheme": theme})
+        check_first_day(game)
+        check_closeness(game)
+        check_whole_day(game)

@@ -5,9 +5,8 @@ A page test can't set the browser's size of type.
 """
 import itertools
 import random
-import tempfile
 
-from support.chromium import HELD_CLOCK, Browser, serve_site
+from support.game import HELD_CLOCK, Game
 
 LOOK = """
 window.look = () => {
@@ -52,22 +51,9 @@ EDGES = [(width, height)
          if max(width, height) >= 568]
 
 
-def set_screen(browser, width, height, type_size):
-    browser.resize(width, height)
-    browser.call("Page.setFontSizes", fontSizes={"standard": type_size})
-
-
-def open_day(browser, day, heard, unheard):
-    """Returns the day's clauses."""
-    browser.call("Storage.clearDataForOrigin", origin=address, storageTypes="all")
-    browser.open_after([""] * (day - 2) + [heard], [""] * (day - 2) + [unheard])
-    return browser.run("[...document.querySelectorAll('.clause')].map(it => it.textContent)")
-
-
-def fold_awnings(browser, clauses):
-    browser.choose(clauses)
-    browser.run("document.querySelector('.main-button').scrollIntoView({ block: 'nearest' })")
-    browser.click(".arranging .main-button[aria-disabled=false]")
+def set_screen(game, width, height, type_size):
+    game.resize(width, height)
+    game.call("Page.setFontSizes", fontSizes={"standard": type_size})
 
 
 def expect_room(look, ordinary, where):
@@ -78,10 +64,11 @@ def expect_room(look, ordinary, where):
         f"{where}, the words are smaller than with ordinary type")
 
 
-def watch_fifty_words(browser, width, height, type_size):
-    set_screen(browser, width, height, type_size)
-    fold_awnings(browser, open_day(browser, *FIFTY_WORDS))
-    looks = browser.run("watch()")
+def watch_fifty_words(game, width, height, type_size):
+    set_screen(game, width, height, type_size)
+    game.open_on_day(*FIFTY_WORDS)
+    game.start_saying(game.clauses())
+    looks = game.run("watch()")
     assert len(looks) > 20 and len(looks[0]["words"]) == 50, looks
     return looks
 
@@ -91,30 +78,28 @@ def draw_screen(rng):
     return rng.choice([(short, long), (long, short)])
 
 
-def look_at(browser, screen, type_size):
+def look_at(game, screen, type_size):
     """Looks at the passing that's under way, on another screen."""
-    set_screen(browser, *screen, type_size)
-    return browser.run("document.querySelector('.passing').scrollIntoView(), look()")
+    set_screen(game, *screen, type_size)
+    return game.run("document.querySelector('.passing').scrollIntoView(), look()")
 
 
-address = serve_site()
-with tempfile.TemporaryDirectory(ignore_cleanup_errors=True) as profile:
-    with Browser(address, profile, ["--mute-audio"]) as browser:
-        browser.preload(HELD_CLOCK + LOOK)
-        for *screen, type_size in [(1536, 730, 24), (1024, 768, 24), (390, 664, 24), (320, 568, 24),
-                                   (568, 320, 24), (900, 740, 20)]:
-            ordinary = watch_fifty_words(browser, *screen, ORDINARY)[0]
-            for look in watch_fifty_words(browser, *screen, type_size):
-                expect_room(look, ordinary, f"at {screen} with type of {type_size}")
+with Game(["--mute-audio"], preload=HELD_CLOCK + LOOK) as game:
+    for *screen, type_size in [(1536, 730, 24), (1024, 768, 24), (390, 664, 24), (320, 568, 24),
+                               (568, 320, 24), (900, 740, 20)]:
+        ordinary = watch_fifty_words(game, *screen, ORDINARY)[0]
+        for look in watch_fifty_words(game, *screen, type_size):
+            expect_room(look, ordinary, f"at {screen} with type of {type_size}")
 
-        rng = random.Random(0)
-        for day in DAYS:
-            clauses = open_day(browser, *day)
-            fold_awnings(browser, rng.sample(clauses, len(clauses)))
-            browser.run("pass(0)")
-            screens = [draw_screen(rng) for _ in range(25)] + (EDGES if day == FIFTY_WORDS else [])
-            for screen in screens:
-                ordinary = look_at(browser, screen, ORDINARY)
-                for type_size in [rng.randrange(17, 24), 24]:
-                    where = f"on day {day[0]} at {screen} with type of {type_size}"
-                    expect_room(look_at(browser, screen, type_size), ordinary, where)
+    rng = random.Random(0)
+    for day in DAYS:
+        game.open_on_day(*day)
+        clauses = game.clauses()
+        game.start_saying(rng.sample(clauses, len(clauses)))
+        game.pass_time(0)
+        screens = [draw_screen(rng) for _ in range(25)] + (EDGES if day == FIFTY_WORDS else [])
+        for screen in screens:
+            ordinary = look_at(game, screen, ORDINARY)
+            for type_size in [rng.randrange(17, 24), 24]:
+                where = f"on day {day[0]} at {screen} with type of {type_size}"
+                expect_room(look_at(game, screen, type_size), ordinary, where)

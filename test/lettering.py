@@ -5,9 +5,8 @@ This reads what the canvases were told to write, and keeps only the words whose 
 """
 import random
 import re
-import tempfile
 
-from support.chromium import Browser, serve_site
+from support.game import Game
 
 WATCH = """
 const written = new WeakMap()
@@ -49,8 +48,6 @@ HTMLCanvasElement.prototype.toBlob = function (...request) {
 PANELS = """[...document.querySelectorAll(".panels canvas")]
   .map(canvas => [canvas.ariaLabel, canvas.width / 400, wordsOn(canvas)])"""
 
-CLAUSES = """[...document.querySelectorAll(".clause")].map(clause => clause.textContent)"""
-
 
 def read(words, scale, left, top):
     """The card, the balloon and the gutter of the panel with this corner, in the panel's units."""
@@ -73,12 +70,12 @@ def read(words, scale, left, top):
     return between(29, 210), between(210, 416), gutter
 
 
-def expect_all_lettered(browser, heard, unheard=()):
+def expect_all_lettered(game, heard, unheard=()):
     """Returns each panel's card and balloon, once they're found to be whole in both places."""
-    browser.open_after(heard, unheard)
-    browser.click(".strip header button")
-    browser.wait_for("window.savedWords != null")
-    saved, panels = browser.run("savedWords"), browser.run(PANELS)
+    game.open_after(heard, unheard)
+    game.click(".strip header button")
+    game.wait_for("window.savedWords != null")
+    saved, panels = game.run("savedWords"), game.run(PANELS)
     assert len(panels) == len(heard) + (len(heard) == 30), len(panels)
 
     lettered = []
@@ -116,43 +113,40 @@ def finished_late(story):
     return heard, unheard
 
 
-address = serve_site()
-with tempfile.TemporaryDirectory(ignore_cleanup_errors=True) as profile:
-    with Browser(address, profile) as browser:
-        story = []
-        for day in range(30):
-            browser.open_after([""] * day)
-            story.append(browser.run(CLAUSES))
+with Game(preload=WATCH) as game:
+    story = []
+    for day in range(1, 31):
+        game.open_on_day(day)
+        story.append(game.clauses())
 
-        browser.preload(WATCH)
-        long = ("I do not care about mangoes when you look like that "
-                "you are not doing enough boasting for someone so")
-        *_, (_, balloon), (card, _) = expect_all_lettered(browser, [""] * 15 + [long, ""])
-        assert balloon == ("I do not care about mangoes when you look like that, "
-                           "you are not doing enough boasting for someone so—"), balloon
-        assert card == ("“I do not care about mangoes when you look like that.” Just like that? "
-                        "You might have said something nice first. P.S. “You are not doing enough "
-                        "boasting for someone so…” I suspect a compliment, and have blushed on "
-                        "account."), card
+    long = ("I do not care about mangoes when you look like that "
+            "you are not doing enough boasting for someone so")
+    *_, (_, balloon), (card, _) = expect_all_lettered(game, [""] * 15 + [long, ""])
+    assert balloon == ("I do not care about mangoes when you look like that, "
+                       "you are not doing enough boasting for someone so—"), balloon
+    assert card == ("“I do not care about mangoes when you look like that.” Just like that? "
+                    "You might have said something nice first. P.S. “You are not doing enough "
+                    "boasting for someone so…” I suspect a compliment, and have blushed on "
+                    "account."), card
 
-        # Her guess is a postscript in panel 3, and the whole of her last card.
-        lettered = expect_all_lettered(
-            browser,
-            ["", "is that book any good the butler"] + [""] * 27 + ["there is"],
-            ["", "did it with a durian"] + [""] * 27 + ["a stool here with your name on it"])
-        assert [lettered[2][0], lettered[30][0]] == [
-            "Nobody has died yet, but I remain hopeful. "
-            "P.S. “The butler…” That had the look of a joke. The awnings got the end.",
-            "“There is…” I suspect an offer. I held out my hand for a mile.",
-        ], lettered
+    # Her guess is a postscript in panel 3, and the whole of her last card.
+    lettered = expect_all_lettered(
+        game,
+        ["", "is that book any good the butler"] + [""] * 27 + ["there is"],
+        ["", "did it with a durian"] + [""] * 27 + ["a stool here with your name on it"])
+    assert [lettered[2][0], lettered[30][0]] == [
+        "Nobody has died yet, but I remain hopeful. "
+        "P.S. “The butler…” That had the look of a joke. The awnings got the end.",
+        "“There is…” I suspect an offer. I held out my hand for a mile.",
+    ], lettered
 
-        # All but the last word is more than she ever has time to hear, and gets a postscript.
-        expect_all_lettered(browser, [" ".join(clauses).rsplit(" ", 1)[0] for clauses in story])
-        for seed in range(2):
-            rng = random.Random(seed)
-            expect_all_lettered(browser, [cut_off(clauses, rng) for clauses in story])
+    # All but the last word is more than she ever has time to hear, and gets a postscript.
+    expect_all_lettered(game, [" ".join(clauses).rsplit(" ", 1)[0] for clauses in story])
+    for seed in range(2):
+        rng = random.Random(seed)
+        expect_all_lettered(game, [cut_off(clauses, rng) for clauses in story])
 
-        # These have the fullest balloons, and the fullest gutters that are marked.
-        expect_all_lettered(browser, *finished_late(story))
-        marked = [label.endswith("(finished next day)") for label, *_ in browser.run(PANELS)]
-        assert marked == [True, False] * 15 + [False], marked
+    # These have the fullest balloons, and the fullest gutters that are marked.
+    expect_all_lettered(game, *finished_late(story))
+    marked = [label.endswith("(finished next day)") for label, *_ in game.run(PANELS)]
+    assert marked == [True, False] * 15 + [False], marked

@@ -1,9 +1,9 @@
 #!/usr/bin/env python3
 """The pictures come back after the browser has lost its graphics, which wipes every canvas."""
-import tempfile
 import time
 
-from support.chromium import Browser, serve_site, skip
+from support.chromium import skip
+from support.game import Game
 
 # These put the canvases on a GPU that's drawn in software, and hold the stage still.
 FLAGS = [
@@ -26,21 +26,19 @@ def differing(before, after):
     return [at for at, colors in pairs if any(abs(a - b) > 1 for a, b in zip(*colors))]
 
 
-address = serve_site()
-with tempfile.TemporaryDirectory(ignore_cleanup_errors=True) as profile:
-    with Browser(address, profile, FLAGS) as browser:
-        # A finished game has every kind of canvas: the stage, the days' panels and the last one.
-        browser.open_after(["you"] * 30, ["look"] * 30)
-        time.sleep(2)
-        before = browser.run(COLORS)
-        assert len(before) == 32 and all(opacity > 200 for *_, opacity in before), before
+with Game(FLAGS) as game:
+    # A finished game has every kind of canvas: the stage, the days' panels and the last one.
+    game.open_after(["you"] * 30, ["look"] * 30)
+    time.sleep(2)
+    before = game.run(COLORS)
+    assert len(before) == 32 and all(opacity > 200 for *_, opacity in before), before
 
-        browser.run("addEventListener('contextlost', () => window.wasLost = true, true)")
-        browser.call("Browser.crashGpuProcess")
-        if not browser.becomes_true("window.wasLost", seconds=30):
-            skip("This Chromium doesn't keep its canvases on a GPU.")
+    game.run("addEventListener('contextlost', () => window.wasLost = true, true)")
+    game.call("Browser.crashGpuProcess")
+    if not game.becomes_true("window.wasLost", seconds=30):
+        skip("This Chromium doesn't keep its canvases on a GPU.")
 
-        deadline = time.monotonic() + 30
-        while (wiped := differing(before, browser.run(COLORS))) and time.monotonic() < deadline:
-            time.sleep(1)
-        assert not wiped, f"these canvases weren't painted again: {wiped}"
+    deadline = time.monotonic() + 30
+    while (wiped := differing(before, game.run(COLORS))) and time.monotonic() < deadline:
+        time.sleep(1)
+    assert not wiped, f"these canvases weren't painted again: {wiped}"

@@ -1,8 +1,6 @@
 #!/usr/bin/env python3
 """With the sound off the page makes no sound, and with it on the horn, voice and tune are played."""
-import tempfile
-
-from support.chromium import Browser, serve_site
+from support.game import Game
 
 # A click from a script doesn't count as the gesture that lets a page make sound.
 FLAGS = ["--autoplay-policy=no-user-gesture-required", "--mute-audio"]
@@ -44,63 +42,51 @@ SWITCH = "[aria-label=Sound]"
 HORN = [["sawtooth", 311], ["sawtooth", 392]]
 
 
-def fold_awnings(browser):
-    for place in range(1, 5):
-        browser.click(f".arranging .choice:nth-of-type({place})")
-    browser.click(".arranging .main-button[aria-disabled=false]")
-
-
-def finish_day(browser):
+def finish_day(game):
     """Returns the notes that were started and the loudest sound, since the last time."""
-    browser.click(".parted .main-button")
-    browser.wait_for("document.querySelector('.arranging') != null")
-    heard = browser.run("[notes, loudest]")
-    browser.run("notes = []; loudest = 0")
+    game.next_morning()
+    heard = game.run("[notes, loudest]")
+    game.run("notes = []; loudest = 0")
     return heard
 
 
-def expect_cut_short(browser, wave, pitch):
+def expect_cut_short(game, wave, pitch):
     """Turns the sound off as soon as a note of this kind is begun, and then on again."""
-    begun = f"notes.some(([wave, pitch]) => wave == '{wave}' && pitch >= {pitch})"
-    browser.wait_for(begun)
-    assert browser.run(begun), f"no {wave} note was played"
-    browser.click(f"{SWITCH}[aria-pressed=true]")
-    browser.wait_for(f"document.querySelector('{SWITCH}').ariaPressed == 'false'")
+    game.wait_for(f"notes.some(([wave, pitch]) => wave == '{wave}' && pitch >= {pitch})")
+    game.click(f"{SWITCH}[aria-pressed=true]")
+    game.wait_for_element(f"{SWITCH}[aria-pressed=false]")
 
     # The meter holds the last twentieth of a second.
-    loudest = browser.run(
+    loudest = game.run(
         "listenFor(0.1).then(() => loudest = 0).then(() => listenFor(0.5)).then(() => loudest)")
     assert loudest == 0, f"a {wave} note went on at {loudest} after the sound was turned off"
-    browser.run("notes = []")
-    browser.click(f"{SWITCH}[aria-pressed=false]")
+    game.run("notes = []")
+    game.click(f"{SWITCH}[aria-pressed=false]")
 
 
-address = serve_site()
-with tempfile.TemporaryDirectory(ignore_cleanup_errors=True) as profile:
-    with Browser(address, profile, FLAGS) as browser:
-        browser.preload(LISTEN)
+with Game(FLAGS, preload=LISTEN) as game:
 
-        # Day 3 has a vendor's cry, and so every kind of sound.
-        browser.open_after(["", ""])
-        browser.click(f"{SWITCH}[aria-pressed=true]")
-        fold_awnings(browser)
-        notes, loudest = finish_day(browser)
-        assert browser.run("document.querySelectorAll('.panels canvas').length") == 3
-        assert notes == [] and loudest == 0, f"with the sound off, it played {notes}"
+    # Day 3 has a vendor's cry, and so every kind of sound.
+    game.open_on_day(3)
+    game.click(f"{SWITCH}[aria-pressed=true]")
+    game.start_saying(game.clauses())
+    notes, loudest = finish_day(game)
+    assert game.run("document.querySelectorAll('.panels canvas').length") == 3
+    assert notes == [] and loudest == 0, f"with the sound off, it played {notes}"
 
-        browser.click(f"{SWITCH}[aria-pressed=false]")
-        fold_awnings(browser)
-        notes, loudest = finish_day(browser)
-        voice = [pitch for wave, pitch in notes if wave == "triangle" and pitch > 200]
-        tune = [pitch for wave, pitch in notes if wave == "sine"]
-        assert notes[:2] == HORN and len(voice) >= 5 and len(tune) >= 2, notes
-        assert loudest > 0.05, loudest
+    game.click(f"{SWITCH}[aria-pressed=false]")
+    game.start_saying(game.clauses())
+    notes, loudest = finish_day(game)
+    voice = [pitch for wave, pitch in notes if wave == "triangle" and pitch > 200]
+    tune = [pitch for wave, pitch in notes if wave == "sine"]
+    assert notes[:2] == HORN and len(voice) >= 5 and len(tune) >= 2, notes
+    assert loudest > 0.05, loudest
 
-        fold_awnings(browser)
-        expect_cut_short(browser, *HORN[0])
-        finish_day(browser)
+    game.start_saying(game.clauses())
+    expect_cut_short(game, *HORN[0])
+    finish_day(game)
 
-        # Day 6 has the other sounds, seconds apart: the wheels, the voice, a cry and the tune.
-        fold_awnings(browser)
-        for wave, pitch in [("triangle", 0), ("triangle", 200), ("sawtooth", 400), ("sine", 0)]:
-            expect_cut_short(browser, wave, pitch)
+    # Day 6 has the other sounds, seconds apart: the wheels, the voice, a cry and the tune.
+    game.start_saying(game.clauses())
+    for wave, pitch in [("triangle", 0), ("triangle", 200), ("sawtooth", 400), ("sine", 0)]:
+        expect_cut_short(game, wave, pitch)

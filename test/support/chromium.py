@@ -1,42 +1,42 @@
-"""Drives Chromium through its debugging pipe, for the failures that a page test can't cause."""
+"""Drives Chromium through its debugging pipe, for what a page test can't cause or see."""
 import fcntl
 import functools
 import http.server
-import itertools
 import json
 import os
 import shutil
 import signal
 import subprocess
 import sys
+import tempfile
 import threading
 import time
 
 CHROMIUM = os.environ.get("CHROME_PATH") or shutil.which("chromium")
 
 
-# With this preloaded, the game's time stands still but for `pass`, however fast this machine is.
-HELD_CLOCK = """{
-  const nextFrame = requestAnimationFrame
-  let gameTime = 0
-  window.requestAnimationFrame = draw => nextFrame(() => draw(gameTime))
-
-  // The game counts at most a quarter of a second to a frame.
-  window.pass = async milliseconds => {
-    await new Promise(nextFrame)
-    for (const end = gameTime + milliseconds; gameTime < end; await new Promise(nextFrame)) {
-      gameTime = Math.min(gameTime + 250, end)
-    }
-    await new Promise(nextFrame)
-  }
-}"""
-
-
 class Browser:
-    """Chromium with the page open. It's killed at the end of its `with` block."""
+    """Serves the built site and opens it in Chromium, with a new profile, for one `with` block.
 
-    def __init__(self, address, profile, flags=()):
-        self.address = address
+    `preload` is JavaScript that runs before the page's own. A step that fails stops the script.
+    """
+
+    def __init__(self, flags=(), preload=""):
+        self.flags, self.preload = flags, preload
+
+    def __enter__(self):
+        if not CHROMIUM:
+            skip("Chromium isn't installed.")
+        self.address = serve_site()
+        self.profile = tempfile.TemporaryDirectory(ignore_cleanup_errors=True)
+        self.start()
+        return self
+
+    def __exit__(self, *_):
+        self.kill()
+        self.profile.cleanup()
+
+    def start(self):
         its_input, self.requests = os.pipe()
         self.replies, its_output = os.pipe()
 
@@ -47,20 +47,19 @@ class Browser:
 
         self.process = subprocess.Popen(
             [CHROMIUM, "--headless", "--no-sandbox", "--disable-background-networking",
-             "--remote-debugging-pipe", f"--user-data-dir={profile}", *flags],
+             "--remote-debugging-pipe", f"--user-data-dir={self.profile.name}", *self.flags],
             preexec_fn=connect, close_fds=False, start_new_session=True, stderr=subprocess.DEVNULL,
         )
         os.close(its_input)
         os.close(its_output)
         self.unread, self.session = b"", {}
-
-    def __enter__(self):
         tab = self.call("Target.createTarget", url="about:blank")
         self.session = self.call("Target.attachToTarget", **tab, flatten=True)
+        self.call("Page.enable")
+        self.call("Page.addScriptToEvaluateOnNewDocument", source=self.preload)
         self.load()
-        return self
 
-    def __exit__(self, *_):
+    def kill(self):
         os.killpg(self.process.pid, signal.SIGKILL)
         self.process.wait()
 
@@ -86,34 +85,18 @@ class Browser:
         reply = self.call("Page.navigate", url=self.address)
         assert "errorText" not in reply, f"the page didn't load: {reply['errorText']}"
 
-    def preload(self, code):
-        """Runs the code before the page's own, from the next time that it's loaded."""
-        self.call("Page.enable")
-        self.call("Page.addScriptToEvaluateOnNewDocument", source=code)
-
-    def resize(self, width, height):
+    def resize(self, width, height, density=1):
         self.call("Emulation.setDeviceMetricsOverride", width=width, height=height,
-                  deviceScaleFactor=1, mobile=False)
+                  deviceScaleFactor=density, mobile=False)
 
-    def open_after(self, heard, unheard=()):
-        """Opens a game in which she has heard and missed these words, a text for each day so far."""
-        diary = json.dumps({"passings": [
-            {"heard": got.split(), "unheard": missed.split()}
-            for got, missed in itertools.zip_longest(heard, unheard, fillvalue="")
-        ]})
-        self.wait_for("document.querySelector('.panels') != null")
+    def emulate(self, settings):
+        """Sets what media queries find, as in {"forced-colors": "active"}."""
+        self.call("Emulation.setEmulatedMedia",
+                  features=[{"name": name, "value": value} for name, value in settings.items()])
 
-        # A diary in localStorage counts until a day has been played.
-        self.run(f"localStorage.diary = {json.dumps(diary)}")
-        self.load()
-        self.wait_for(
-            f"document.querySelector('.caption h2')?.textContent.startsWith('Day {len(heard) + 1}:')")
-
-    def choose(self, clauses):
-        """Chooses the clauses that begin with these words, in this order."""
-        for clause in clauses:
-            self.run(f"""[...document.querySelectorAll(".clause")]
-                .find(choice => choice.textContent.startsWith({json.dumps(clause)})).click()""")
+    def texts(self, selector):
+        return self.run(
+            f"[...document.querySelectorAll({json.dumps(selector)})].map(it => it.textContent)")
 
     def becomes_true(self, code, seconds=60):
         deadline = time.monotonic() + seconds
@@ -126,12 +109,14 @@ class Browser:
     def wait_for(self, code, seconds=60):
         assert self.becomes_true(code, seconds), f"after {seconds} s, this is still false: {code}"
 
+    def wait_for_element(self, selector):
+        self.wait_for(f"document.querySelector({json.dumps(selector)}) != null")
+
     def click(self, selector):
         """Clicks the first element that matches and isn't disabled, as soon as there is one."""
         enabled = f"{selector}:not(:disabled, [aria-disabled=true])"
-        element = f"document.querySelector({json.dumps(enabled)})"
-        self.wait_for(f"{element} != null")
-        self.run(f"{element}.click()")
+        self.wait_for_element(enabled)
+        self.run(f"document.querySelector({json.dumps(enabled)}).click()")
 
 
 class QuietHandler(http.server.SimpleHTTPRequestHandler):
@@ -147,8 +132,6 @@ def skip(reason):
 
 def serve_site():
     """Serves the built site until the script ends, and returns its address."""
-    if not CHROMIUM:
-        skip("Chromium isn't installed.")
     handler = functools.partial(QuietHandler, directory=os.environ["SITE"])
     server = http.server.ThreadingHTTPServer(("127.0.0.1", 0), handler)
     threading.Thread(target=server.serve_forever, daemon=True).start()
