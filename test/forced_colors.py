@@ -135,7 +135,7 @@ def check_whole_day(game):
     legend = dict(zip(game.texts(".key"), game.run("keys()")))
     assert not game.run(f"mismatches({json.dumps(legend)})")
 
-    for control in [SOUND, "all('.late')[0]", "all('.choice[aria-pressed=false]')[0]",
+    for control in [SOUND, "all('.fifth-choice')[0]", "all('.choice[aria-pressed=false]')[0]",
                     "all('.sortable-handle')[0]", "all('.main-button')[0]"]:
         spot = game.run(f"point({control}, 0.5, 0.5)")
         game.call("Input.dispatchMouseEvent", type="mouseMoved", x=spot["x"], y=spot["y"])

@@ -56,7 +56,7 @@ test "a long sentence is cut off where the time that's shown ran out" {
   ]
   heard = tab.texts(css(".heard"))[0].words().list().size
   expect ends.count(end => end <= shown - 0.05) <= heard <= ends.count(end => end <= shown + 0.05)
-  quoted = tab.texts(css(".resumable, .unheard")).map(line => Text(line.cut_text("“").1 else ""))
+  quoted = tab.texts(css(".tomorrow, .unheard")).map(line => Text(line.cut_text("“").1 else ""))
   expect heard + quoted.join(" ").words().list().size == 17
 }
 

@@ -15,7 +15,7 @@ test "a bitten tongue leaves her with the beginning, and she answers that" {
   tab.press("space")
   expect tab.is_visible("Tongue bitten")
   wait_for_parting(tab)
-  expect tab.texts(css(".heard, .resumable, .unheard"))
+  expect tab.texts(css(".heard, .tomorrow, .unheard"))
     == ["“Your hat is ridiculous—”", "Tomorrow you can finish with “in the best way”."]
   expect tab.texts(css(".remarks small, .total")) == ["−2", "a slight"]
   tab.click("Next morning")
@@ -48,7 +48,7 @@ test "a bite is refused at first, and one before she's within earshot leaves her
   tab.press("space")
   expect tab.texts(css(".main-button")) == ["Tongue bitten"]
   wait_for_parting(tab)
-  expect tab.texts(css(".total, .remarks p, .heard, .resumable, .unheard")) == [
+  expect tab.texts(css(".total, .remarks p, .heard, .tomorrow, .unheard")) == [
     "0",
     "Silence is a puzzle too, and costs nothing.",
     "nothing at all.",
@@ -71,12 +71,12 @@ test "a bite stops a word that's waiting for a vendor's cry to end, and it's kep
   wait(4850ms)
   tab.press("space")
   wait_for_parting(tab)
-  expect tab.texts(css(".total, .remarks small, .heard, .resumable, .unheard"))
+  expect tab.texts(css(".total, .remarks small, .heard, .tomorrow, .unheard"))
     == ["0", "a puzzle", "“Seven across is always—”", "Tomorrow you can finish with “mango”."]
 
   tab.click("Next morning")
   wait(2s)
-  expect tab.texts(css(".reply p, .late .clause")) == [
+  expect tab.texts(css(".reply p, .fifth-choice .clause")) == [
     "“Seven across is always…” That had the look of a joke. The awnings got the end.",
     "as I was saying mango",
   ]

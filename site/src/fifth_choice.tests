@@ -9,26 +9,26 @@ test "only the clause that was cut off is kept for tomorrow, and not the ones af
   set_time_limit(120s)
   tab = open_on_day(1)
   say(tab, ["your hat", "take a mango", "are you lost"], bite_after: "ridiculous")
-  expect tab.texts(css(".resumable, .unheard")) == [
+  expect tab.texts(css(".tomorrow, .unheard")) == [
     "Tomorrow you can finish with “in the best way”.",
     "She'll never know about “take a mango for the road, are you lost or just going far”.",
   ]
   tab.click("Next morning")
-  expect tab.texts(css(".late .clause")) == ["as I was saying in the best way"]
+  expect tab.texts(css(".fifth-choice .clause")) == ["as I was saying in the best way"]
 }
 
 test "there's no tomorrow to finish day 30 in" {
   set_time_limit(120s)
   tab = open_on_day(30)
   say(tab, ["goodbye"], bite_after: "goodbye")
-  expect tab.texts(css(".heard, .resumable, .unheard"))
+  expect tab.texts(css(".heard, .tomorrow, .unheard"))
     == ["“Goodbye—”", "She'll never know about “is too long to fit in”."]
 }
 
 test "the fifth choice shows the beginning and the kind, and its words are marked like any others" {
   tab = open_with(diary_of([slighted_hat]))
   expect tab.count(css(".choice")) == 5
-  expect tab.texts(css(".late small, .late .clause, .late .tone")) == [
+  expect tab.texts(css(".fifth-choice small, .fifth-choice .clause, .fifth-choice .tone")) == [
     "Yesterday she heard “your hat is ridiculous—”",
     "as I was saying in the best way",
     "compliment",
@@ -45,12 +45,13 @@ test "the fifth choice shows the beginning and the kind, and its words are marke
   ]
 }
 
-test "of two clauses that begin alike, only the one that was chosen is offered" {
+test "of two clauses that begin alike, only the one that was chosen can be finished" {
   (meant, kind, mark) =
     each(("killed a cactus once", "confession", "+3"), ("can water it as you pass", "offer", "+1"))
   tab = open_with(diary_from(7, [passing("you would make a lovely shrub I", unheard: meant)]))
   expect tab.count(css(".choice")) == 5
-  expect tab.texts(css(".late .clause, .late .tone")) == ["as I was saying {meant}", kind]
+  expect tab.texts(css(".fifth-choice .clause, .fifth-choice .tone"))
+    == ["as I was saying {meant}", kind]
   choose(tab, ["as I was saying"])
   expect tab.texts(css(".mark")).last() == mark
 }
@@ -84,14 +85,14 @@ test "yesterday's clause can be bitten off too, and then it's gone for good" {
   set_time_limit(120s)
   tab = open_with(diary_of([slighted_hat]))
   say(tab, ["as I was saying"], bite_after: "in the")
-  expect tab.texts(css(".score, .heard, .resumable, .unheard"))
+  expect tab.texts(css(".score, .heard, .tomorrow, .unheard"))
     == ["Closeness −2", "“As I was saying, in the—”", "She'll never know about “best way”."]
   expect tab.texts(css(".remarks small, .total")) == ["0", "a puzzle"]
   tab.click("Next morning")
   expect tab.count(css(".choice")) == 4
 }
 
-test "a game that was saved before there were offers gets one, before and after a reload" {
+test "a game that was saved before there were fifth choices gets one, before and after a reload" {
   set_time_limit(120s)
   tab = open_on_day(1)
   silences = `{"heard":[],"unheard":[]},`.repeat(15)
@@ -99,7 +100,7 @@ test "a game that was saved before there were offers gets one, before and after 
   tab.store(:unsent, "diary", "\{\"passings\":[{silences}{cut}]}")
   for _ in 0..2 {
     wait(2s)
-    expect tab.texts(css(".score, .reply p, .late .clause")) == [
+    expect tab.texts(css(".score, .reply p, .fifth-choice .clause")) == [
       "Closeness −2",
       "No. Please don't ask me that.",
       "as I was saying or is it just a bad day",

@@ -43,7 +43,7 @@ pub live day_index = if @run is none { @diary.passings.size } else { @run_day }
 pub live day = @diary.morning(min(@day_index, day_count - 1))
 
 // The choice that finishes yesterday's clause.
-pub live offer = @diary.offer(@day_index)
+pub live fifth_choice = @diary.fifth_choice(@day_index)
 
 // What she has made of today's words so far.
 pub live reading = @day.phrases.read(@run?.heard_so_far() else [])

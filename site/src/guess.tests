@@ -12,7 +12,7 @@ test "her guess is the whole card, is the same after a reload, and leaves the fi
   tab.click("Next morning")
   for _ in 0..2 {
     wait(2s)
-    expect tab.texts(css(".score, .reply p, .late .clause")) == [
+    expect tab.texts(css(".score, .reply p, .fifth-choice .clause")) == [
       "Closeness 0",
       "“Take a…” That had the makings of an offer. I've cleared a space.",
       "as I was saying mango for the road",

@@ -133,7 +133,8 @@ test "any day's five clauses are in view in any order, on the smallest screen he
   day = 1 + rng.below(days.size - 1)
   cut = days[day - 1].phrases.clauses.max_by(clause => clause.text().size)?.words else []
   diary = diary_from(day, [passing(cut[0], unheard: cut[1..].join(" "))])
-  var clauses = days[day].phrases.clauses + [diary.offer(day) else panic("there's no offer")]
+  var clauses =
+    days[day].phrases.clauses + [diary.fifth_choice(day) else panic("there's no fifth choice")]
   rng.shuffle(edit clauses)
   (width, height) = if seed % 2 == 0 { (320, 568) } else { (568, 320) }
   expect_passing_in_view(open_with(diary), clauses, width, height)
@@ -141,7 +142,7 @@ test "any day's five clauses are in view in any order, on the smallest screen he
 
 // The footer has the button, and hides whatever is behind it.
 fn expect_tomorrow_in_view(tab: BrowserTab, width: Int, height: Int) {
-  line = tab.bounding_box(css(".resumable"))
+  line = tab.bounding_box(css(".tomorrow"))
   expect is_on_screen(line, width, height)
   expect not line.overlaps(tab.bounding_box(css(".desk footer")))
   expect is_on_screen(tab.bounding_box("Next morning"), width, height)
@@ -161,7 +162,7 @@ test "after the fifty words, what can be finished tomorrow is in view with the b
   wait_until_said(tab, "like that is")
   tab.press("space")
   wait_for_parting(tab)
-  expect tab.texts(css(".resumable"))
+  expect tab.texts(css(".tomorrow"))
     == ["Tomorrow you can finish with “it over or is it just a bad day”."]
   expect_tomorrow_in_view(tab, width, height)
 }

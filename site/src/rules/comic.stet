@@ -36,7 +36,8 @@ pub fn panels(diary: Diary) -> List<Panel> {
   // The gutter is marked exactly when the next day finished its clause.
   claim every at, panel in result {
     panel.was_finished
-      == (at + 1 < result.size and any remark in diary.reading(at + 1).remarks { remark.is_late() })
+      == (at + 1 < result.size
+        and any remark in diary.reading(at + 1).remarks { remark.is_fifth_choice() })
   }
 
   readings = diary.readings()
@@ -48,7 +49,7 @@ pub fn panels(diary: Diary) -> List<Panel> {
     mood: mood_of(readings[at]),
     gutter: remainder(phrases_on(at, readings), diary.passings[at]),
     was_finished: at + 1 < readings.size
-      and readings[at + 1].remarks.any(remark => remark.is_late()),
+      and readings[at + 1].remarks.any(remark => remark.is_fifth_choice()),
   })
 }
 

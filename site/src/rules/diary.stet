@@ -7,7 +7,7 @@ import ./reading {
   Phrase, Phrasebook, Reading, Remark, as_i_was_saying, begins_with, is_taken_as, opens,
 }
 import ./reply { Card, Mood, mood_of, reply_to }
-import ./resuming { can_be_finished, finishes, missed_words, ways_to_finish }
+import ./fifth_choice { can_be_finished, finishes, missed_words, possible_fifth_choices }
 import ./speech { Passing }
 
 pub type Diary { pub readonly passings: List<Passing> }
@@ -29,7 +29,7 @@ pub fn Diary.record(edit self, day: Int, passing: Passing) -> Bool {
   true
 }
 
-// What she can understand on a day: its own phrases, and the ways to finish yesterday's clause.
+// What she can understand on a day: its own phrases, and the possible fifth choices.
 pub fn phrases_on(day: Int, readings: [Reading]) -> Phrasebook {
   require 0 <= day < day_count
 
@@ -38,20 +38,20 @@ pub fn phrases_on(day: Int, readings: [Reading]) -> Phrasebook {
 
   var book = days[day].phrases
   if 1 <= day <= readings.size {
-    ways = ways_to_finish(days[day - 1].phrases, readings[day - 1])
+    choices = possible_fifth_choices(days[day - 1].phrases, readings[day - 1])
     prove days[day - 1].phrases.is_unambiguous()
     prove book.is_unambiguous() and book.is_all_new()
 
     // The first word tells the day's own clauses from yesterday's.
-    prove every way in ways {
+    prove every choice in choices {
       every own in book.clauses {
-        way.words[0] != own.words[0]
-          and not opens(way.words, own.words)
-          and not opens(own.words, way.words)
+        choice.words[0] != own.words[0]
+          and not opens(choice.words, own.words)
+          and not opens(own.words, choice.words)
       }
     }
 
-    book.clauses.append(ways)
+    book.clauses.append(choices)
   }
 
   book
@@ -86,15 +86,15 @@ pub fn Diary.morning(self, day: Int) -> Day {
   Day { ..days[day], phrases: phrases_on(day, @readings()) }
 }
 
-// The fifth choice. Of the ways to finish yesterday's clause, it's the one that the player meant.
-pub fn Diary.offer(self, day: Int) -> Phrase? {
+// Of the possible fifth choices, the desk has the one that finishes what the player meant.
+pub fn Diary.fifth_choice(self, day: Int) -> Phrase? {
   // She's ready for it, and it has only words that she missed yesterday.
-  claim if result is some(way) {
+  claim if result is some(choice) {
     1 <= day < 30
       and day <= @passings.size
-      and @morning(day).phrases.clauses.has(way)
+      and @morning(day).phrases.clauses.has(choice)
       and any clause in days[day - 1].phrases.clauses {
-        @was_cut_off(day - 1, clause) and finishes(way, clause, @reading(day - 1))
+        @was_cut_off(day - 1, clause) and finishes(choice, clause, @reading(day - 1))
       }
   }
 
@@ -106,8 +106,8 @@ pub fn Diary.offer(self, day: Int) -> Phrase? {
 
   if not 1 <= day <= @passings.size or day == day_count { return none }
   meant = as_i_was_saying + @passings[day - 1].unheard
-  ways_to_finish(days[day - 1].phrases, @reading(day - 1))
-    .first_where(way => begins_with(meant, way.words))
+  possible_fifth_choices(days[day - 1].phrases, @reading(day - 1))
+    .first_where(choice => begins_with(meant, choice.words))
 }
 
 pub fn Diary.mood(self, day: Int) -> Mood {
@@ -154,9 +154,9 @@ pub fn Diary.words_never_heard(self) -> Int {
   var total = 0
   for day, passing in @passings {
     total += passing.unheard.size
-    offer = @offer(day) else continue
+    choice = @fifth_choice(day) else continue
     meant = @morning(day).phrases.read(passing.heard + passing.unheard)
-    if meant.remarks.any(remark => remark.is_late()) { total -= missed_words(offer).size }
+    if meant.remarks.any(remark => remark.is_fifth_choice()) { total -= missed_words(choice).size }
   }
 
   total
@@ -164,15 +164,15 @@ pub fn Diary.words_never_heard(self) -> Int {
 
 // She takes words for the end of a clause only if they're all that she lacked of one of yesterday's
 // own four, so there's no third try. Its beginning had earned nothing, and it's finished only once.
-pub proof fn late_clauses_count_once(diary: Diary, day: Int, at: Int) {
+pub proof fn fifth_choices_count_once(diary: Diary, day: Int, at: Int) {
   require 0 <= day < diary.passings.size and 0 <= at < diary.reading(day).remarks.size
-  require diary.reading(day).remarks[at].is_late()
+  require diary.reading(day).remarks[at].is_fifth_choice()
   claim day > 0
   claim if day > 0 {
     yesterday = diary.reading(day - 1)
     any clause in days[day - 1].phrases.clauses {
-      can_be_finished(clause, yesterday) and any way in diary.morning(day).phrases.clauses {
-        finishes(way, clause, yesterday) and is_taken_as(diary.reading(day).remarks[at], way)
+      can_be_finished(clause, yesterday) and any choice in diary.morning(day).phrases.clauses {
+        finishes(choice, clause, yesterday) and is_taken_as(diary.reading(day).remarks[at], choice)
       }
     }
   }
@@ -184,7 +184,9 @@ pub proof fn late_clauses_count_once(diary: Diary, day: Int, at: Int) {
       and yesterday.warmth_of(yesterday.remarks.size - 1) <= 0
   }
 
-  claim every other, remark in diary.reading(day).remarks { other == at or not remark.is_late() }
+  claim every other, remark in diary.reading(day).remarks {
+    other == at or not remark.is_fifth_choice()
+  }
 }
 
 // If she heard the same up to a day, then its worth, her face and her reply are the same, whatever
@@ -209,7 +211,7 @@ pub proof fn friendship_ignores_the_unheard(one: Diary, other: Diary) {
 }
 
 // It's only a guess. Whatever else she had guessed, or with no guess at all, the day would have the
-// same worth and face, and leave the same clauses to be finished in the same way.
+// same worth and face, and leave the same fifth choices possible.
 pub proof fn guesses_change_nothing(book: Phrasebook, one: Reading, other: Reading) {
   require one.wish == other.wish and one.remarks.size == other.remarks.size
   require every at, remark in one.remarks {
@@ -218,7 +220,9 @@ pub proof fn guesses_change_nothing(book: Phrasebook, one: Reading, other: Readi
 
   claim one.warmth() == other.warmth()
   claim mood_of(one) == mood_of(other)
-  claim every way in ways_to_finish(book, one) { ways_to_finish(book, other).has(way) }
+  claim every choice in possible_fifth_choices(book, one) {
+    possible_fifth_choices(book, other).has(choice)
+  }
 }
 
 // Each bond begins at this much closeness.

@@ -62,12 +62,12 @@ fn last_day(diary: Diary) -> (Int, Mood, Text) {
   (diary.reading(day).warmth(), diary.mood(day), diary.card(day + 1)?.text() else "")
 }
 
-fn next_offer(diary: Diary) -> Text? { diary.offer(diary.passings.size)?.text() }
+fn next_fifth_choice(diary: Diary) -> Text? { diary.fifth_choice(diary.passings.size)?.text() }
 
 pub const slighted_hat = passing("your hat is ridiculous", unheard: "in the best way")
 
 test "a compliment that was cut into a slight is mended the next day, and softens a confession" {
-  expect next_offer(diary_of([slighted_hat])) == "as I was saying in the best way"
+  expect next_fifth_choice(diary_of([slighted_hat])) == "as I was saying in the best way"
   asked = diary_of([slighted_hat, passing("as I was saying in the best way is that book any good")])
   expect last_day(asked)
     == (
@@ -89,7 +89,7 @@ test "cut off again, the slight stands, she quotes only today's words, and there
       :puzzled,
       "“As I was saying in the…” I leaned out for the rest, and got a face full of awning.",
     )
-  expect diary.closeness() == -2 and next_offer(diary) is none
+  expect diary.closeness() == -2 and next_fifth_choice(diary) is none
 }
 
 test "she doesn't ask for a third try" {
@@ -126,18 +126,18 @@ test "yesterday's joke leaves today's wish for one to be granted, and the later 
   expect last_day(diary) == (6, :pleased, "It was “Portugal”, but I made it fit.")
 }
 
-test "the offer goes by what was meant, and all that she makes of it by what she heard" {
+test "the fifth choice goes by what was meant, and all that she makes of it by what she heard" {
   (cactus, water) = ("killed a cactus once", "can water it as you pass")
   meant = each(cactus, water)
   cut = passing("you would make a lovely shrub I", unheard: meant)
-  expect next_offer(diary_from(7, [cut])) == "as I was saying {meant}"
+  expect next_fifth_choice(diary_from(7, [cut])) == "as I was saying {meant}"
   expect diary_from(7, [cut, passing("as I was saying {cactus}")]).closeness() == 3 + 3
   expect diary_from(7, [cut, passing("as I was saying {water}")]).closeness() == 3 + 1
   expect last_day(diary_from(7, [cut, passing("as I was saying", unheard: meant)]))
     == (0, :puzzled, "I have put “As I was saying” in my diary, and left the page blank after it.")
 }
 
-test "nothing is offered after a whole clause, a beginning that she liked, silence or day 30" {
+test "there's no fifth choice after a whole clause, a beginning that she liked, silence or day 30" {
   (day, heard, unheard) = each(
     (1, "take a mango", "for the road"),
     (1, "take a mango for the road", "your hat is ridiculous in the best way"),
@@ -147,15 +147,15 @@ test "nothing is offered after a whole clause, a beginning that she liked, silen
     (1, "", "take a mango for the road"),
     (30, "goodbye", "is too long to fit in"),
   )
-  expect next_offer(diary_from(day, [passing(heard, unheard: unheard)])) is none
+  expect next_fifth_choice(diary_from(day, [passing(heard, unheard: unheard)])) is none
 }
 
-test "an offer lasts one morning, and a day that takes it up can leave another" {
-  expect next_offer(diary_of([slighted_hat, passing("is that book any good")])) is none
+test "a fifth choice lasts one morning, and a day that takes it up can leave another" {
+  expect next_fifth_choice(diary_of([slighted_hat, passing("is that book any good")])) is none
 
   // The compliment counts as heard on day 2, so it softens the confession that was begun then.
   second = passing("as I was saying in the best way I cannot read", unheard: "people at all")
-  expect next_offer(diary_of([slighted_hat, second])) == "as I was saying people at all"
+  expect next_fifth_choice(diary_of([slighted_hat, second])) == "as I was saying people at all"
   expect last_day(diary_of([slighted_hat, second, passing("as I was saying people at all")]))
     is (3, :smitten, _)
 }
@@ -213,7 +213,7 @@ test "she guesses the kind of a clause that leaves her puzzled, and it's worth n
   )
   diary = diary_from(day, [passing(heard, unheard: unheard)])
   expect last_day(diary) == (worth, :puzzled, card)
-  expect next_offer(diary) == "as I was saying {unheard}"
+  expect next_fifth_choice(diary) == "as I was saying {unheard}"
 }
 
 test "a beginning that has its own reply keeps it, and gets no guess" {
@@ -252,7 +252,7 @@ test "she doesn't guess at a clause that she has already heard to the end" {
 // A clause as the player knows it. If it's yesterday's, `taken_for` is how she took its beginning.
 data Meant { words: List<Text>, tone: Tone, taken_for: Tone? = none }
 
-data Tally { worth: Int = 0, has_compliment: Bool = false, offer: Meant? = none }
+data Tally { worth: Int = 0, has_compliment: Bool = false, fifth_choice: Meant? = none }
 
 // A plain model of a day on which she hears `count` words. It keeps score from the player's side,
 // where it's known which clause each word belongs to.
@@ -260,19 +260,19 @@ fn tally_of(day: Int, sentence: [Meant], count: Int, had_compliment: Bool) -> Ta
   book = days[day].phrases
   var tally = Tally {}, left = count, is_wish_open = true
   for clause in sentence {
-    (is_cut, is_late) = (left < clause.words.size, clause.taken_for is not none)
-    if left <= 0 or (is_cut and is_late) { break }
+    (is_cut, is_fifth_choice) = (left < clause.words.size, clause.taken_for is not none)
+    if left <= 0 or (is_cut and is_fifth_choice) { break }
     var tone = clause.tone
     if is_cut {
       tone =
         book.beginnings.first_where(known => known.words == clause.words[..left])?.tone else :puzzle
       if day < 29 and tone is :puzzle | :mix_up | :slight {
         words = words_of("as I was saying") + clause.words[left..]
-        tally.offer = Meant { words, tone: clause.tone, taken_for: tone }
+        tally.fifth_choice = Meant { words, tone: clause.tone, taken_for: tone }
       }
     }
 
-    is_wish = if is_late {
+    is_wish = if is_fifth_choice {
       tone == days[day - 1].phrases.wish
     } else {
       tone == book.wish and is_wish_open
@@ -281,29 +281,33 @@ fn tally_of(day: Int, sentence: [Meant], count: Int, had_compliment: Bool) -> Ta
     tally.worth += match tone {
       :puzzle | :mix_up => 0
       :slight => -2
-      :confession => if tally.has_compliment or (is_late and had_compliment) { 3 } else { -2 }
+      :confession => if tally.has_compliment or (is_fifth_choice and had_compliment) {
+        3
+      } else {
+        -2
+      }
       else => if is_wish { 3 } else { 1 }
     }
 
     if clause.taken_for == :slight { tally.worth += 2 }
     if tone == :compliment { tally.has_compliment = true }
-    if is_wish and not is_late { is_wish_open = false }
+    if is_wish and not is_fifth_choice { is_wish_open = false }
     left -= clause.words.size
   }
 
   tally
 }
 
-test "whole games are offered and scored as README.md says, whether or not offers are taken up" {
+test "whole games get the fifth choices and scores in README.md, whether or not the choices are taken" {
   set_time_limit(120s)
   seed = each(0..60)
-  takes_offers = seed % 4 != 0
+  takes_fifth_choices = seed % 4 != 0
   var rng = random.new(seed), diary = Diary(), closeness = 0, never_heard = 0
   var tally = Tally {}
   for at, day in days {
     var sentence =
       day.phrases.clauses.map(clause => Meant { words: clause.words, tone: clause.tone })
-    if tally.offer is some(fifth) and takes_offers {
+    if tally.fifth_choice is some(fifth) and takes_fifth_choices {
       never_heard -= fifth.words.size - 4
       sentence.push(fifth)
     }
@@ -315,9 +319,9 @@ test "whole games are offered and scored as README.md says, whether or not offer
     tally = tally_of(at, sentence, count, tally.has_compliment)
     closeness += tally.worth
     never_heard += words.size - count
-    expect diary.offer(at + 1)?.words == tally.offer?.words
+    expect diary.fifth_choice(at + 1)?.words == tally.fifth_choice?.words
     expect diary.closeness() == closeness
-    if not takes_offers {
+    if not takes_fifth_choices {
       expect diary.reading(at) == day.phrases.read(diary.passings[at].heard)
     }
   }

@@ -14,11 +14,11 @@ pub table Tone | label: Str {
 
 pub type Words = List<Text> where it.size > 0
 
-// These words lead into the rest of a clause that was cut off yesterday.
+// A fifth choice is these words, and then the rest of a clause that was cut off yesterday.
 pub const as_i_was_saying: List<Text> = ["as", "I", "was", "saying"]
 
-// What such a clause brings with it from yesterday.
-pub data Resumption {
+// What a fifth choice brings with it from yesterday.
+pub data Yesterday {
   beginning: List<Text>,
   whole: List<Text>,
   // She took the beginning for a slight.
@@ -27,17 +27,19 @@ pub data Resumption {
   follows_compliment: Bool,
 }
 
-// Some words that mean something to her, and what she'd write back. A clause has a late reply if
-// its usual one would be untrue a day later.
+// Some words that mean something to her, and what she'd write back. A clause has a late wording if
+// its usual reply would be untrue a day later.
 pub data Phrase {
   words: Words,
   tone: Tone,
   reply: Text,
-  late_reply: Text? = none,
-  resumes: Resumption? = none,
+  late_wording: Text? = none,
+  yesterday: Yesterday? = none,
 }
 
 pub fn Phrase.text(self) -> Text { @words.join(" ") }
+
+pub fn Phrase.is_fifth_choice(self) -> Bool { @yesterday is not none }
 
 // What can be understood on one day. A beginning is a clause cut short that means something else.
 pub data Phrasebook { clauses: List<Phrase>, beginnings: List<Phrase>, wish: Tone }
@@ -48,14 +50,14 @@ pub data Remark {
   tone: Tone,
   reply: Text?,
   is_whole: Bool,
-  resumes: Resumption? = none,
+  yesterday: Yesterday? = none,
   guess: Tone? = none,
 }
 
-// Whether it finishes yesterday's clause.
-pub fn Remark.is_late(self) -> Bool { @resumes is not none }
+// A fifth choice that's cut off is only a puzzle, so this means that she heard all of it.
+pub fn Remark.is_fifth_choice(self) -> Bool { @yesterday is not none }
 
-pub fn Remark.mends(self) -> Bool { @resumes?.mends else false }
+pub fn Remark.mends(self) -> Bool { @yesterday?.mends else false }
 
 pub data Reading { remarks: List<Remark>, wish: Tone }
 
@@ -80,20 +82,20 @@ pub fn Phrasebook.read(self, heard: [Text]) -> Reading {
     }
   }
 
-  // Words are only taken to be unfinished if they don't begin with a whole clause, other than one
-  // that would finish yesterday's for a second time.
+  // Words are only taken to be unfinished if they don't begin with a whole clause, other than a
+  // second fifth choice.
   claim every remark in result.remarks {
     remark.is_whole or every clause in @clauses {
       if opens(clause.words, remark.words) {
-        clause.resumes is not none and any other in result.remarks { other.is_late() }
+        clause.is_fifth_choice() and any other in result.remarks { other.is_fifth_choice() }
       }
     }
   }
 
   // Yesterday's clause is finished once at most, and only when she has heard the end of it.
   claim every i, remark in result.remarks {
-    if remark.is_late() {
-      remark.is_whole and every j in 0..i { not result.remarks[j].is_late() }
+    if remark.is_fifth_choice() {
+      remark.is_whole and every j in 0..i { not result.remarks[j].is_fifth_choice() }
     }
   }
 
@@ -124,7 +126,7 @@ pub spec fn is_taken_as(remark: Remark, phrase: Phrase) -> Bool {
   remark.words == phrase.words
     and remark.tone == phrase.tone
     and remark.reply == phrase.reply
-    and if remark.is_whole { remark.resumes == phrase.resumes }
+    and if remark.is_whole { remark.yesterday == phrase.yesterday }
 }
 
 // It's the kind of the first clause that could have been coming, or none if no clause could.
@@ -140,7 +142,7 @@ spec fn is_fair_guess(remark: Remark, clauses: [Phrase], earlier: [Remark]) -> B
 
 // It's one of the day's own clauses, begins with these words, and hasn't been heard already.
 spec fn could_be_coming(clause: Phrase, words: [Text], earlier: [Remark]) -> Bool {
-  clause.resumes is none
+  clause.yesterday is none
     and opens(words, clause.words)
     and every remark in earlier { remark.words != clause.words }
 }
@@ -158,17 +160,17 @@ pub spec fn Phrasebook.is_unambiguous(self) -> Bool {
   }
 }
 
-// No clause finishes yesterday's, or begins as if it did.
+// No clause is a fifth choice, or begins like one.
 pub spec fn Phrasebook.is_all_new(self) -> Bool {
-  every clause in @clauses { clause.resumes is none and clause.words[0] != "as" }
+  every clause in @clauses { not clause.is_fifth_choice() and clause.words[0] != "as" }
 }
 
 // Whichever clauses the player has finished, and whatever she hears after them, she takes each of
-// them as it was meant. The desk has only one choice that finishes yesterday's.
+// them as it was meant. The desk has only one fifth choice.
 pub proof fn finished_clauses_are_recognized(book: Phrasebook, finished: [Phrase], heard: [Text]) {
   require book.is_unambiguous()
   require every clause in finished { book.clauses.has(clause) }
-  require finished.count(clause => clause.resumes is not none) <= 1
+  require finished.count(clause => clause.is_fifth_choice()) <= 1
   require opens(finished.flat_map(clause => clause.words), heard)
   claim are_recognized(finished, book.read(heard).remarks)
 
@@ -186,19 +188,20 @@ proof fn remarks_line_up(
   book: Phrasebook,
   finished: [Phrase],
   remarks: [Remark],
-  has_resumed: Bool,
+  has_fifth_choice: Bool,
 ) {
   require book.is_unambiguous()
   require every clause in finished { book.clauses.has(clause) }
-  require finished.count(clause => clause.resumes is not none) <= if has_resumed { 0 } else { 1 }
+  require finished.count(clause => clause.is_fifth_choice()) <= if has_fifth_choice { 0 } else { 1 }
   require opens(finished.flat_map(clause => clause.words), remarks.flat_map(remark => remark.words))
   require every i, remark in remarks {
     if remark.is_whole {
       any clause in book.clauses { is_taken_as(remark, clause) }
     } else {
-      i == remarks.size - 1 and not remark.is_late() and every clause in book.clauses {
+      i == remarks.size - 1 and not remark.is_fifth_choice() and every clause in book.clauses {
         if opens(clause.words, remark.words) {
-          clause.resumes is not none and (has_resumed or any other in remarks { other.is_late() })
+          clause.is_fifth_choice()
+            and (has_fifth_choice or any other in remarks { other.is_fifth_choice() })
         }
       }
     }
@@ -212,14 +215,20 @@ proof fn remarks_line_up(
     prove meant == finished[0].words + finished[1..].flat_map(clause => clause.words)
     prove heard == remarks[0].words + remarks[1..].flat_map(remark => remark.words)
     prove opens(finished[0].words, remarks[0].words) or opens(remarks[0].words, finished[0].words)
-    remarks_line_up(book, finished[1..], remarks[1..], has_resumed or remarks[0].is_late())
+    remarks_line_up(
+      book,
+      finished[1..],
+      remarks[1..],
+      has_fifth_choice or remarks[0].is_fifth_choice(),
+    )
   }
 }
 
 fn Phrasebook.first_remark(self, rest: [Text], earlier: [Remark]) -> Remark {
-  can_resume = not earlier.any(remark => remark.is_late())
+  is_fifth_choice_open = not earlier.any(remark => remark.is_fifth_choice())
   finished: read Phrase? = @clauses.first_where(
-    clause => begins_with(rest, clause.words) and (can_resume or clause.resumes is none)
+    clause => begins_with(rest, clause.words)
+      and (is_fifth_choice_open or not clause.is_fifth_choice())
   )
   if finished is some(clause) {
     return Remark {
@@ -227,7 +236,7 @@ fn Phrasebook.first_remark(self, rest: [Text], earlier: [Remark]) -> Remark {
       tone: clause.tone,
       reply: clause.reply,
       is_whole: true,
-      resumes: clause.resumes,
+      yesterday: clause.yesterday,
     }
   }
 
@@ -242,7 +251,7 @@ fn Phrasebook.first_remark(self, rest: [Text], earlier: [Remark]) -> Remark {
 // the first.
 fn Phrasebook.guess(self, beginning: [Text], earlier: [Remark]) -> Tone? {
   coming: read Phrase? = @clauses.first_where(clause => {
-    clause.resumes is none
+    not clause.is_fifth_choice()
       and begins_with(clause.words, beginning)
       and not earlier.any(remark => remark.words == clause.words)
   })
@@ -274,7 +283,7 @@ pub fn Reading.effect(self, at: Int) -> Effect {
   // A confession warms her if she has already heard a compliment, and otherwise it chills her.
   claim if @remarks[at].tone == :confession {
     result.warmth
-      == if @remarks[at].resumes?.follows_compliment == true
+      == if @remarks[at].yesterday?.follows_compliment == true
           or (any i in 0..at { @remarks[i].tone == :compliment }) {
             3
           } else {
@@ -288,11 +297,12 @@ pub fn Reading.effect(self, at: Int) -> Effect {
 
   tone = @remarks[at].tone
   earlier = @remarks[..at]
-  resumes = @remarks[at].resumes
+  yesterday = @remarks[at].yesterday
   is_softened =
-    (resumes?.follows_compliment else false) or earlier.any(remark => remark.tone == :compliment)
-  is_wished_for = resumes?.was_wished_for
-    else (tone == @wish and not earlier.any(remark => remark.tone == tone and not remark.is_late()))
+    (yesterday?.follows_compliment else false) or earlier.any(remark => remark.tone == :compliment)
+  is_wished_for = yesterday?.was_wished_for
+    else (tone == @wish
+      and not earlier.any(remark => remark.tone == tone and not remark.is_fifth_choice()))
   match tone {
     :confession => if is_softened { :cushioned } else { :blunt }
     :slight => :hurtful
@@ -327,7 +337,7 @@ pub fn Reading.warmth(self) -> Int {
 pub spec fn worth(reading: Reading, at: Int) -> Int {
   require 0 <= at < reading.remarks.size
 
-  worth_unmended(reading, at) + (if reading.remarks[at].resumes?.mends == true { 2 } else { 0 })
+  worth_unmended(reading, at) + (if reading.remarks[at].yesterday?.mends == true { 2 } else { 0 })
 }
 
 pub spec fn worth_unmended(reading: Reading, at: Int) -> Int {
@@ -345,16 +355,16 @@ pub spec fn worth_unmended(reading: Reading, at: Int) -> Int {
 pub spec fn comes_after_compliment(reading: Reading, at: Int) -> Bool {
   require 0 <= at < reading.remarks.size
 
-  has_heard(reading, :compliment, at) or reading.remarks[at].resumes?.follows_compliment == true
+  has_heard(reading, :compliment, at) or reading.remarks[at].yesterday?.follows_compliment == true
 }
 
-// A late clause goes by yesterday's wish, and neither grants nor uses up today's.
+// A fifth choice goes by yesterday's wish, and neither grants nor uses up today's.
 spec fn is_hoped_for(reading: Reading, at: Int) -> Bool {
   require 0 <= at < reading.remarks.size
 
-  if reading.remarks[at].resumes is some(resumed) { return resumed.was_wished_for }
+  if reading.remarks[at].yesterday is some(yesterday) { return yesterday.was_wished_for }
   reading.remarks[at].tone == reading.wish and every i in 0..at {
-    reading.remarks[i].tone != reading.wish or reading.remarks[i].resumes is not none
+    reading.remarks[i].tone != reading.wish or reading.remarks[i].yesterday is not none
   }
 }
 
@@ -410,8 +420,8 @@ pub fn capitalized(text: Str) -> Text {
   first.upper_ascii() + text[first.size..]
 }
 
-pub fn phrase(tone: Tone, text: Str, reply: Str, late: Text? = none) -> Phrase {
-  Phrase { words: words_of(text), tone, reply, late_reply: late }
+pub fn phrase(tone: Tone, text: Str, reply: Str, late_wording: Text? = none) -> Phrase {
+  Phrase { words: words_of(text), tone, reply, late_wording }
 }
 
 pub fn words_of(text: Str) -> List<Text> { text.words().list().map(word => Text(word)) }

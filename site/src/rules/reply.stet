@@ -120,24 +120,28 @@ fn answer(reading: Reading, at: Int) -> Text {
   // A puzzle gets one of the lines for her guess at it.
   // If it finished yesterday's clause, she says that she sees, and answers the whole of that.
   spec heard = reading.remarks[at]
-  spec understood = heard.resumes?.whole else heard.words
+  spec understood = heard.yesterday?.whole else heard.words
   spec expected = if is_blunt(reading, at) {
     quote(understood, rebuffs)
   } else {
     heard.reply else quote(understood, lines_for(heard.guess))
   }
 
-  claim if heard.resumes is none { result == expected } else { result == "Oh, I SEE. " + expected }
+  claim if heard.yesterday is none {
+    result == expected
+  } else {
+    result == "Oh, I SEE. " + expected
+  }
 
   remark = reading.remarks[at]
-  words = remark.resumes?.whole else remark.words
+  words = remark.yesterday?.whole else remark.words
   usual = if reading.effect(at) == :blunt {
     quote(words, rebuffs)
   } else {
     remark.reply else quote(words, lines_for(remark.guess))
   }
 
-  if remark.is_late() { "Oh, I SEE. {usual}" } else { usual }
+  if remark.is_fifth_choice() { "Oh, I SEE. {usual}" } else { usual }
 }
 
 spec fn is_blunt(reading: Reading, at: Int) -> Bool {

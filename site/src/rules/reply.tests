@@ -1,5 +1,5 @@
 import ./reading { hear, sample }
-import ./resuming { hear_after }
+import ./fifth_choice { hear_after }
 
 test "she answers the remark that moved her most" {
   expect reply_to(hear("you smell like rain I love trains are you well"))
@@ -66,7 +66,7 @@ test "the eight lines for any other puzzle name no kind, and no line asks you to
   }
 }
 
-test "a late clause is weighed with its mending, and answered as the whole clause" {
+test "a fifth choice is weighed with its mending, and answered as the whole clause" {
   expect reply_to(hear_after("you smell", "as I was saying like rain are you well you smell"))
     == Card { message: "Oh, I SEE. It's the roof.", postscript: "So do your mangoes." }
   expect reply_to(hear_after("you smell like", "as I was saying rain are you well")).message

@@ -26,7 +26,7 @@ pub const days: List<Day> = [
           :confession,
           "I would queue for that seat",
           "It's yours, once he has finished eating it.",
-          late: "It's yours, or what he left of it.",
+          late_wording: "It's yours, or what he left of it.",
         ),
         phrase(
           :joke,
@@ -142,7 +142,7 @@ pub const days: List<Day> = [
           :offer,
           "I will hang it over my stall",
           "I'll throw it tomorrow. Have a bucket ready.",
-          late: "I'll throw it today. Have a bucket ready.",
+          late_wording: "I'll throw it today. Have a bucket ready.",
         ),
       ],
       beginnings: [
@@ -206,7 +206,7 @@ pub const days: List<Day> = [
           :compliment,
           "you outshine the lot of them",
           "There were nine hundred. I counted, so as to enjoy that properly.",
-          late: "There were nine hundred. I asked, so as to enjoy that properly.",
+          late_wording: "There were nine hundred. I asked, so as to enjoy that properly.",
         ),
         phrase(
           :confession,
@@ -217,7 +217,7 @@ pub const days: List<Day> = [
           :offer,
           "get off and see it with me",
           "I had my hand on the door. Father was expecting me. But I had it there.",
-          late: "And now it's over. Father was expecting me. But I'd have had my hand on the door.",
+          late_wording: "And now it's over. Father was expecting me. But I'd have had my hand on the door.",
         ),
         phrase(
           :joke,

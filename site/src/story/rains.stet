@@ -82,7 +82,7 @@ pub const days: List<Day> = [
           :question,
           "how is he doing today",
           "Complaining about the soup. The doctors say that's a good sign.",
-          late: "He was complaining about the soup when you began asking. I wish he still were.",
+          late_wording: "He was complaining about the soup when you began asking. I wish he still were.",
         ),
         phrase(
           :compliment,
@@ -138,7 +138,7 @@ pub const days: List<Day> = [
           :question,
           "is it over or is it just a bad day",
           "Just a bad day. They operate this morning.",
-          late: "It was just a bad day. They've operated, and he's through it.",
+          late_wording: "It was just a bad day. They've operated, and he's through it.",
         ),
       ],
       beginnings: [
@@ -166,19 +166,19 @@ pub const days: List<Day> = [
           :compliment,
           "you are tough as durian",
           "And as hard to get on public transport. He's through it. He's asleep.",
-          late: "And as hard to get on public transport. He's through it, and wide awake.",
+          late_wording: "And as hard to get on public transport. He's through it, and wide awake.",
         ),
         phrase(
           :confession,
           "I am scared too",
           "That made two of us, which was easier. He's through it.",
-          late: "That made two of us, if only I'd known. He's through it.",
+          late_wording: "That made two of us, if only I'd known. He's through it.",
         ),
         phrase(
           :joke,
           "nice weather for eels",
           "I laughed in the waiting room, and got looked at.",
-          late: "I laughed on the ward, and got looked at.",
+          late_wording: "I laughed on the ward, and got looked at.",
         ),
       ],
       beginnings: [
@@ -215,7 +215,7 @@ pub const days: List<Day> = [
           :compliment,
           "your face is the wrong way for frowning",
           "It's been like this since yesterday. It's starting to ache.",
-          late: "It's been like this since he came through. It's starting to ache.",
+          late_wording: "It's been like this since he came through. It's starting to ache.",
         ),
         phrase(
           :confession,

@@ -127,7 +127,7 @@ pub const days: List<Day> = [
           :question,
           "are you old today by any chance",
           "Not me. My father is eighty. I'm taking him the rest.",
-          late: "Not me. My father is eighty. I took him the rest.",
+          late_wording: "Not me. My father is eighty. I took him the rest.",
         ),
         phrase(:confession, "I ate lunch at seven", "At last, someone I can respect."),
       ],

@@ -171,7 +171,7 @@ pub const days: List<Day> = [
           :confession,
           "I am not ready",
           "Nor me. I've asked the driver to get lost.",
-          late: "Nor was I. I asked the driver to get lost, but he's on rails.",
+          late_wording: "Nor was I. I asked the driver to get lost, but he's on rails.",
         ),
         phrase(:joke, "I blame the timetable", "I've written to it in the strongest terms."),
       ],

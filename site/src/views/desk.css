@@ -30,9 +30,9 @@ h2 { display: flex; align-items: baseline; justify-content: space-between; gap: 
 .tone.wished { background: var(--rust); color: #fff; font-weight: 600; }
 
 /* Yesterday's clause is in the blue of her pen. */
-.late { border: 2px dashed var(--pen); background: #e9effc; box-shadow: 0 2px 0 var(--pen); }
-.late .wording { color: var(--pen); }
-.late small { font-size: 0.78rem; font-weight: 400; color: inherit; }
+.fifth-choice { border: 2px dashed var(--pen); background: #e9effc; box-shadow: 0 2px 0 var(--pen); }
+.fifth-choice .wording { color: var(--pen); }
+.fifth-choice small { font-size: 0.78rem; font-weight: 400; color: inherit; }
 
 /* Beside the sentence, five choices take the room that four did. */
 @media (min-width: 861px) and (min-height: 501px) {
@@ -63,7 +63,7 @@ footer {
 footer :global(p) { margin: 0; font-size: calc(0.85 * var(--type)); }
 
 /* This line is scrolled into view, and has to clear the footer in each of its shapes. */
-.sentence :global(.resumable) { scroll-margin-bottom: 4rem; }
+.sentence :global(.tomorrow) { scroll-margin-bottom: 4rem; }
 
 /* While the train passes, this lies over all of the page but the button itself and the Sound button. */
 .target { display: grid; flex: none; touch-action: manipulation; user-select: none; -webkit-tap-highlight-color: transparent; }
@@ -92,7 +92,7 @@ footer :global(p) { margin: 0; font-size: calc(0.85 * var(--type)); }
   .parted .draft { order: -1; }
   .desk { grid-template-columns: minmax(0, 1fr); gap: 14px; }
   footer { flex-direction: column; align-items: stretch; gap: 10px; }
-  .sentence :global(.resumable) { scroll-margin-bottom: 5.75rem; }
+  .sentence :global(.tomorrow) { scroll-margin-bottom: 5.75rem; }
 }
 
 /* A phone that's held sideways has no room under the words, so the button goes beside them. */
@@ -102,7 +102,7 @@ footer :global(p) { margin: 0; font-size: calc(0.85 * var(--type)); }
   :is(.passing, .parted) .sentence { min-height: 0; padding: 4px 8px; border-radius: 12px; }
   :is(.passing, .parted) footer { position: static; padding: 0; }
   :is(.passing, .parted) footer :global(p) { display: none; }
-  .sentence :global(.resumable) { scroll-margin-bottom: 4px; }
+  .sentence :global(.tomorrow) { scroll-margin-bottom: 4px; }
   :is(.passing, .parted) .main-button { width: calc(6 * var(--type)); min-width: 0; height: calc(4.5 * var(--type)); padding-inline: 4px; white-space: normal; line-height: 1.2; }
 }
 

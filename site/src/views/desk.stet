@@ -40,26 +40,26 @@ pub view Desk() {
 view Hand() {
   // The story lists its best ideas first, so the order here is alphabetical.
   live clauses = game.day.phrases.clauses
-    .filter(clause => clause.resumes is none)
+    .filter(clause => not clause.is_fifth_choice())
     .sorted_by(clause => clause.text().lower_ascii())
 
-  <section class="hand" class.crowded={game.offer is not none} aria-labelledby="hand-title">
+  <section class="hand" class.crowded={game.fifth_choice is not none} aria-labelledby="hand-title">
     <h2 id="hand-title">
       "On your mind" <small class="wish">"She's hoping for {a_tone(game.day.phrases.wish)}"</small>
     </h2>
     for clause in @clauses key clause.text() { <Choice clause={clause}/> }
-    if game.offer is some(offer) { <Choice clause={offer}/> }
+    if game.fifth_choice is some(clause) { <Choice clause={clause}/> }
   </section>
 }
 
 view Choice(clause: Phrase) {
   live place = game.sentence.find(clause)
   live reminder =
-    clause.resumes.map(resumed => "Yesterday she heard “{resumed.beginning.join(" ")}—”")
+    clause.yesterday.map(yesterday => "Yesterday she heard “{yesterday.beginning.join(" ")}—”")
 
   <button
     class="plain choice"
-    class.late={@reminder is not none}
+    class.fifth-choice={clause.is_fifth_choice()}
     aria-label="{clause.text()} ({clause.tone.label})"
     aria-describedby={if @reminder is not none { "reminder" } else { none }}
     aria-pressed={@place is not none}
@@ -75,7 +75,7 @@ view Choice(clause: Phrase) {
     </span>
     <span
       class="tone"
-      class.wished={clause.resumes is none and clause.tone == game.day.phrases.wish}
+      class.wished={not clause.is_fifth_choice() and clause.tone == game.day.phrases.wish}
     >
       {clause.tone.label}
     </span>

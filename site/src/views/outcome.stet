@@ -1,11 +1,11 @@
 // What came of today, once the train has gone.
 import ../game
 import ../rules/comic { remainder }
-import ../rules/resuming { missed_words }
+import ../rules/fifth_choice { missed_words }
 import ./wording { seconds, signed, verdict }
 
 pub view WhatWasHeard() {
-  live kept_for_tomorrow = game.diary.offer(game.day_index + 1).map(missed_words) else []
+  live kept_for_tomorrow = game.diary.fifth_choice(game.day_index + 1).map(missed_words) else []
 
   <div class="outcome">
     <p>"In {seconds(game.run?.earshot() else 0)} seconds, she heard"</p>
@@ -17,7 +17,7 @@ pub view WhatWasHeard() {
       }
     </p>
     if not @kept_for_tomorrow.is_empty() {
-      <p id="resumable" class="resumable" on.mount={show_tomorrow()}>
+      <p id="tomorrow" class="tomorrow" on.mount={show_tomorrow()}>
         "Tomorrow you can finish with “{@kept_for_tomorrow.join(" ")}”."
       </p>
     }
@@ -31,7 +31,7 @@ pub view WhatWasHeard() {
 // This shows as much of the stage as leaves the line in view.
 fn show_tomorrow() {
   Window.scroll_into_view("stage")
-  Window.scroll_into_view("resumable")
+  Window.scroll_into_view("tomorrow")
 }
 
 pub view Remarks() {

@@ -74,7 +74,7 @@ view Trial(line: Line, on.point: Stop?) {
 pub view Prompter() {
   live begun = game.run?.begun().size else 0
 
-  <div class="prompter" class.crowded={game.offer is not none}>
+  <div class="prompter" class.crowded={game.fifth_choice is not none}>
     <Lines>
       view row(line) { <Words line={line} begun={@begun}/> }
     </Lines>

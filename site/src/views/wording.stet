@@ -18,7 +18,7 @@ pub fn a_tone(tone: Tone) -> Text {
 pub fn verdict(remark: Remark, effect: Effect) -> Text {
   tone = remark.tone
   taken_as: Text = match effect {
-    :wished_for if remark.is_late() => "{a_tone(tone)}, just as she hoped yesterday"
+    :wished_for if remark.is_fifth_choice() => "{a_tone(tone)}, just as she hoped yesterday"
     :wished_for => "{a_tone(tone)}, just as she hoped"
     :cushioned => "a confession, softened by a compliment"
     :blunt => "a confession, with no compliment first"

@@ -1,26 +1,26 @@
-// Finishing a clause that was cut off the day before. As in reading.stet, nothing that she
-// understands is worked out from the clauses that the player chose.
+// The fifth choice, which finishes a clause that was cut off the day before. As in reading.stet,
+// nothing that she understands is worked out from the clauses that the player chose.
 import ./reading {
-  Phrase, Phrasebook, Reading, Resumption, as_i_was_saying, begins_with, has_heard, opens,
+  Phrase, Phrasebook, Reading, Yesterday, as_i_was_saying, begins_with, has_heard, opens,
 }
 
-// Every way to finish what she was left with, where `reading` is what she made of the book's day.
+// Every fifth choice that could come next, where `reading` is what she made of the book's day.
 // If two clauses begin with the words that she has, she's ready for either.
-pub fn ways_to_finish(book: Phrasebook, reading: Reading) -> List<Phrase> {
-  claim every way in result {
+pub fn possible_fifth_choices(book: Phrasebook, reading: Reading) -> List<Phrase> {
+  claim every choice in result {
     any clause in book.clauses {
-      can_be_finished(clause, reading) and finishes(way, clause, reading)
+      can_be_finished(clause, reading) and finishes(choice, clause, reading)
     }
   }
 
   claim every clause in book.clauses {
     if can_be_finished(clause, reading) {
-      any way in result { finishes(way, clause, reading) }
+      any choice in result { finishes(choice, clause, reading) }
     }
   }
 
   // They all begin alike, but none is the start of another.
-  claim every way in result { way.words[0] == "as" }
+  claim every choice in result { choice.words[0] == "as" }
   claim if book.is_unambiguous() {
     every one in result {
       every other in result {
@@ -32,17 +32,17 @@ pub fn ways_to_finish(book: Phrasebook, reading: Reading) -> List<Phrase> {
   last = reading.remarks.last() else return []
   if last.is_whole or last.tone is not :puzzle | :mix_up | :slight { return [] }
 
-  var ways = List<Phrase>()
+  var choices = List<Phrase>()
   for clause in book.clauses {
     if clause.words.size <= last.words.size or not begins_with(clause.words, last.words) {
       continue
     }
 
-    ways.push(Phrase {
+    choices.push(Phrase {
       words: as_i_was_saying + clause.words[last.words.size..],
       tone: clause.tone,
-      reply: clause.late_reply else clause.reply,
-      resumes: Resumption {
+      reply: clause.late_wording else clause.reply,
+      yesterday: Yesterday {
         beginning: last.words,
         whole: clause.words,
         mends: last.tone == :slight,
@@ -52,19 +52,19 @@ pub fn ways_to_finish(book: Phrasebook, reading: Reading) -> List<Phrase> {
     })
   }
 
-  prove every one in ways {
-    every other in ways {
+  prove every one in choices {
+    every other in choices {
       if book.is_unambiguous() and opens(one.words, other.words) { one == other }
     }
   } by {
-    ways_differ(book, reading, one, other)
+    choices_differ(book, reading, one, other)
   }
 
-  ways
+  choices
 }
 
-// If one way were the start of another, then so would its whole clause be.
-proof fn ways_differ(book: Phrasebook, reading: Reading, one: Phrase, other: Phrase) {
+// If one choice were the start of another, then so would its whole clause be.
+proof fn choices_differ(book: Phrasebook, reading: Reading, one: Phrase, other: Phrase) {
   require any clause in book.clauses {
     can_be_finished(clause, reading) and finishes(one, clause, reading)
   }
@@ -86,20 +86,20 @@ pub spec fn can_be_finished(clause: Phrase, reading: Reading) -> Bool {
 }
 
 // It has just the words that she missed, and stands for the whole clause as of yesterday.
-pub spec fn finishes(way: Phrase, clause: Phrase, reading: Reading) -> Bool {
+pub spec fn finishes(choice: Phrase, clause: Phrase, reading: Reading) -> Bool {
   last = reading.remarks.last() else return false
-  resumed = way.resumes else return false
+  yesterday = choice.yesterday else return false
   last.words.size < clause.words.size
-    and way.words == as_i_was_saying + clause.words[last.words.size..]
-    and way.tone == clause.tone
-    and way.reply == (clause.late_reply else clause.reply)
-    and way.late_reply is none
-    and resumed.beginning == last.words
-    and resumed.whole == clause.words
-    and resumed.mends == (last.tone == :slight)
-    and resumed.was_wished_for == (clause.tone == reading.wish)
-    and resumed.follows_compliment == has_heard(reading, :compliment, reading.remarks.size)
+    and choice.words == as_i_was_saying + clause.words[last.words.size..]
+    and choice.tone == clause.tone
+    and choice.reply == (clause.late_wording else clause.reply)
+    and choice.late_wording is none
+    and yesterday.beginning == last.words
+    and yesterday.whole == clause.words
+    and yesterday.mends == (last.tone == :slight)
+    and yesterday.was_wished_for == (clause.tone == reading.wish)
+    and yesterday.follows_compliment == has_heard(reading, :compliment, reading.remarks.size)
 }
 
-// The words of yesterday's clause that this way to finish it would give her.
-pub fn missed_words(way: Phrase) -> List<Text> { way.words[as_i_was_saying.size..] }
+// The words of yesterday's clause that this fifth choice would give her.
+pub fn missed_words(choice: Phrase) -> List<Text> { choice.words[as_i_was_saying.size..] }

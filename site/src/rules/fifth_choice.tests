@@ -2,11 +2,13 @@ import ./reading { hear, sample, words_of }
 
 // What she makes of today's words, when both days have the sample's clauses and hope for a joke.
 pub fn hear_after(yesterday: Str, today: Str) -> Reading {
-  clauses = sample.clauses + ways_to_finish(sample, hear(yesterday))
+  clauses = sample.clauses + possible_fifth_choices(sample, hear(yesterday))
   Phrasebook { ..sample, clauses }.read(words_of(today))
 }
 
-fn ways(heard: Str) -> List<Text> { ways_to_finish(sample, hear(heard)).map(way => way.text()) }
+fn choices(heard: Str) -> List<Text> {
+  possible_fifth_choices(sample, hear(heard)).map(choice => choice.text())
+}
 
 fn worths(yesterday: Str, today: Str) -> List<Int> {
   reading = hear_after(yesterday, today)
@@ -14,18 +16,18 @@ fn worths(yesterday: Str, today: Str) -> List<Int> {
 }
 
 test "she's ready for the end of any clause that begins as her puzzle or her slight did" {
-  expect ways("are you well you smell") == ["as I was saying like rain"]
-  expect ways("I love") == ["as I was saying trains", "as I was saying you standing up"]
-  for heard in ["", "are you well", "I love you", "mango"] { expect ways(heard) == [] }
+  expect choices("are you well you smell") == ["as I was saying like rain"]
+  expect choices("I love") == ["as I was saying trains", "as I was saying you standing up"]
+  for heard in ["", "are you well", "I love you", "mango"] { expect choices(heard) == [] }
 }
 
-test "a clause that's finished late neither grants today's wish nor uses it up" {
+test "a fifth choice neither grants today's wish nor uses it up" {
   expect worths("I", "as I was saying love you standing up I love you standing up") == [3, 3]
   expect worths("I", "I love you standing up as I was saying love you standing up") == [3, 3]
   expect worths("are", "as I was saying you well") == [1]
 }
 
-test "a compliment on either day softens a late confession, and a late one softens today's" {
+test "a compliment on either day softens a confession in a fifth choice, and one in a fifth choice softens today's" {
   expect worths("I love", "as I was saying trains you smell like rain") == [-2, 1]
   expect worths("I love", "you smell like rain as I was saying trains") == [1, 3]
   expect worths("you smell like rain I love", "as I was saying trains") == [3]
@@ -43,7 +45,7 @@ test "cut off again, it's a puzzle, even where the two days' words would spell s
   for (yesterday, today) in [("you", "as I was saying smell"), ("I", "as I was saying love you")] {
     reading = hear_after(yesterday, today)
     expect reading.remarks.map(remark => remark.tone) == [:puzzle]
-    expect ways_to_finish(sample, reading) == []
+    expect possible_fifth_choices(sample, reading) == []
   }
 }
 
