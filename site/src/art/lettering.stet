@@ -23,18 +23,18 @@ pub fn Block.height(self) -> F64 { F64(@rows.size) * @row_height }
 pub fn Block.width(self) -> F64 { @rows.map(row => row.width).max() else 0.0 }
 
 // `style` comes before the size in a CSS font, and `family` after it.
-pub data Hand { style: Text, family: Text, size: F64 }
+pub data Typeface { style: Text, family: Text, size: F64 }
 
 const smallest_size = 9.0
 
-// Breaks the words into rows, at the largest size up to the hand's own that fits the room.
-pub fn fit(brush: Brush, words: [Word], hand: Hand, width: F64, height: F64) -> Block {
+// Breaks the words into rows, at the largest size up to the typeface's own that fits the room.
+pub fn fit(brush: Brush, words: [Word], typeface: Typeface, width: F64, height: F64) -> Block {
   // However little room there is, no word is dropped or moved.
   claim result.words() == words
 
-  var size = hand.size
+  var size = typeface.size
   loop {
-    font = "{hand.style} {size}px {hand.family}"
+    font = "{typeface.style} {size}px {typeface.family}"
     brush.pen.font = font
     block = Block { rows: wrap(brush, words, width), font, row_height: size * 1.2 }
     if block.height() <= height or size <= smallest_size { return block }

@@ -6,7 +6,7 @@ import ../rules/reply { Card, Mood }
 import ../story/endings { ending_for }
 import ./brush { Brush, book_font, comic_font, paper, scatter }
 import ./finale { draw_finale }
-import ./lettering { Block, Hand, draw_balloon, fit, lettered }
+import ./lettering { Block, Typeface, draw_balloon, fit, lettered }
 import ./people { Face, draw_passenger, draw_player, echo_of }
 import ./produce { draw_basket }
 import ./sky { draw_rain, draw_sky, sky_colors }
@@ -44,7 +44,7 @@ pub fn draw_panel(brush: Brush, panel: Panel) {
     block = fit(
       brush,
       lettered(panel.balloon),
-      Hand { style: "700", family: comic_font, size: 22 },
+      Typeface { style: "700", family: comic_font, size: 22 },
       244,
       92,
     )
@@ -56,7 +56,7 @@ pub fn draw_panel(brush: Brush, panel: Panel) {
   if not panel.gutter.is_empty() {
     indent = if panel.was_finished { mark_width + 4.0 } else { 0.0 }
     words = lettered("…{panel.gutter}", color: "#7d7078")
-    fit(brush, words, Hand { style: "italic", family: book_font, size: 18 }, 390.0 - indent, 44)
+    fit(brush, words, Typeface { style: "italic", family: book_font, size: 18 }, 390.0 - indent, 44)
       .draw(brush, 200.0 + indent / 2.0, gutter_y)
   }
 }
@@ -65,8 +65,8 @@ const mark_width = 70.0
 
 // A stamp at the start of the gutter, beside the words that she got in the end.
 fn draw_finished_mark(brush: Brush) {
-  hand = Hand { style: "700", family: comic_font, size: 14 }
-  block = fit(brush, lettered(finished_mark, color: pen_blue), hand, mark_width - 8.0, 34)
+  typeface = Typeface { style: "700", family: comic_font, size: 14 }
+  block = fit(brush, lettered(finished_mark, color: pen_blue), typeface, mark_width - 8.0, 34)
   brush.box(2, gutter_y - 19.0, mark_width, 38, "#e9effc", radius: 6)
   block.draw(brush, 2.0 + mark_width / 2.0, gutter_y)
 }
@@ -142,8 +142,8 @@ pub fn draw_card(brush: Brush, card: Card) {
   claim Block.draw.calls.size == 1
   claim before Block.draw(block) { block.words() == lettered(card.text(), color: pen_blue) }
 
-  hand = Hand { style: "italic 600", family: book_font, size: 21 }
-  block = fit(brush, lettered(card.text(), color: pen_blue), hand, 350, 84)
+  typeface = Typeface { style: "italic 600", family: book_font, size: 21 }
+  block = fit(brush, lettered(card.text(), color: pen_blue), typeface, 350, 84)
   (width, height) = (block.width() + 24.0, block.height() + 14.0)
   brush.at(14.0 + width / 2.0, 136.0 - height / 2.0, angle: -0.015, () => {
     brush.box(-width / 2.0, -height / 2.0, width, height, paper)

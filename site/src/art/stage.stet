@@ -5,7 +5,7 @@ import ./brush { Brush, comic_font, prepare }
 import ./finale { draw_finale }
 import ./layer { Layer }
 import ./layout { player_y, stage_height, stall_x, waiting_x, window_y }
-import ./lettering { Hand, Word, draw_balloon, draw_shout, fit }
+import ./lettering { Typeface, Word, draw_balloon, draw_shout, fit }
 import ./people { Face, draw_player }
 import ./scene { Scene, reach_of }
 import ./sky { draw_rain, draw_sky }
@@ -67,8 +67,8 @@ fn Stage.draw_scene(self, brush: Brush, scene: Scene) {
 // The player's balloon fits between his chin and the foot of the stage. From anywhere above him,
 // its tail would have to cross her path.
 fn draw_speech(brush: Brush, words: [Word], left: F64, right: F64) {
-  hand = Hand { style: "700", family: comic_font, size: 30 }
-  block = fit(brush, words, hand, min(right - left - 56.0, 960.0), 65)
+  typeface = Typeface { style: "700", family: comic_font, size: 30 }
+  block = fit(brush, words, typeface, min(right - left - 56.0, 960.0), 65)
   margin = block.width() / 2.0 + 28.0
   x = min(max(stall_x + 56.0, left + margin), right - margin)
   padding = 5.0

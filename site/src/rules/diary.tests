@@ -26,7 +26,7 @@ fn best_passing(day: Day, whim: Whim) -> Passing {
   sentences =
     arrangements(day.phrases.clauses).map(clauses => clauses.flat_map(clause => clause.words))
   passings = sentences.map(words => day.conditions.deliver(words, whim, none))
-  passings.max_by(tried => day.phrases.read(tried.heard).warmth())
+  passings.max_by(tried => day.phrases.read(tried.heard).worth_of_day())
     else panic("there is no sentence")
 }
 
@@ -59,7 +59,7 @@ test "the dearest bond can be reached with the worst luck, and saying nothing le
 // The last day's worth, her face as it ends, and the card that answers it.
 fn last_day(diary: Diary) -> (Int, Mood, Text) {
   day = diary.passings.size - 1
-  (diary.reading(day).warmth(), diary.mood(day), diary.card(day + 1)?.text() else "")
+  (diary.reading(day).worth_of_day(), diary.mood(day), diary.card(day + 1)?.text() else "")
 }
 
 fn next_fifth_choice(diary: Diary) -> Text? { diary.fifth_choice(diary.passings.size)?.text() }

@@ -12,7 +12,7 @@ fn choices(heard: Str) -> List<Text> {
 
 fn worths(yesterday: Str, today: Str) -> List<Int> {
   reading = hear_after(yesterday, today)
-  List.filled_by(reading.remarks.size, at => reading.warmth_of(at))
+  List.filled_by(reading.remarks.size, at => reading.worth_of_remark(at))
 }
 
 test "she's ready for the end of any clause that begins as her puzzle or her slight did" {

@@ -264,7 +264,7 @@ pub fn begins_with(words: [Text], start: [Text]) -> Bool {
 }
 
 // How a remark lands, given those before it.
-pub table Effect | warmth: Int {
+pub table Effect | worth: Int {
   welcome        | 1
   wished_for     | 3
   cushioned      | 3
@@ -278,11 +278,11 @@ pub const mending = 2
 
 pub fn Reading.effect(self, at: Int) -> Effect {
   require 0 <= at < @remarks.size
-  claim result.warmth == worth_unmended(self, at)
+  claim result.worth == worth_unmended(self, at)
 
   // A confession warms her if she has already heard a compliment, and otherwise it chills her.
   claim if @remarks[at].tone == :confession {
-    result.warmth
+    result.worth
       == if @remarks[at].yesterday?.follows_compliment == true
           or (any i in 0..at { @remarks[i].tone == :compliment }) {
             3
@@ -292,8 +292,8 @@ pub fn Reading.effect(self, at: Int) -> Effect {
   }
 
   // Merely puzzling her never costs anything, and a slight never pays.
-  claim if @remarks[at].tone is :puzzle | :mix_up { result.warmth == 0 }
-  claim if @remarks[at].tone == :slight { result.warmth < 0 }
+  claim if @remarks[at].tone is :puzzle | :mix_up { result.worth == 0 }
+  claim if @remarks[at].tone == :slight { result.worth < 0 }
 
   tone = @remarks[at].tone
   earlier = @remarks[..at]
@@ -314,14 +314,14 @@ pub fn Reading.effect(self, at: Int) -> Effect {
 
 pub fn Reading.effects(self) -> List<Effect> { List.filled_by(@remarks.size, at => @effect(at)) }
 
-pub fn Reading.warmth_of(self, at: Int) -> Int {
+pub fn Reading.worth_of_remark(self, at: Int) -> Int {
   require 0 <= at < @remarks.size
   claim result == worth(self, at)
 
-  @effect(at).warmth + (if @remarks[at].mends() { mending } else { 0 })
+  @effect(at).worth + (if @remarks[at].mends() { mending } else { 0 })
 }
 
-pub fn Reading.warmth(self) -> Int {
+pub fn Reading.worth_of_day(self) -> Int {
   // Every reading has a worth, which is that of its remarks added up.
   claim never panics
   claim terminates
@@ -330,7 +330,7 @@ pub fn Reading.warmth(self) -> Int {
     <= result
     <= 3 * @remarks.size + 2 * @remarks.count(remark => remark.mends())
 
-  List.filled_by(@remarks.size, at => @warmth_of(at)).sum()
+  List.filled_by(@remarks.size, at => @worth_of_remark(at)).sum()
 }
 
 // What a remark is worth, in README.md's words and numbers.

@@ -44,15 +44,15 @@ test "of two clauses that begin alike, she guesses the first that she hasn't alr
 }
 
 test "the compliment has to come before the confession" {
-  expect hear("you smell like rain I love trains").warmth() == 4
-  expect hear("I love trains you smell like rain").warmth() == -1
-  expect hear("you smell like rain are you well I love trains").warmth() == 5
-  expect hear("are you well I love trains").warmth() == -1
+  expect hear("you smell like rain I love trains").worth_of_day() == 4
+  expect hear("I love trains you smell like rain").worth_of_day() == -1
+  expect hear("you smell like rain are you well I love trains").worth_of_day() == 5
+  expect hear("are you well I love trains").worth_of_day() == -1
 }
 
 test "her wish is granted once" {
   expect hear("I love you standing up").effects() == [:wished_for]
-  expect hear("I love you standing up I love you standing up").warmth() == 4
+  expect hear("I love you standing up I love you standing up").worth_of_day() == 4
 }
 
 test "a reading is written out as she heard it" {

@@ -3,7 +3,7 @@ import ../story/day { Day }
 import ./earshot { Chance, Whim }
 import ./reading { Effect, Phrase, Reading, Remark }
 
-// The end of one word. The effect and the warmth are those of the remark that she'd be left with.
+// The end of one word. The effect and the worth are those of the remark that she'd be left with.
 pub data Stop {
   word: Text,
   chance: Chance,
@@ -11,7 +11,7 @@ pub data Stop {
   reading: Reading,
   remark: Remark,
   effect: Effect,
-  warmth: Int,
+  worth: Int,
 }
 
 pub data Line { clause: Phrase, first_word: Int, stops: List<Stop> }
@@ -45,7 +45,7 @@ fn stops_in(day: Day, words: [Text]) -> List<Stop> {
       and last >= 0
       and stop.remark == stop.reading.remarks[last]
       and stop.effect == stop.reading.effect(last)
-      and stop.warmth == stop.reading.warmth_of(last)
+      and stop.worth == stop.reading.worth_of_remark(last)
   }
 
   spans = day.conditions.schedule(words)
@@ -58,7 +58,7 @@ fn stops_in(day: Day, words: [Text]) -> List<Stop> {
       waits_for_cry: spans[at].from > (if at == 0 { 0 } else { spans[at - 1].to }),
       remark: reading.remarks[last],
       effect: reading.effect(last),
-      warmth: reading.warmth_of(last),
+      worth: reading.worth_of_remark(last),
       reading,
     }
   })

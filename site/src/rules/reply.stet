@@ -112,7 +112,7 @@ spec fn moved_her_most(reading: Reading, count: Int, at: Int) -> Bool {
 // Of two that weigh the same, she remembers the later.
 fn weightiest_whole_remark(reading: Reading) -> Int? {
   whole = List.filled_by(reading.remarks.count(remark => remark.is_whole), at => at)
-  whole.max_by(at => (reading.warmth_of(at).abs(), at))
+  whole.max_by(at => (reading.worth_of_remark(at).abs(), at))
 }
 
 fn answer(reading: Reading, at: Int) -> Text {

@@ -3,7 +3,7 @@
 h2 { display: flex; align-items: baseline; justify-content: space-between; gap: 8px; margin: 0; font-size: 1.15rem; }
 .wish { font: 600 0.85rem var(--font-sans); letter-spacing: 0; color: var(--rust); }
 
-.hand { display: grid; gap: 7px; align-content: start; }
+.choices { display: grid; gap: 7px; align-content: start; }
 
 .choice {
   display: flex;
@@ -20,7 +20,7 @@ h2 { display: flex; align-items: baseline; justify-content: space-between; gap: 
 }
 .choice:disabled { opacity: 0.55; }
 .choice:enabled:hover { background: #fff; }
-.hand .choice[aria-pressed="true"] { background: #ffe9b0; box-shadow: none; translate: 0 2px; }
+.choices .choice[aria-pressed="true"] { background: #ffe9b0; box-shadow: none; translate: 0 2px; }
 
 .place { display: grid; place-items: center; flex: none; width: 24px; height: 24px; border-radius: 50%; font-weight: 700; }
 [aria-pressed="true"] .place { background: var(--ink); color: var(--paper); }
@@ -79,7 +79,7 @@ footer :global(p) { margin: 0; font-size: calc(0.85 * var(--type)); }
 
 /* The sizes in ems are the same ones with ordinary type, and grow with larger type. */
 @media (max-width: 860px), (max-height: 720px), (max-width: 53.75em), (max-height: 45em) {
-  .passing .hand { display: none; }
+  .passing .choices { display: none; }
   .desk.passing { grid-template-columns: minmax(0, 1fr); }
 }
 
@@ -108,7 +108,7 @@ footer :global(p) { margin: 0; font-size: calc(0.85 * var(--type)); }
 
 @media (forced-colors: active) {
   .choice:disabled { opacity: 1; }
-  .hand .choice[aria-pressed="true"] { border-color: ButtonText; outline-color: CanvasText; background: Highlight; color: HighlightText; }
+  .choices .choice[aria-pressed="true"] { border-color: ButtonText; outline-color: CanvasText; background: Highlight; color: HighlightText; }
   [aria-pressed="true"] .place { background: HighlightText; color: Highlight; }
   .choice :is(.wording, .tone) { background: none; color: inherit; }
   .tone.wished { outline: 1px solid; }

@@ -19,7 +19,7 @@ pub view Desk() {
   }
 
   <div class="desk {game.phase.name}">
-    if game.phase == :parted { <Remarks/> } else { <Hand/> }
+    if game.phase == :parted { <Remarks/> } else { <Choices/> }
     <section class="draft" aria-label="Your sentence">
       <Outlook conditions={game.day.conditions}/>
       <div class="sentence">
@@ -37,14 +37,18 @@ pub view Desk() {
   </div>
 }
 
-view Hand() {
+view Choices() {
   // The story lists its best ideas first, so the order here is alphabetical.
   live clauses = game.day.phrases.clauses
     .filter(clause => not clause.is_fifth_choice())
     .sorted_by(clause => clause.text().lower_ascii())
 
-  <section class="hand" class.crowded={game.fifth_choice is not none} aria-labelledby="hand-title">
-    <h2 id="hand-title">
+  <section
+    class="choices"
+    class.crowded={game.fifth_choice is not none}
+    aria-labelledby="choices-title"
+  >
+    <h2 id="choices-title">
       "On your mind" <small class="wish">"She's hoping for {a_tone(game.day.phrases.wish)}"</small>
     </h2>
     for clause in @clauses key clause.text() { <Choice clause={clause}/> }

@@ -36,7 +36,7 @@ pub view Help(on.close) {
       </p>
       <dl>
         for effect in Effect.all {
-          <div><dt>{signed(effect.warmth)}</dt><dd>{explanation(effect)}</dd></div>
+          <div><dt>{signed(effect.worth)}</dt><dd>{explanation(effect)}</dd></div>
         }
       </dl>
       <p>

@@ -37,7 +37,7 @@ fn show_tomorrow() {
 pub view Remarks() {
   <section class="remarks" aria-labelledby="remarks-title">
     <h2 id="remarks-title">
-      "How she took it" <span class="total">{signed(game.reading.warmth())}</span>
+      "How she took it" <span class="total">{signed(game.reading.worth_of_day())}</span>
     </h2>
     if game.reading.remarks.is_empty() { <p>"Silence is a puzzle too, and costs nothing."</p> }
     <ul>
@@ -47,7 +47,7 @@ pub view Remarks() {
           <div>
             <q>{remark.words.join(" ")}</q> " " <small>{verdict(remark, effect)}</small>
           </div>
-          <strong class={effect.name}>{signed(game.reading.warmth_of(at))}</strong>
+          <strong class={effect.name}>{signed(game.reading.worth_of_remark(at))}</strong>
         </li>
       }
     </ul>

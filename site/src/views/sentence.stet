@@ -106,7 +106,7 @@ view Words(line: Line, begun: Int = 0, tried: Int? = none, on.point: Int) {
           match stop.remark.tone {
             :puzzle => "?"
             :mix_up => "?!"
-            else => "{signed(stop.warmth)}"
+            else => "{signed(stop.worth)}"
           }
         </span>
       </span>
@@ -118,7 +118,7 @@ pub view Consequence(stop: Stop) {
   <p class="consequence">
     "Cut off after “{stop.word}”, she's left with "
     <strong>{verdict(stop.remark, stop.effect)}</strong>
-    ". That's {signed(stop.reading.warmth())} for the day."
+    ". That's {signed(stop.reading.worth_of_day())} for the day."
   </p>
 }
 

@@ -5,8 +5,8 @@ pub fn plain(number: Int) -> Text {
   if number < 0 { "−{-number}" } else { "{number}" }
 }
 
-pub fn signed(warmth: Int) -> Text {
-  if warmth > 0 { "+{warmth}" } else { plain(warmth) }
+pub fn signed(worth: Int) -> Text {
+  if worth > 0 { "+{worth}" } else { plain(worth) }
 }
 
 pub fn seconds(milliseconds: Int) -> Text { (F64(milliseconds) / 1000.0).to_fixed(1) }
