@@ -2,6 +2,7 @@
 import widgets/dialog
 import ./game
 import ./rules/diary { Diary }
+import ./rules/punctuation { written_out }
 import ./rules/run { Run }
 import ./views/desk { Desk }
 import ./views/epilogue { Epilogue }
@@ -27,7 +28,7 @@ live news: Text = match game.phase {
   :arranging | :ended =>
     "Day {game.day_index + 1}. {game.diary.card(game.day_index)?.text() else ""}"
   :passing => "The train is passing."
-  :parted => "She heard: {game.reading.sentence()}"
+  :parted => "She heard: {written_out(game.reading)}"
 }
 
 view Page() {

@@ -1,6 +1,7 @@
 // Works out where everything on the stage is at one instant, without drawing any of it.
 import ../rules/diary { Bond }
 import ../rules/earshot { Cry }
+import ../rules/punctuation { punctuated }
 import ../rules/reading { Reading }
 import ../rules/reply { Mood, mood_of }
 import ../rules/run { Run, lead_in }
@@ -79,7 +80,7 @@ pub proof fn face_ignores_the_unheard(day: Day, one: Run, other: Run, time: F64)
 
 // A word is faint until she has heard the whole of it, and stays so if she never does.
 fn speech_of(day: Day, run: Run) -> List<Word> {
-  words = day.phrases.read(run.words[..run.begun().size]).punctuated()
+  words = punctuated(day.phrases.read(run.words[..run.begun().size]))
   heard = run.heard_so_far().size
   List.filled_by(words.size, at => Word {
     text: words[at],

@@ -1,6 +1,6 @@
 import ../rules/diary { diary_of, passing, slighted_hat }
 import ../rules/earshot { Whim }
-import ../rules/reading { words_of }
+import ../rules/word_lists { words_of }
 import ../story/story { days }
 
 test "the window only moves forward, and is drawn within earshot exactly while she can hear" (

@@ -2,6 +2,7 @@
 import ../story/day { Day }
 import ../story/story { days }
 import ./diary { Diary, phrases_on }
+import ./punctuation { punctuated, written_out }
 import ./reading { Phrasebook }
 import ./reply { Card, Mood, mood_of, reply_to }
 import ./speech { Passing }
@@ -29,7 +30,7 @@ pub fn panels(diary: Diary) -> List<Panel> {
     panel.number == at + 1
       and panel.day == days[at]
       and panel.card == diary.card(at)
-      and panel.balloon == heard.sentence()
+      and panel.balloon == written_out(heard)
       and panel.mood == mood_of(heard)
   }
 
@@ -45,7 +46,7 @@ pub fn panels(diary: Diary) -> List<Panel> {
     number: at + 1,
     day: days[at],
     card: if at > 0 { reply_to(readings[at - 1]) } else { none },
-    balloon: readings[at].sentence(),
+    balloon: written_out(readings[at]),
     mood: mood_of(readings[at]),
     gutter: remainder(phrases_on(at, readings), diary.passings[at]),
     was_finished: at + 1 < readings.size
@@ -56,7 +57,7 @@ pub fn panels(diary: Diary) -> List<Panel> {
 // The unheard words after any that are skipped, with the commas that they had in the whole
 // sentence.
 pub fn remainder(book: Phrasebook, passing: Passing, skipped: Int = 0) -> Text {
-  book.read(passing.heard + passing.unheard).punctuated()[passing.heard.size + skipped..].join(" ")
+  punctuated(book.read(passing.heard + passing.unheard))[passing.heard.size + skipped..].join(" ")
 }
 
 // The panel in words, for someone who can't see it.

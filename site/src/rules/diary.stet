@@ -3,12 +3,11 @@
 import json { Json }
 import ../story/day { Day }
 import ../story/story { day_count, days }
-import ./reading {
-  Phrase, Phrasebook, Reading, Remark, as_i_was_saying, begins_with, is_taken_as, opens,
-}
+import ./reading { Phrase, Phrasebook, Reading, Remark, as_i_was_saying, is_taken_as }
 import ./reply { Card, Mood, mood_of, reply_to }
 import ./fifth_choice { can_be_finished, finishes, missed_words, possible_fifth_choices }
 import ./speech { Passing }
+import ./word_lists { begins_with, opens }
 
 pub type Diary { pub readonly passings: List<Passing> }
   claim @passings.size <= day_count

@@ -2,7 +2,8 @@ import random
 import ../story/day { Day }
 import ../story/story { arrangements }
 import ./earshot { Whim, fastest_whim }
-import ./reading { Tone, words_of }
+import ./reading { Tone }
+import ./word_lists { words_of }
 
 pub fn passing(heard: Str, unheard: Str = "") -> Passing {
   Passing { heard: words_of(heard), unheard: words_of(unheard) }

@@ -1,4 +1,5 @@
-import ./reading { hear, sample, words_of }
+import ./reading { hear, sample }
+import ./word_lists { words_of }
 
 // What she makes of today's words, when both days have the sample's clauses and hope for a joke.
 pub fn hear_after(yesterday: Str, today: Str) -> Reading {
@@ -55,10 +56,4 @@ test "she makes no guess at yesterday's clause, but still does at today's after 
   }
 
   expect hear_after("you", "as I was saying smell like rain are").remarks[1].guess == :question
-}
-
-test "there's a comma after “saying” only if more follows" {
-  sentences = ["as I was saying", "as I was saying you", "I love trains as I was saying you well"]
-  expect sentences.map(today => hear_after("are", today).sentence())
-    == ["As I was saying—", "As I was saying, you—", "I love trains, as I was saying, you well?"]
 }

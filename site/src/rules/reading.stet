@@ -1,5 +1,6 @@
 // What the passenger makes of the words that she has heard. Nothing here is told which clauses the
 // player chose, so two sentences that begin alike can't be told apart until they differ.
+import ./word_lists { begins_with, opens, words_of }
 
 pub table Tone | label: Str {
   compliment   | "compliment"
@@ -35,6 +36,10 @@ pub data Phrase {
   reply: Text,
   late_wording: Text? = none,
   yesterday: Yesterday? = none,
+}
+
+pub fn phrase(tone: Tone, text: Str, reply: Str, late_wording: Text? = none) -> Phrase {
+  Phrase { words: words_of(text), tone, reply, late_wording }
 }
 
 pub fn Phrase.text(self) -> Text { @words.join(" ") }
@@ -147,10 +152,6 @@ spec fn could_be_coming(clause: Phrase, words: [Text], earlier: [Remark]) -> Boo
     and every remark in earlier { remark.words != clause.words }
 }
 
-pub spec fn opens(start: [Text], words: [Text]) -> Bool {
-  start.size <= words.size and every i, word in start { words[i] == word }
-}
-
 // No clause is the start of another.
 pub spec fn Phrasebook.is_unambiguous(self) -> Bool {
   every one in @clauses {
@@ -257,10 +258,6 @@ fn Phrasebook.guess(self, beginning: [Text], earlier: [Remark]) -> Tone? {
   })
 
   coming?.tone
-}
-
-pub fn begins_with(words: [Text], start: [Text]) -> Bool {
-  start.size <= words.size and words[..start.size] == start
 }
 
 // How a remark lands, given those before it.
@@ -374,54 +371,3 @@ pub spec fn has_heard(reading: Reading, tone: Tone, count: Int) -> Bool {
 
   any i in 0..count { reading.remarks[i].tone == tone }
 }
-
-// The words as they'd be written down, with a capital letter, and a comma between remarks and after
-// "as I was saying".
-pub fn Reading.punctuated(self) -> List<Text> {
-  claim result.size == @remarks.flat_map(remark => remark.words).size
-
-  var written = List<Text>()
-  for remark in @remarks {
-    if edit written.last() is some(word) { word.add(",") }
-    written.extend(remark.punctuated())
-  }
-
-  if edit written.first() is some(word) { word = capitalized(word) }
-  written
-}
-
-fn Remark.punctuated(self) -> List<Text> {
-  var written = @words
-  if @words.size > as_i_was_saying.size and begins_with(@words, as_i_was_saying) {
-    written[as_i_was_saying.size - 1].add(",")
-  }
-
-  written
-}
-
-// A sentence that was cut off ends in a dash.
-pub fn Reading.sentence(self) -> Text {
-  claim never panics
-  claim terminates
-
-  // It has all of the words, and nothing after them but one mark.
-  claim if not @remarks.is_empty() {
-    written = @punctuated().join(" ")
-    result == written + "—" or result == written + "?" or result == written + "."
-  }
-
-  last = @remarks.last() else return "…"
-  ending = if not last.is_whole { "—" } else if last.tone == :question { "?" } else { "." }
-  @punctuated().join(" ") + ending
-}
-
-pub fn capitalized(text: Str) -> Text {
-  first = text.first_bytes(1)
-  first.upper_ascii() + text[first.size..]
-}
-
-pub fn phrase(tone: Tone, text: Str, reply: Str, late_wording: Text? = none) -> Phrase {
-  Phrase { words: words_of(text), tone, reply, late_wording }
-}
-
-pub fn words_of(text: Str) -> List<Text> { text.words().list().map(word => Text(word)) }

@@ -54,14 +54,3 @@ test "her wish is granted once" {
   expect hear("I love you standing up").effects() == [:wished_for]
   expect hear("I love you standing up I love you standing up").worth_of_day() == 4
 }
-
-test "a reading is written out as she heard it" {
-  expect hear("").sentence() == "…"
-  expect hear("you smell like rain are you well").sentence() == "You smell like rain, are you well?"
-  expect hear("are you well I love").sentence() == "Are you well, I love—"
-  expect hear("I love trains").sentence() == "I love trains."
-}
-
-test "any words can be written out" (heard: List<Text>) {
-  expect sample.read(heard).punctuated().size == heard.size
-}

@@ -1,8 +1,7 @@
 // The card that the passenger writes overnight, and the face that she makes. Both are worked out
 // from a reading and nothing else.
-import ./reading {
-  Reading, Tone, capitalized, comes_after_compliment, has_heard, worth, worth_unmended,
-}
+import ./reading { Reading, Tone, comes_after_compliment, has_heard, worth, worth_unmended }
+import ./word_lists { capitalized }
 
 pub data Card { message: Text, postscript: Text? = none }
 

@@ -1,4 +1,4 @@
-import ./reading { words_of }
+import ./word_lists { words_of }
 
 // The window stays for 2800 milliseconds, and each word takes 560.
 pub fn run_at(now: Int) -> Run {

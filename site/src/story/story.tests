@@ -1,4 +1,5 @@
 import ../rules/earshot { fastest_whim, slowest_whim }
+import ../rules/punctuation { punctuated }
 import ../rules/reading { Phrase }
 import ../rules/reply { kinds_named_in, reply_to }
 
@@ -81,7 +82,7 @@ test "every stopping point of every sentence is read as the clauses that were fi
       }
 
       // Written out, it's the words that she heard, with nothing added but commas and a capital.
-      expect reading.punctuated().map(word => word.replace(",", "").lower_ascii())
+      expect punctuated(reading).map(word => word.replace(",", "").lower_ascii())
         == (finished.flat_map(clause => clause.words) + tail).map(word => word.lower_ascii())
     }
   }

@@ -2,6 +2,7 @@
 import ../game
 import ../rules/comic { remainder }
 import ../rules/fifth_choice { missed_words }
+import ../rules/punctuation { written_out }
 import ./wording { seconds, signed, verdict }
 
 pub view WhatWasHeard() {
@@ -13,7 +14,7 @@ pub view WhatWasHeard() {
       if game.reading.remarks.is_empty() {
         "nothing at all."
       } else {
-        "“{game.reading.sentence()}”"
+        "“{written_out(game.reading)}”"
       }
     </p>
     if not @kept_for_tomorrow.is_empty() {
