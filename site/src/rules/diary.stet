@@ -6,6 +6,7 @@ import ../story/story { day_count, days }
 import ./reading { Phrase, Phrasebook, Reading, Remark, as_i_was_saying, is_taken_as }
 import ./reply { Card, Mood, mood_of, reply_to }
 import ./fifth_choice { can_be_finished, finishes, missed_words, possible_fifth_choices }
+import ./scoring { worth_of_day, worth_of_remark }
 import ./speech { Passing }
 import ./word_lists { begins_with, opens }
 
@@ -134,9 +135,9 @@ pub fn Diary.card(self, day: Int) -> Card? {
 pub fn Diary.closeness(self) -> Int {
   claim never panics
   claim terminates
-  claim result == range_list(0, @passings.size).sum(day => @reading(day).worth_of_day())
+  claim result == range_list(0, @passings.size).sum(day => worth_of_day(@reading(day)))
 
-  @readings().sum(reading => reading.worth_of_day())
+  @readings().sum(reading => worth_of_day(reading))
 }
 
 // She was left with a beginning of the clause that can be finished, and missed the rest of it.
@@ -180,7 +181,7 @@ pub proof fn fifth_choices_count_once(diary: Diary, day: Int, at: Int) {
     yesterday = diary.reading(day - 1)
     yesterday.wish == days[day - 1].phrases.wish
       and yesterday.remarks.size > 0
-      and yesterday.worth_of_remark(yesterday.remarks.size - 1) <= 0
+      and worth_of_remark(yesterday, yesterday.remarks.size - 1) <= 0
   }
 
   claim every other, remark in diary.reading(day).remarks {
@@ -194,7 +195,7 @@ pub proof fn reply_ignores_the_unheard(one: Diary, other: Diary, day: Int) {
   require 0 <= day < min(one.passings.size, other.passings.size)
   require every at in 0..=day { one.passings[at].heard == other.passings[at].heard }
   claim one.reading(day) == other.reading(day)
-  claim one.reading(day).worth_of_day() == other.reading(day).worth_of_day()
+  claim worth_of_day(one.reading(day)) == worth_of_day(other.reading(day))
   claim one.card(day + 1) == other.card(day + 1)
   claim one.mood(day) == other.mood(day)
 
@@ -217,7 +218,7 @@ pub proof fn guesses_change_nothing(book: Phrasebook, one: Reading, other: Readi
     other.remarks[at] == Remark { ..remark, guess: other.remarks[at].guess }
   }
 
-  claim one.worth_of_day() == other.worth_of_day()
+  claim worth_of_day(one) == worth_of_day(other)
   claim mood_of(one) == mood_of(other)
   claim every choice in possible_fifth_choices(book, one) {
     possible_fifth_choices(book, other).has(choice)

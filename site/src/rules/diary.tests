@@ -3,6 +3,7 @@ import ../story/day { Day }
 import ../story/story { arrangements }
 import ./earshot { Whim, fastest_whim }
 import ./reading { Tone }
+import ./scoring { effects_of }
 import ./word_lists { words_of }
 
 pub fn passing(heard: Str, unheard: Str = "") -> Passing {
@@ -27,7 +28,7 @@ fn best_passing(day: Day, whim: Whim) -> Passing {
   sentences =
     arrangements(day.phrases.clauses).map(clauses => clauses.flat_map(clause => clause.words))
   passings = sentences.map(words => day.conditions.deliver(words, whim, none))
-  passings.max_by(tried => day.phrases.read(tried.heard).worth_of_day())
+  passings.max_by(tried => worth_of_day(day.phrases.read(tried.heard)))
     else panic("there is no sentence")
 }
 
@@ -60,7 +61,7 @@ test "the dearest bond can be reached with the worst luck, and saying nothing le
 // The last day's worth, her face as it ends, and the card that answers it.
 fn last_day(diary: Diary) -> (Int, Mood, Text) {
   day = diary.passings.size - 1
-  (diary.reading(day).worth_of_day(), diary.mood(day), diary.card(day + 1)?.text() else "")
+  (worth_of_day(diary.reading(day)), diary.mood(day), diary.card(day + 1)?.text() else "")
 }
 
 fn next_fifth_choice(diary: Diary) -> Text? { diary.fifth_choice(diary.passings.size)?.text() }
@@ -123,7 +124,7 @@ test "yesterday's joke leaves today's wish for one to be granted, and the later 
     passing("the butler did it", unheard: "with a durian"),
     passing("as I was saying with a durian seven across is always mango"),
   ])
-  expect diary.reading(2).effects() == [:welcome, :wished_for]
+  expect effects_of(diary.reading(2)) == [:welcome, :wished_for]
   expect last_day(diary) == (6, :pleased, "It was “Portugal”, but I made it fit.")
 }
 

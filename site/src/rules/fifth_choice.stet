@@ -1,6 +1,7 @@
 // The fifth choice, which finishes a clause that was cut off the day before. As in reading.stet,
 // nothing that she understands is worked out from the clauses that the player chose.
-import ./reading { Phrase, Phrasebook, Reading, Yesterday, as_i_was_saying, has_heard }
+import ./reading { Phrase, Phrasebook, Reading, Yesterday, as_i_was_saying }
+import ./scoring { has_heard }
 import ./word_lists { begins_with, opens }
 
 // Every fifth choice that could come next, where `reading` is what she made of the book's day.

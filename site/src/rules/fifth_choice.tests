@@ -1,4 +1,5 @@
 import ./reading { hear, sample }
+import ./scoring { worth_of_remark }
 import ./word_lists { words_of }
 
 // What she makes of today's words, when both days have the sample's clauses and hope for a joke.
@@ -13,7 +14,7 @@ fn choices(heard: Str) -> List<Text> {
 
 fn worths(yesterday: Str, today: Str) -> List<Int> {
   reading = hear_after(yesterday, today)
-  List.filled_by(reading.remarks.size, at => reading.worth_of_remark(at))
+  List.filled_by(reading.remarks.size, at => worth_of_remark(reading, at))
 }
 
 test "she's ready for the end of any clause that begins as her puzzle or her slight did" {

@@ -259,115 +259,3 @@ fn Phrasebook.guess(self, beginning: [Text], earlier: [Remark]) -> Tone? {
 
   coming?.tone
 }
-
-// How a remark lands, given those before it.
-pub table Effect | worth: Int {
-  welcome        | 1
-  wished_for     | 3
-  cushioned      | 3
-  blunt          | -2
-  hurtful        | -2
-  baffling       | 0
-}
-
-// What mending a slight adds to a remark's worth.
-pub const mending = 2
-
-pub fn Reading.effect(self, at: Int) -> Effect {
-  require 0 <= at < @remarks.size
-  claim result.worth == worth_unmended(self, at)
-
-  // A confession warms her if she has already heard a compliment, and otherwise it chills her.
-  claim if @remarks[at].tone == :confession {
-    result.worth
-      == if @remarks[at].yesterday?.follows_compliment == true
-          or (any i in 0..at { @remarks[i].tone == :compliment }) {
-            3
-          } else {
-            -2
-          }
-  }
-
-  // Merely puzzling her never costs anything, and a slight never pays.
-  claim if @remarks[at].tone is :puzzle | :mix_up { result.worth == 0 }
-  claim if @remarks[at].tone == :slight { result.worth < 0 }
-
-  tone = @remarks[at].tone
-  earlier = @remarks[..at]
-  yesterday = @remarks[at].yesterday
-  is_softened =
-    (yesterday?.follows_compliment else false) or earlier.any(remark => remark.tone == :compliment)
-  is_wished_for = yesterday?.was_wished_for
-    else (tone == @wish
-      and not earlier.any(remark => remark.tone == tone and not remark.is_fifth_choice()))
-  match tone {
-    :confession => if is_softened { :cushioned } else { :blunt }
-    :slight => :hurtful
-    :mix_up | :puzzle => :baffling
-    _ if is_wished_for => :wished_for
-    else => :welcome
-  }
-}
-
-pub fn Reading.effects(self) -> List<Effect> { List.filled_by(@remarks.size, at => @effect(at)) }
-
-pub fn Reading.worth_of_remark(self, at: Int) -> Int {
-  require 0 <= at < @remarks.size
-  claim result == worth(self, at)
-
-  @effect(at).worth + (if @remarks[at].mends() { mending } else { 0 })
-}
-
-pub fn Reading.worth_of_day(self) -> Int {
-  // Every reading has a worth, which is that of its remarks added up.
-  claim never panics
-  claim terminates
-  claim result == range_list(0, @remarks.size).sum(at => worth(self, at))
-  claim -2 * @remarks.size
-    <= result
-    <= 3 * @remarks.size + 2 * @remarks.count(remark => remark.mends())
-
-  List.filled_by(@remarks.size, at => @worth_of_remark(at)).sum()
-}
-
-// What a remark is worth, in README.md's words and numbers.
-pub spec fn worth(reading: Reading, at: Int) -> Int {
-  require 0 <= at < reading.remarks.size
-
-  worth_unmended(reading, at) + (if reading.remarks[at].yesterday?.mends == true { 2 } else { 0 })
-}
-
-pub spec fn worth_unmended(reading: Reading, at: Int) -> Int {
-  require 0 <= at < reading.remarks.size
-
-  match reading.remarks[at].tone {
-    :puzzle | :mix_up => 0
-    :slight => -2
-    :confession => if comes_after_compliment(reading, at) { 3 } else { -2 }
-    :compliment | :question | :joke | :offer => if is_hoped_for(reading, at) { 3 } else { 1 }
-  }
-}
-
-// Yesterday's compliments count only for a clause that was begun then.
-pub spec fn comes_after_compliment(reading: Reading, at: Int) -> Bool {
-  require 0 <= at < reading.remarks.size
-
-  has_heard(reading, :compliment, at) or reading.remarks[at].yesterday?.follows_compliment == true
-}
-
-// A fifth choice goes by yesterday's wish, and neither grants nor uses up today's.
-spec fn is_hoped_for(reading: Reading, at: Int) -> Bool {
-  require 0 <= at < reading.remarks.size
-
-  if reading.remarks[at].yesterday is some(yesterday) { return yesterday.was_wished_for }
-  reading.remarks[at].tone == reading.wish and every i in 0..at {
-    reading.remarks[i].tone != reading.wish or reading.remarks[i].yesterday is not none
-  }
-}
-
-// Whether one of the first `count` remarks has this tone.
-pub spec fn has_heard(reading: Reading, tone: Tone, count: Int) -> Bool {
-  require count <= reading.remarks.size
-
-  any i in 0..count { reading.remarks[i].tone == tone }
-}

@@ -42,15 +42,3 @@ test "of two clauses that begin alike, she guesses the first that she hasn't alr
   expect guesses("I love trains are you well I love") == [none, none, some(:joke)]
   expect guesses("are you well are") == [none, none]
 }
-
-test "the compliment has to come before the confession" {
-  expect hear("you smell like rain I love trains").worth_of_day() == 4
-  expect hear("I love trains you smell like rain").worth_of_day() == -1
-  expect hear("you smell like rain are you well I love trains").worth_of_day() == 5
-  expect hear("are you well I love trains").worth_of_day() == -1
-}
-
-test "her wish is granted once" {
-  expect hear("I love you standing up").effects() == [:wished_for]
-  expect hear("I love you standing up I love you standing up").worth_of_day() == 4
-}

@@ -1,7 +1,8 @@
 // What would come of a sentence at each place where it could be cut off.
 import ../story/day { Day }
 import ./earshot { Chance, Whim }
-import ./reading { Effect, Phrase, Reading, Remark }
+import ./reading { Phrase, Reading, Remark }
+import ./scoring { Effect, effect_of, worth_of_remark }
 
 // The end of one word. The effect and the worth are those of the remark that she'd be left with.
 pub data Stop {
@@ -44,8 +45,8 @@ fn stops_in(day: Day, words: [Text]) -> List<Stop> {
     stop.word == words[at]
       and last >= 0
       and stop.remark == stop.reading.remarks[last]
-      and stop.effect == stop.reading.effect(last)
-      and stop.worth == stop.reading.worth_of_remark(last)
+      and stop.effect == effect_of(stop.reading, last)
+      and stop.worth == worth_of_remark(stop.reading, last)
   }
 
   spans = day.conditions.schedule(words)
@@ -57,8 +58,8 @@ fn stops_in(day: Day, words: [Text]) -> List<Stop> {
       chance: day.conditions.chance(spans[at]),
       waits_for_cry: spans[at].from > (if at == 0 { 0 } else { spans[at - 1].to }),
       remark: reading.remarks[last],
-      effect: reading.effect(last),
-      worth: reading.worth_of_remark(last),
+      effect: effect_of(reading, last),
+      worth: worth_of_remark(reading, last),
       reading,
     }
   })

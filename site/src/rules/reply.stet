@@ -1,6 +1,9 @@
 // The card that the passenger writes overnight, and the face that she makes. Both are worked out
 // from a reading and nothing else.
-import ./reading { Reading, Tone, comes_after_compliment, has_heard, worth, worth_unmended }
+import ./reading { Reading, Tone }
+import ./scoring {
+  comes_after_compliment, effect_of, effects_of, has_heard, worth, worth_of_remark, worth_unmended,
+}
 import ./word_lists { capitalized }
 
 pub data Card { message: Text, postscript: Text? = none }
@@ -111,7 +114,7 @@ spec fn moved_her_most(reading: Reading, count: Int, at: Int) -> Bool {
 // Of two that weigh the same, she remembers the later.
 fn weightiest_whole_remark(reading: Reading) -> Int? {
   whole = List.filled_by(reading.remarks.count(remark => remark.is_whole), at => at)
-  whole.max_by(at => (reading.worth_of_remark(at).abs(), at))
+  whole.max_by(at => (worth_of_remark(reading, at).abs(), at))
 }
 
 fn answer(reading: Reading, at: Int) -> Text {
@@ -134,7 +137,7 @@ fn answer(reading: Reading, at: Int) -> Text {
 
   remark = reading.remarks[at]
   words = remark.yesterday?.whole else remark.words
-  usual = if reading.effect(at) == :blunt {
+  usual = if effect_of(reading, at) == :blunt {
     quote(words, rebuffs)
   } else {
     remark.reply else quote(words, lines_for(remark.guess))
@@ -180,7 +183,7 @@ pub fn mood_of(reading: Reading) -> Mood {
   // She looks upset exactly when some remark has cost the player something, before any mending.
   claim (result is :cross | :startled) == any at in 0..count { worth_unmended(reading, at) < 0 }
 
-  effects = reading.effects()
+  effects = effects_of(reading)
   if effects.has(:hurtful) { return :cross }
   if effects.has(:blunt) { return :startled }
   if effects.has(:cushioned) { return :smitten }

@@ -1,7 +1,7 @@
 // How to play. The numbers come from the rules, so that they can't go out of date.
 import widgets/dialog
 import ../rules/diary { Bond }
-import ../rules/reading { Effect, mending }
+import ../rules/scoring { Effect, mending }
 import ./wording { signed }
 
 table explanation(effect: Effect) -> Str {

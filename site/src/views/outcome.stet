@@ -3,6 +3,7 @@ import ../game
 import ../rules/comic { remainder }
 import ../rules/fifth_choice { missed_words }
 import ../rules/punctuation { written_out }
+import ../rules/scoring { effect_of, worth_of_day, worth_of_remark }
 import ./wording { seconds, signed, verdict }
 
 pub view WhatWasHeard() {
@@ -38,17 +39,17 @@ fn show_tomorrow() {
 pub view Remarks() {
   <section class="remarks" aria-labelledby="remarks-title">
     <h2 id="remarks-title">
-      "How she took it" <span class="total">{signed(game.reading.worth_of_day())}</span>
+      "How she took it" <span class="total">{signed(worth_of_day(game.reading))}</span>
     </h2>
     if game.reading.remarks.is_empty() { <p>"Silence is a puzzle too, and costs nothing."</p> }
     <ul>
       for at, remark in game.reading.remarks key at {
-        effect = game.reading.effect(at)
+        effect = effect_of(game.reading, at)
         <li>
           <div>
             <q>{remark.words.join(" ")}</q> " " <small>{verdict(remark, effect)}</small>
           </div>
-          <strong class={effect.name}>{signed(game.reading.worth_of_remark(at))}</strong>
+          <strong class={effect.name}>{signed(worth_of_remark(game.reading, at))}</strong>
         </li>
       }
     </ul>

@@ -4,6 +4,7 @@ import extra/sortable
 import ../game
 import ../rules/earshot { Chance }
 import ../rules/rehearsal { Line, Stop, rehearse }
+import ../rules/scoring { worth_of_day }
 import ./wording { signed, verdict }
 
 live lines = rehearse(game.day, game.sentence)
@@ -118,7 +119,7 @@ pub view Consequence(stop: Stop) {
   <p class="consequence">
     "Cut off after “{stop.word}”, she's left with "
     <strong>{verdict(stop.remark, stop.effect)}</strong>
-    ". That's {signed(stop.reading.worth_of_day())} for the day."
+    ". That's {signed(worth_of_day(stop.reading))} for the day."
   </p>
 }
 

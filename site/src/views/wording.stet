@@ -1,5 +1,6 @@
 // How the page puts the rules' answers into words.
-import ../rules/reading { Effect, Remark, Tone }
+import ../rules/reading { Remark, Tone }
+import ../rules/scoring { Effect }
 
 pub fn plain(number: Int) -> Text {
   if number < 0 { "−{-number}" } else { "{number}" }
