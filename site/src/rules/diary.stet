@@ -3,7 +3,7 @@
 import json { Json }
 import ../story/day { Day }
 import ../story/story { day_count, days }
-import ./reading { Phrase, Phrasebook, Reading, Remark, as_i_was_saying, is_taken_as }
+import ./reading { Phrase, Phrasebook, Reading, as_i_was_saying, is_taken_as }
 import ./reply { Card, Mood, mood_of, reply_to }
 import ./fifth_choice { can_be_finished, finishes, missed_words, possible_fifth_choices }
 import ./scoring { worth_of_day, worth_of_remark }
@@ -208,21 +208,6 @@ pub proof fn friendship_ignores_the_unheard(one: Diary, other: Diary) {
   require every day, passing in one.passings { passing.heard == other.passings[day].heard }
   claim one.closeness() == other.closeness()
   claim one.bond() == other.bond()
-}
-
-// It's only a guess. Whatever else she had guessed, or with no guess at all, the day would have the
-// same worth and face, and leave the same fifth choices possible.
-pub proof fn guesses_change_nothing(book: Phrasebook, one: Reading, other: Reading) {
-  require one.wish == other.wish and one.remarks.size == other.remarks.size
-  require every at, remark in one.remarks {
-    other.remarks[at] == Remark { ..remark, guess: other.remarks[at].guess }
-  }
-
-  claim worth_of_day(one) == worth_of_day(other)
-  claim mood_of(one) == mood_of(other)
-  claim every choice in possible_fifth_choices(book, one) {
-    possible_fifth_choices(book, other).has(choice)
-  }
 }
 
 // Each bond begins at this much closeness.

@@ -1,5 +1,6 @@
 // What the passenger makes of the words that she has heard. Nothing here is told which clauses the
 // player chose, so two sentences that begin alike can't be told apart until they differ.
+import ./guessing { guess_at, is_fair_guess }
 import ./word_lists { begins_with, opens, words_of }
 
 pub table Tone | label: Str {
@@ -127,29 +128,35 @@ pub fn Phrasebook.read(self, heard: [Text]) -> Reading {
   Reading { remarks, wish: @wish }
 }
 
+fn Phrasebook.first_remark(self, rest: [Text], earlier: [Remark]) -> Remark {
+  is_fifth_choice_open = not earlier.any(remark => remark.is_fifth_choice())
+  finished: read Phrase? = @clauses.first_where(
+    clause => begins_with(rest, clause.words)
+      and (is_fifth_choice_open or not clause.is_fifth_choice())
+  )
+  if finished is some(clause) {
+    return Remark {
+      words: clause.words,
+      tone: clause.tone,
+      reply: clause.reply,
+      is_whole: true,
+      yesterday: clause.yesterday,
+    }
+  }
+
+  if @beginnings.first_where(beginning => beginning.words == rest) is some(beginning) {
+    return Remark { words: rest, tone: beginning.tone, reply: beginning.reply, is_whole: false }
+  }
+
+  guess = guess_at(@clauses, rest, earlier)
+  Remark { words: rest, tone: :puzzle, reply: none, is_whole: false, guess }
+}
+
 pub spec fn is_taken_as(remark: Remark, phrase: Phrase) -> Bool {
   remark.words == phrase.words
     and remark.tone == phrase.tone
     and remark.reply == phrase.reply
     and if remark.is_whole { remark.yesterday == phrase.yesterday }
-}
-
-// It's the kind of the first clause that could have been coming, or none if no clause could.
-spec fn is_fair_guess(remark: Remark, clauses: [Phrase], earlier: [Remark]) -> Bool {
-  kind = remark.guess
-    else return every clause in clauses { not could_be_coming(clause, remark.words, earlier) }
-  any at, clause in clauses {
-    clause.tone == kind
-      and could_be_coming(clause, remark.words, earlier)
-      and every other in 0..at { not could_be_coming(clauses[other], remark.words, earlier) }
-  }
-}
-
-// It's one of the day's own clauses, begins with these words, and hasn't been heard already.
-spec fn could_be_coming(clause: Phrase, words: [Text], earlier: [Remark]) -> Bool {
-  clause.yesterday is none
-    and opens(words, clause.words)
-    and every remark in earlier { remark.words != clause.words }
 }
 
 // No clause is the start of another.
@@ -223,39 +230,4 @@ proof fn remarks_line_up(
       has_fifth_choice or remarks[0].is_fifth_choice(),
     )
   }
-}
-
-fn Phrasebook.first_remark(self, rest: [Text], earlier: [Remark]) -> Remark {
-  is_fifth_choice_open = not earlier.any(remark => remark.is_fifth_choice())
-  finished: read Phrase? = @clauses.first_where(
-    clause => begins_with(rest, clause.words)
-      and (is_fifth_choice_open or not clause.is_fifth_choice())
-  )
-  if finished is some(clause) {
-    return Remark {
-      words: clause.words,
-      tone: clause.tone,
-      reply: clause.reply,
-      is_whole: true,
-      yesterday: clause.yesterday,
-    }
-  }
-
-  if @beginnings.first_where(beginning => beginning.words == rest) is some(beginning) {
-    return Remark { words: rest, tone: beginning.tone, reply: beginning.reply, is_whole: false }
-  }
-
-  Remark { words: rest, tone: :puzzle, reply: none, is_whole: false, guess: @guess(rest, earlier) }
-}
-
-// Nobody says a clause twice. If two others begin alike, she can't know which was meant, and takes
-// the first.
-fn Phrasebook.guess(self, beginning: [Text], earlier: [Remark]) -> Tone? {
-  coming: read Phrase? = @clauses.first_where(clause => {
-    not clause.is_fifth_choice()
-      and begins_with(clause.words, beginning)
-      and not earlier.any(remark => remark.words == clause.words)
-  })
-
-  coming?.tone
 }
