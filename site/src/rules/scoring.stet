@@ -18,21 +18,6 @@ pub fn effect_of(reading: Reading, at: Int) -> Effect {
   require 0 <= at < reading.remarks.size
   claim result.worth == worth_unmended(reading, at)
 
-  // A confession warms her if she has already heard a compliment, and otherwise it chills her.
-  claim if reading.remarks[at].tone == :confession {
-    result.worth
-      == if reading.remarks[at].yesterday?.follows_compliment == true
-          or (any i in 0..at { reading.remarks[i].tone == :compliment }) {
-            3
-          } else {
-            -2
-          }
-  }
-
-  // Merely puzzling her never costs anything, and a slight never pays.
-  claim if reading.remarks[at].tone is :puzzle | :mix_up { result.worth == 0 }
-  claim if reading.remarks[at].tone == :slight { result.worth < 0 }
-
   tone = reading.remarks[at].tone
   earlier = reading.remarks[..at]
   yesterday = reading.remarks[at].yesterday
