@@ -32,9 +32,6 @@ pub live is_save_unreadable =
 // The clauses that the player has chosen today, in order.
 pub var sentence: List<Phrase> = []
 
-// Where a clause that's been lifted is shown, until it's put down or goes back.
-var shown_move: sortable.Move<Text>? = none
-
 // Today's passing, from the folding of the awnings until the player goes on to the next morning.
 pub var run: Run? = none
 var run_day = 0
@@ -68,15 +65,8 @@ pub fn reorder(move: sortable.Move<Text>) {
   if @phase == :arranging { move.apply(edit @sentence, clause => clause.text()) }
 }
 
-pub fn show_move(move: sortable.Move<Text>?) { @shown_move = move }
-
-pub fn put_down() {
-  if @shown_move is some(move) { reorder(move) }
-}
-
 pub fn fold_awnings() {
   if @phase != :arranging or @sentence.is_empty() { return }
-  put_down()
   whim = slowest_whim + Random.below(fastest_whim - slowest_whim + 1)
   @run_day = @day_index
   @run = Run(@day.conditions, words_in(@sentence), whim)

@@ -5,6 +5,7 @@ import ../rules/earshot { Conditions, fastest_whim, slowest_whim }
 import ../rules/reading { Phrase }
 import ../rules/rehearsal { Stop }
 import ../sound
+import ./clause_list { put_down_lifted_clause }
 import ./outcome { Remarks, WhatWasHeard }
 import ./sentence { Consequence, Legend, Prompter, Sentence }
 import ./wording { a_tone, seconds }
@@ -123,7 +124,10 @@ view MainButton() {
     if not @is_ready { return }
     sound.wake()
     match game.phase {
-      :arranging => game.fold_awnings()
+      :arranging => {
+        put_down_lifted_clause()
+        game.fold_awnings()
+      }
       :passing => return game.bite_tongue()
       :parted | :ended => game.next_morning()
     }
@@ -144,14 +148,12 @@ view MainButton() {
     on.mousedown={if event.target_is_self { event.prevent_default() }}
     on.click={press()}
   >
-    // The list hears of a click first, and sends a lifted clause back. So that's put down just
-    // beforehand. Any sooner, and the rows could shift the button from under the press.
     <button
       id="main-button"
       class="main-button"
       aria-disabled={not @is_ready}
-      on.mouseup={game.put_down()}
-      on.keydown={game.put_down()}
+      on.mouseup={put_down_lifted_clause()}
+      on.keydown={put_down_lifted_clause()}
     >
       match game.phase {
         :arranging => "Fold the awnings"

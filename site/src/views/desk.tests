@@ -187,6 +187,15 @@ test "a clause that's been moved by the keys is said where it's shown, even if i
     == ["+6", "“Your hat is ridiculous in the best way, I have been staring since the signal.”"]
 }
 
+test "a lifted clause is put down by a click that has no mouse or key behind it" {
+  tab = open_on_day(1)
+  choose(tab, ["I have been staring", "your hat"])
+  tab.press_in("Move your hat is ridiculous in the best way", "space")
+  tab.press("left")
+  tab.fire_event(css(".target"), "click")
+  expect tab.is_visible("Bite your tongue") and words_shown(tab).starts_with("your hat")
+}
+
 test "however a move is left and the button is pressed, the words are said as they were shown" {
   set_time_limit(10m)
   seed = each(0..18)

@@ -1,5 +1,3 @@
-.lines { gap: 6px; }
-.lines :global(li) { max-width: 100%; padding: 2px 6px 0 0; gap: 0; border-radius: 10px; }
 .prompt { margin: auto; text-align: center; color: var(--faded); font-size: 1rem; }
 .prompt strong { display: block; color: var(--ink); }
 
@@ -30,21 +28,21 @@
 
 /* A smaller screen repacks the words, to keep them in view. */
 @media (max-width: 767px), (max-height: 720px) {
-  .prompter .lines { gap: 12px 22px; padding-inline: 12px; }
-  .prompter .lines :global(li) { min-height: 0; padding: 0; border: 0; }
+  .prompter :global(.lines) { gap: 12px 22px; padding-inline: 12px; }
+  .prompter :global(.lines li) { min-height: 0; padding: 0; border: 0; }
   .prompter :global(.sortable-handle) { display: none; }
   .prompter .spoken { font-size: 1.1em; }
 }
 
 @media (max-width: 860px) and (max-height: 720px), (max-height: 500px), (max-width: 359px) {
-  .prompter .lines { gap: 0 14px; padding-inline: 0; }
+  .prompter :global(.lines) { gap: 0 14px; padding-inline: 0; }
   .prompter .spoken { padding: 0 2px; font-size: 0.9em; }
   .prompter .mark { line-height: 1.15; }
 }
 
 /* A morning with five clauses needs them packed on any phone, and four rows on one held sideways. */
 @media (max-width: 560px), (max-height: 500px) {
-  .crowded .lines { gap: 0 14px; padding-inline: 0; }
+  .crowded :global(.lines) { gap: 0 14px; padding-inline: 0; }
   .crowded .spoken { padding: 0 2px; font-size: 0.9em; line-height: 1.2; }
   .crowded .mark { line-height: 1.15; }
 }
@@ -55,5 +53,4 @@
   .lost .spoken, .key.lost::before { margin-bottom: 2px; border-bottom: 1px dashed GrayText; }
   .word.said .spoken { forced-color-adjust: none; background: Highlight padding-box; color: HighlightText; }
   .cry { outline: 1px solid; }
-  .lines :global(.sortable-handle) { background-image: radial-gradient(circle, CanvasText 1.2px, transparent 1.7px); outline-color: CanvasText; }
 }

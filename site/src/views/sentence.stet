@@ -1,50 +1,23 @@
 // The sentence word by word, with each word's chance of being heard and what it would leave her
 // with.
-import extra/sortable
 import ../game
 import ../rules/earshot { Chance }
-import ../rules/rehearsal { Line, Stop, rehearse }
+import ../rules/rehearsal { Line, Stop }
 import ../rules/scoring { worth_of_day }
+import ./clause_list { ClauseList }
 import ./wording { signed, verdict }
 
-live lines = rehearse(game.day, game.sentence)
-
 pub view Sentence(on.point: Stop?) {
-  if @lines.is_empty() {
+  if game.sentence.is_empty() {
     <p class="prompt">
       "Choose what to say, and in what order. She'll hear only as far as you get. "
       <strong>"A confession needs a compliment before it."</strong>
     </p>
   } else {
-    <Lines>
+    <ClauseList>
       view row(line) { <Trial line={line} on.point={on.point(value)}/> }
-    </Lines>
+    </ClauseList>
   }
-}
-
-// The clauses are in this one list both before and after the awnings fold, so they keep their rows.
-view Lines(row: view(Line)) {
-  live board = sortable.board(
-    [@lines],
-    line => line.clause.text(),
-    line => line.clause.text(),
-    flow: :across,
-    on.move: game.reorder(value),
-  )
-
-  task follow_the_lifted_clause {
-    restart on @board.planned
-
-    game.show_move(@board.planned)
-  }
-
-  <sortable.Column
-    class="lines"
-    board={@board}
-    index={0}
-    label="Clauses, in the order you'll say them"
-    row={row}
-  />
 }
 
 // A clause whose words can be tried as places to stop, by the pointer or by the arrow keys.
@@ -76,9 +49,9 @@ pub view Prompter() {
   live begun = game.run?.begun().size else 0
 
   <div class="prompter" class.crowded={game.fifth_choice is not none}>
-    <Lines>
+    <ClauseList>
       view row(line) { <Words line={line} begun={@begun}/> }
-    </Lines>
+    </ClauseList>
   </div>
 }
 
