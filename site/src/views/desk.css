@@ -62,16 +62,11 @@ footer {
 }
 footer :global(p) { margin: 0; font-size: calc(0.85 * var(--type)); }
 
+/* The main button's target is in here, and has to cover the rest of the page. */
+.passing footer { z-index: 1; }
+
 /* This line is scrolled into view, and has to clear the footer in each of its shapes. */
 .sentence :global(.tomorrow) { scroll-margin-bottom: 4rem; }
-
-/* While the train passes, this lies over all of the page but the button itself and the Sound button. */
-.target { display: grid; flex: none; touch-action: manipulation; user-select: none; -webkit-tap-highlight-color: transparent; }
-.passing .target::before { content: ""; position: fixed; inset: 0; }
-.passing footer, .passing .main-button { z-index: 1; }
-
-/* The stage, the words and the button have to be on the screen together. */
-.passing .main-button { min-height: 0; }
 
 @media (max-width: 860px), (max-height: 720px) {
   .passing .outlook { display: none; }
@@ -103,7 +98,7 @@ footer :global(p) { margin: 0; font-size: calc(0.85 * var(--type)); }
   :is(.passing, .parted) footer { position: static; padding: 0; }
   :is(.passing, .parted) footer :global(p) { display: none; }
   .sentence :global(.tomorrow) { scroll-margin-bottom: 4px; }
-  :is(.passing, .parted) .main-button { width: calc(6 * var(--type)); min-width: 0; height: calc(4.5 * var(--type)); padding-inline: 4px; white-space: normal; line-height: 1.2; }
+  :is(.passing, .parted) :global(.main-button) { width: calc(6 * var(--type)); min-width: 0; height: calc(4.5 * var(--type)); padding-inline: 4px; white-space: normal; line-height: 1.2; }
 }
 
 @media (forced-colors: active) {

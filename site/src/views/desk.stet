@@ -4,8 +4,7 @@ import ../game
 import ../rules/earshot { Conditions, fastest_whim, slowest_whim }
 import ../rules/reading { Phrase }
 import ../rules/rehearsal { Stop }
-import ../sound
-import ./clause_list { put_down_lifted_clause }
+import ./main_button { MainButton }
 import ./outcome { Remarks, WhatWasHeard }
 import ./sentence { Consequence, Legend, Prompter, Sentence }
 import ./wording { a_tone, seconds }
@@ -108,58 +107,4 @@ view Hint(tried: Stop?) {
     </p>
     :parted | :ended => <p>"She'll think it over, and answer tomorrow."</p>
   }
-}
-
-// One button serves all day, so that it keeps the focus and the space bar can play the game.
-view MainButton() {
-  live is_ready = match game.phase {
-    :arranging => not game.sentence.is_empty()
-    :passing => game.run?.can_bite() else false
-    :parted | :ended => true
-  }
-
-  fn press() {
-    // The space bar has to bite after this, and Safari doesn't focus a button that's clicked.
-    if game.phase != :parted { Window.focus("main-button") }
-    if not @is_ready { return }
-    sound.wake()
-    match game.phase {
-      :arranging => {
-        put_down_lifted_clause()
-        game.fold_awnings()
-      }
-      :passing => return game.bite_tongue()
-      :parted | :ended => game.next_morning()
-    }
-
-    // On a phone, the stage is likely to be off the top of the screen. If it doesn't all fit with
-    // its notes, the picture comes first.
-    Window.scroll_into_view(if game.phase == :passing { "play" } else { "stage" })
-    Window.scroll_into_view("picture")
-  }
-
-  // The button moves as the awnings fold and the player's hand doesn't. So its clicks are taken by
-  // this element, which covers the screen while the train passes, and leaves the focus alone. As
-  // on the button, every press counts, since the run itself refuses a bite that's too early.
-  <div
-    class="target"
-    role="presentation"
-    data-allow-double-press={if game.phase == :passing { "" } else { none }}
-    on.mousedown={if event.target_is_self { event.prevent_default() }}
-    on.click={press()}
-  >
-    <button
-      id="main-button"
-      class="main-button"
-      aria-disabled={not @is_ready}
-      on.mouseup={put_down_lifted_clause()}
-      on.keydown={put_down_lifted_clause()}
-    >
-      match game.phase {
-        :arranging => "Fold the awnings"
-        :passing => if game.run?.bitten_at is none { "Bite your tongue" } else { "Tongue bitten" }
-        :parted | :ended => "Next morning"
-      }
-    </button>
-  </div>
 }

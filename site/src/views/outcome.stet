@@ -4,6 +4,7 @@ import ../rules/comic { remainder }
 import ../rules/fifth_choice { missed_words }
 import ../rules/punctuation { written_out }
 import ../rules/scoring { effect_of, worth_of_day, worth_of_remark }
+import ./scrolling
 import ./wording { seconds, signed, verdict }
 
 pub view WhatWasHeard() {
@@ -19,7 +20,7 @@ pub view WhatWasHeard() {
       }
     </p>
     if not @kept_for_tomorrow.is_empty() {
-      <p id="tomorrow" class="tomorrow" on.mount={show_tomorrow()}>
+      <p id="tomorrow" class="tomorrow" on.mount={scrolling.show_tomorrow()}>
         "Tomorrow you can finish with “{@kept_for_tomorrow.join(" ")}”."
       </p>
     }
@@ -28,12 +29,6 @@ pub view WhatWasHeard() {
       <p class="unheard">"She'll never know about “{lost}”."</p>
     }
   </div>
-}
-
-// This shows as much of the stage as leaves the line in view.
-fn show_tomorrow() {
-  Window.scroll_into_view("stage")
-  Window.scroll_into_view("tomorrow")
 }
 
 pub view Remarks() {
