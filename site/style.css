@@ -1,4 +1,5 @@
 @import "stet/look";
+@import "./layouts.css";
 
 @palette { color: #c8402f; gray: warm }
 
@@ -14,32 +15,18 @@
   --pen: #23408e;
   --leaf: #22703b;
   --rule: 2.5px solid var(--ink);
+  /* The words, the hint and the button go by this size, which a passing may shrink. */
   --type: 1rem;
   --font-heading: "Iowan Old Style", "Palatino Linotype", Georgia, "Liberation Serif", serif;
 }
 
 html, body { background: var(--newsprint); color: var(--ink); }
 
-/* The stage shrinks on a short screen, to leave room for the desk under it. */
-main { max-width: clamp(1000px, (100dvh - 320px) * 2.46, 1320px); margin: 0 auto; padding: 0 16px 48px; }
+main { margin: 0 auto; padding: 0 16px 48px; }
 
-/* There's no time to scroll while the train passes, so the stage gets only the height that the words leave. */
-.play { display: flex; flex-direction: column; scroll-margin-top: 8px; }
-.play.passing { max-height: max(100dvh - 8px, 312px); }
+/* When this is scrolled into view it keeps a margin above it, and has the rest of the screen. */
+.play { --margin: 8px; --screenful: calc(100dvh - var(--margin)); display: flex; flex-direction: column; scroll-margin-top: var(--margin); }
 .play > .alert { margin: 0 0 10px; }
-
-/* The words, the hint and the button go by --type. While the train passes, larger type shrinks to
-   suit the screen, but not below its ordinary size. */
-.play.passing { --type: min(1rem, max(16px, min(100dvh / 38, 100vw / 44))); }
-
-/* On a screen that's smaller than any phone's, scrolling is better than having no stage. */
-@media (max-width: 560px) {
-  .play.passing { max-height: max(100dvh - 8px, 480px); }
-}
-
-@media (min-width: 861px) and (min-height: 501px) {
-  .play.parted { max-height: calc(100dvh - 8px); }
-}
 
 h1, h2 { font-family: var(--font-heading); font-weight: 700; letter-spacing: 0; }
 

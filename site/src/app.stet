@@ -34,7 +34,11 @@ live news: Text = match game.phase {
 view Page() {
   <main>
     <Masthead/>
-    <div id="play" class="play {game.phase.name}">
+    <div
+      id="play"
+      class="play {game.phase.name}"
+      class.has-fifth-choice={game.fifth_choice is not none}
+    >
       <Market/>
       if game.phase != :passing { <StorageTrouble/> }
       if game.phase == :ended { <Epilogue/> } else { <Desk/> }

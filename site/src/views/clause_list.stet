@@ -38,8 +38,8 @@ pub view ClauseList(row: view(Line)) {
 // - A mouse or a finger, as it comes up. Any sooner, and the rows could shift the button from under
 //   the press.
 // - A key, as it goes down.
-// - A click that has neither before it, such as a script's, as the awnings fold. The list has let go
-//   by then, but the task above hasn't yet run.
+// - A click that has neither before it, such as a script's, as the awnings fold. The list has let
+//   go by then, but the task above hasn't yet run.
 //
 // One press may so make the move twice. That's safe, since a move names the clause that this one
 // goes before, and not a distance.

@@ -34,12 +34,6 @@ h2 { display: flex; align-items: baseline; justify-content: space-between; gap: 
 .fifth-choice .wording { color: var(--pen); }
 .fifth-choice small { font-size: 0.78rem; font-weight: 400; color: inherit; }
 
-/* Beside the sentence, five choices take the room that four did. */
-@media (min-width: 861px) and (min-height: 501px) {
-  .crowded { gap: 5px; }
-  .crowded .choice { min-height: 34px; padding-block: 2px; }
-}
-
 .draft { display: flex; flex-direction: column; gap: 7px; }
 
 .outlook { display: flex; flex-wrap: wrap; gap: 2px 22px; margin: 0; min-height: 1.5rem; font-size: 0.92rem; }
@@ -65,41 +59,10 @@ footer :global(p) { margin: 0; font-size: calc(0.85 * var(--type)); }
 /* The main button's target is in here, and has to cover the rest of the page. */
 .passing footer { z-index: 1; }
 
-/* This line is scrolled into view, and has to clear the footer in each of its shapes. */
-.sentence :global(.tomorrow) { scroll-margin-bottom: 4rem; }
-
-@media (max-width: 860px), (max-height: 720px) {
-  .passing .outlook { display: none; }
-}
-
-/* The sizes in ems are the same ones with ordinary type, and grow with larger type. */
-@media (max-width: 860px), (max-height: 720px), (max-width: 53.75em), (max-height: 45em) {
-  .passing .choices { display: none; }
-  .desk.passing { grid-template-columns: minmax(0, 1fr); }
-}
-
-@media (max-width: 860px) and (max-height: 600px) {
-  .passing footer :global(p) { display: none; }
-}
-
-@media (max-width: 860px), (max-height: 500px) {
-  .arranging footer { position: static; }
-  .parted .draft { order: -1; }
-  .desk { grid-template-columns: minmax(0, 1fr); gap: 14px; }
-  footer { flex-direction: column; align-items: stretch; gap: 10px; }
-  .sentence :global(.tomorrow) { scroll-margin-bottom: 5.75rem; }
-}
-
-/* A phone that's held sideways has no room under the words, so the button goes beside them. */
-@media (max-height: 500px) and (orientation: landscape) {
-  .parted .outlook { display: none; }
-  :is(.passing, .parted) .draft { flex-direction: row; align-items: start; gap: 10px; }
-  :is(.passing, .parted) .sentence { min-height: 0; padding: 4px 8px; border-radius: 12px; }
-  :is(.passing, .parted) footer { position: static; padding: 0; }
-  :is(.passing, .parted) footer :global(p) { display: none; }
-  .sentence :global(.tomorrow) { scroll-margin-bottom: 4px; }
-  :is(.passing, .parted) :global(.main-button) { width: calc(6 * var(--type)); min-width: 0; height: calc(4.5 * var(--type)); padding-inline: 4px; white-space: normal; line-height: 1.2; }
-}
+/* The footer hides whatever is behind it, so a line that's scrolled into view stays --footer-room
+   above the foot of the screen. The button's row is its 46 pixels, the padding and 8 to spare. A
+   layout that reshapes the footer changes the room in the same place. */
+.draft { --button-row: 4rem; --footer-room: var(--button-row); }
 
 @media (forced-colors: active) {
   .choice:disabled { opacity: 1; }

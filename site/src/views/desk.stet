@@ -43,11 +43,7 @@ view Choices() {
     .filter(clause => not clause.is_fifth_choice())
     .sorted_by(clause => clause.text().lower_ascii())
 
-  <section
-    class="choices"
-    class.crowded={game.fifth_choice is not none}
-    aria-labelledby="choices-title"
-  >
+  <section class="choices" aria-labelledby="choices-title">
     <h2 id="choices-title">
       "On your mind" <small class="wish">"She's hoping for {a_tone(game.day.phrases.wish)}"</small>
     </h2>

@@ -36,19 +36,3 @@ canvas { flex: none; width: min(100cqw, 100cqh * 1280 / 520); height: 100cqh; ma
 @media (prefers-reduced-motion: reduce) {
   .reply { animation: none; }
 }
-
-@media (max-width: 860px), (max-height: 500px) {
-  .notes { --sky: 0px; order: 0; flex-direction: column; align-items: stretch; gap: 10px; padding: 12px 0 0; }
-  .premise, .caption, .reply { width: auto; max-width: none; margin: 0; }
-  .reply p { font-size: 1.1rem; }
-}
-
-@media (max-width: 700px) and (orientation: portrait) {
-  .picture { aspect-ratio: 760 / 520; }
-}
-
-/* On a phone that's held sideways, the stage leaves room for three rows of words. */
-@media (max-height: 500px) and (orientation: landscape) {
-  .stage { margin-bottom: 8px; }
-  .picture { max-height: max(100dvh - 145px, 120px); }
-}

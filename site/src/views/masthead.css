@@ -17,13 +17,6 @@ h1 { margin: 0 auto 0 0; font-size: 1.75rem; font-style: italic; }
 .station { position: absolute; top: 50%; width: 13px; height: 13px; translate: -50% -50%; border: 2px solid var(--ink); border-radius: 50%; background: var(--paper); }
 .station.reached { background: var(--mango); }
 
-@media (max-width: 860px) {
-  .masthead { column-gap: 0; }
-  h1 { font-size: 1.3rem; }
-  .closeness { order: 1; width: 100%; padding-bottom: 4px; }
-  .track { flex: 1; }
-}
-
 @media (forced-colors: active) {
   .tools button[aria-pressed="true"] { border-color: ButtonText; outline-color: CanvasText; }
   .track { outline: 1px solid; }

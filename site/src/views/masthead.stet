@@ -11,7 +11,7 @@ import ./wording { plain }
 pub view Masthead() {
   var shows_help = false
 
-  <header class="masthead">
+  <header id="masthead" class="masthead">
     <h1>"As the Train Goes By"</h1>
     <Closeness/>
     <div class="tools">

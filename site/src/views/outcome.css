@@ -1,7 +1,7 @@
 .outcome { text-align: center; color: var(--faded); }
 .outcome p { margin: 2px 0; }
 .heard { font: italic 700 1.35rem/1.25 var(--font-heading); color: var(--ink); text-wrap: balance; }
-.tomorrow { font-weight: 600; color: var(--pen); }
+.tomorrow { font-weight: 600; color: var(--pen); scroll-margin-bottom: var(--footer-room); }
 
 h2 { display: flex; justify-content: space-between; margin: 0 0 6px; font-size: 1.15rem; }
 ul { margin: 0; padding: 0; list-style: none; }

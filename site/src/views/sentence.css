@@ -26,27 +26,6 @@
 .legend { display: flex; flex-wrap: wrap; gap: 0 14px; color: var(--faded); }
 .key::before { content: ""; display: inline-block; width: 18px; height: 12px; margin-inline-end: 5px; vertical-align: -1px; }
 
-/* A smaller screen repacks the words, to keep them in view. */
-@media (max-width: 767px), (max-height: 720px) {
-  .prompter :global(.lines) { gap: 12px 22px; padding-inline: 12px; }
-  .prompter :global(.lines li) { min-height: 0; padding: 0; border: 0; }
-  .prompter :global(.sortable-handle) { display: none; }
-  .prompter .spoken { font-size: 1.1em; }
-}
-
-@media (max-width: 860px) and (max-height: 720px), (max-height: 500px), (max-width: 359px) {
-  .prompter :global(.lines) { gap: 0 14px; padding-inline: 0; }
-  .prompter .spoken { padding: 0 2px; font-size: 0.9em; }
-  .prompter .mark { line-height: 1.15; }
-}
-
-/* A morning with five clauses needs them packed on any phone, and four rows on one held sideways. */
-@media (max-width: 560px), (max-height: 500px) {
-  .crowded :global(.lines) { gap: 0 14px; padding-inline: 0; }
-  .crowded .spoken { padding: 0 2px; font-size: 0.9em; line-height: 1.2; }
-  .crowded .mark { line-height: 1.15; }
-}
-
 /* With no colors, the line under a word has to tell its chance alone. */
 @media (forced-colors: active) {
   :is(.sure, .maybe) .spoken, .key:is(.sure, .maybe)::before { border-color: CanvasText; }

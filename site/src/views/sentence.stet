@@ -48,7 +48,7 @@ view Trial(line: Line, on.point: Stop?) {
 pub view Prompter() {
   live begun = game.run?.begun().size else 0
 
-  <div class="prompter" class.crowded={game.fifth_choice is not none}>
+  <div class="prompter">
     <ClauseList>
       view row(line) { <Words line={line} begun={@begun}/> }
     </ClauseList>
