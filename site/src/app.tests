@@ -10,11 +10,14 @@ fn seconds_shown(tab: BrowserTab) -> F64 {
   tab.texts(css(".outcome p"))[0].words().list()[1].to_float() else panic("no time is shown")
 }
 
+// This is README.md's first morning.
 test "a compliment and then a confession are heard, scored, and answered the next morning" {
   set_time_limit(120s)
   tab = open_on_day(1)
   expect tab.count(css(".reply")) == 0
-  say(tab, ["your hat", "I have been staring"])
+  choose(tab, ["your hat", "I have been staring"])
+  expect words_shown(tab, marked: ".sure") == words_shown(tab)
+  say(tab, [])
   expect tab.texts(css(".heard"))
     == ["“Your hat is ridiculous in the best way, I have been staring since the signal.”"]
   expect tab.texts(css(".remarks strong, .total")) == ["+6", "+3", "+3"]
